@@ -1,0 +1,14 @@
+# Notes
+
+## Open questions about the spec
+- **Which bytes are "lost to separation"?** The rest of a page stays open to the kinds that may share it, so few bytes are lost to everyone. Here, padding is the free bytes that a block on either side of their hole is barred from. What one kind can still use is reported separately.
+- **How many kinds can there be?** The spec names three. A table may have up to 64, so that a set of kinds is one machine word.
+- **Can a page size or an alignment be any number?** Here both must be powers of two, as they are on graphics devices.
+
+## Rules that must always hold
+1. Two of my blocks whose kinds conflict never touch the same page, even with other blocks between them.
+2. My block is inside the region, is aligned as I asked, and overlaps no other block.
+3. I'm told that there's no room only when no hole has a legal position for my request.
+4. When I free a block, its bytes and the padding that it required can be used at once.
+5. The padding and the free bytes that I'm told of are exact.
+6. A call that's refused, such as a second free of one block, leaves my blocks as they were.
