@@ -1,0 +1,45 @@
+// The user's table of which kinds of resource may not share a page.
+
+// A set of kinds has to fit in one word, since every block stores two.
+pub const max_kinds = 64
+
+pub type Kind = Int where 0 <= it < max_kinds
+
+// Bit k stands for kind k.
+pub type KindSet = u64
+
+pub type TableError = bad_kind_count(Int) | unknown_kind(Int)
+
+TableError is Shown {
+  fn text(self) -> Text {
+    match self {
+      :bad_kind_count(count) => "a table has from 1 to {max_kinds} kinds, and not {count}"
+      :unknown_kind(kind) => "a conflict names kind {kind}, which isn't in the table"
+    }
+  }
+}
+
+pub type Conflicts { pub readonly kind_count: Int, rows: [KindSet; max_kinds] }
+  where 1 <= kind_count <= max_kinds
+
+// The kinds are numbered from 0. Each pair conflicts in both orders, and a kind that's paired with
+// itself gets pages of its own for every block.
+pub fn Conflicts.new(kind_count: Int, pairs: [(Int, Int)]) -> Conflicts fails TableError {
+  if not 1 <= kind_count <= max_kinds { fail :bad_kind_count(kind_count) }
+
+  var rows = [KindSet(0); max_kinds]
+  for (a, b) in pairs {
+    if not 0 <= a < kind_count { fail :unknown_kind(a) }
+    if not 0 <= b < kind_count { fail :unknown_kind(b) }
+    rows[a] |= only(b)
+    rows[b] |= only(a)
+  }
+
+  Conflicts { kind_count, rows }
+}
+
+// The kinds that a block of this kind keeps out of its pages.
+pub fn Conflicts.barred_by(self, kind: Kind) -> KindSet { @rows[kind] }
+
+// The set that has just this kind.
+pub fn only(kind: Kind) -> KindSet { u64(1) << kind }
