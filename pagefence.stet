@@ -1,10 +1,85 @@
 // A graphics memory allocator that keeps conflicting kinds of resource out of each other's pages.
+// It only hands out offsets, and never touches the memory itself.
 
 pub module
 
-import ./conflicts
+import ./conflicts { only }
+import ./hole { PowerOfTwo, Span }
+import ./layout { Id, Layout }
 
-pub type Kind = conflicts.Kind
-
+pub type Block = layout.Block
 pub type Conflicts = conflicts.Conflicts
+pub type Kind = conflicts.Kind
 pub type TableError = conflicts.TableError
+
+pub type RegionError = bad_region_size(Int) | bad_page_size(Int)
+
+RegionError is Shown {
+  fn text(self) -> Text {
+    match self {
+      :bad_region_size(size) => "a region has from 0 to 2^56 bytes, and not {size}"
+      :bad_page_size(size) => "the page size {size} isn't a power of two"
+    }
+  }
+}
+
+pub type Refusal = no_room | unknown_kind(Int) | bad_size(Int) | bad_alignment(Int)
+
+Refusal is Shown {
+  fn text(self) -> Text {
+    match self {
+      :no_room => "no hole has a legal position for the block"
+      :unknown_kind(kind) => "kind {kind} isn't in the table of conflicts"
+      :bad_size(size) => "a block has at least one byte, and not {size}"
+      :bad_alignment(alignment) => "the alignment {alignment} isn't a power of two"
+    }
+  }
+}
+
+pub data NotAllocated {}
+
+NotAllocated is Shown {
+  fn text(self) -> Text { "the block was already freed, or is from another allocator" }
+}
+
+// It's unique because a silent copy would hand out the same bytes twice.
+pub unique type Allocator { layout: Layout }
+
+// Manages the offsets from 0 up to `size`. Offset 0 is the start of a page.
+pub fn Allocator.new(size: Int, page_size: Int, table: Conflicts) -> Allocator fails RegionError {
+  region_size = Size.of(size) else fail :bad_region_size(size)
+  page = PowerOfTwo.of(page_size) else fail :bad_page_size(page_size)
+  Allocator { layout: Layout.new(region_size, page, table) }
+}
+
+// Places a block at a multiple of `alignment`, in pages that hold no kind that it conflicts with.
+pub fn Allocator.allocate(edit self, kind: Int, size: Int, alignment: Int = 1) -> Block
+    fails Refusal {
+  if not 0 <= kind < @layout.conflicts.kind_count { fail :unknown_kind(kind) }
+  if size < 1 { fail :bad_size(size) }
+  step = PowerOfTwo.of(alignment) else fail :bad_alignment(alignment)
+  if size > @layout.free_bytes { fail :no_room }
+
+  id = @find_hole(kind, size, step) else fail :no_room
+  span = @layout.hole(id).usable_span(only(kind), @layout.page_size, step)
+  @layout.insert(id, kind, span.start, size)
+}
+
+// Frees a block, along with any padding that only it required.
+pub fn Allocator.free(edit self, block: Block) fails NotAllocated {
+  if not @layout.has(block) { fail NotAllocated {} }
+  @layout.remove(block)
+}
+
+// The bytes that are in no block, including padding.
+pub fn Allocator.free_bytes(self) -> Size { @layout.free_bytes }
+
+fn Allocator.find_hole(self, kind: Kind, size: Size, alignment: PowerOfTwo) -> Id? {
+  var found: Id? = none
+  @layout.each_hole((id, gap) => {
+    span = gap.usable_span(only(kind), @layout.page_size, alignment)
+    if found is none and span.size() >= size { found = id }
+  })
+
+  found
+}

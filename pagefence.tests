@@ -1,0 +1,93 @@
+const buffer = 0
+const picture = 1
+const target = 2
+const staging = 3
+
+// Buffers, pictures and targets all conflict, and staging data can sit beside any of them.
+fn video_memory(size: Int, page_size: Int = 256) -> Allocator {
+  pairs = [(buffer, picture), (buffer, target), (picture, target)]
+  Allocator.new(size, page_size, Conflicts.new(4, pairs))
+}
+
+test "kinds that don't conflict share a page" {
+  var memory = video_memory(256)
+  _ = memory.allocate(buffer, 100)
+  _ = memory.allocate(staging, 156)
+  expect memory.free_bytes() == 0
+}
+
+test "a block beyond the immediate neighbor still bars its page" {
+  var memory = video_memory(256)
+  far = memory.allocate(buffer, 10)
+  for _ in 0..5 { _ = memory.allocate(staging, 10) }
+  expect memory.allocate(picture, 1) fails :no_room
+
+  memory.free(far)
+  expect memory.allocate(picture, 196) succeeds
+  expect memory.allocate(picture, 10).offset == 0
+}
+
+test "a page stays barred until the last block that bars it is freed" {
+  var memory = video_memory(256)
+  first = memory.allocate(buffer, 10)
+  second = memory.allocate(buffer, 10)
+  memory.free(first)
+  expect memory.allocate(picture, 1) fails :no_room
+  memory.free(second)
+  expect memory.allocate(picture, 256).offset == 0
+}
+
+test "a kind that conflicts with itself gets a page for each block" {
+  var memory = Allocator.new(512, 256, Conflicts.new(1, [(0, 0)]))
+  expect memory.allocate(0, 1).offset / 256 != memory.allocate(0, 1).offset / 256
+  expect memory.allocate(0, 1) fails :no_room
+}
+
+test "a second free is refused, even when an equal block has taken the place" {
+  var memory = video_memory(256)
+  stale = memory.allocate(buffer, 256)
+  memory.free(stale)
+  expect memory.free(stale) fails NotAllocated {}
+  _ = memory.allocate(buffer, 256)
+  expect memory.free(stale) fails NotAllocated {}
+  expect memory.free_bytes() == 0
+}
+
+test "another allocator's block is refused" {
+  var memory = video_memory(256), other = video_memory(256)
+  _ = memory.allocate(buffer, 10)
+  expect memory.free(other.allocate(buffer, 20)) fails NotAllocated {}
+  expect memory.free(other.allocate(buffer, 10)) fails NotAllocated {}
+}
+
+test "bad arguments are refused" {
+  expect video_memory(-1) fails RegionError.bad_region_size(-1)
+  expect video_memory((1 << 56) + 1) fails RegionError.bad_region_size(_)
+  expect video_memory(256, each(0, -256, 100)) fails RegionError.bad_page_size(_)
+
+  var memory = video_memory(256)
+  expect memory.allocate(each(-1, 4, 64), 1) fails Refusal.unknown_kind(_)
+  expect memory.allocate(buffer, each(0, -1)) fails Refusal.bad_size(_)
+  expect memory.allocate(buffer, 1, each(0, -4, 12)) fails Refusal.bad_alignment(_)
+  expect memory.free_bytes() == 256
+}
+
+test "the largest and smallest numbers don't overflow" {
+  var memory = video_memory(1 << 56, each(1, 1 << 56, 1 << 62))
+  expect memory.allocate(buffer, Int.max_value()) fails :no_room
+  memory.free(memory.allocate(picture, 1 << 56))
+  expect memory.allocate(buffer, 1, 1 << 62).offset == 0
+  expect memory.allocate(buffer, 1, 1 << 62) fails :no_room
+  expect memory.allocate(buffer, (1 << 56) - 1).offset == 1
+
+  var empty = video_memory(0)
+  expect empty.allocate(buffer, 1) fails :no_room
+}
+
+test "a steady turnover of blocks reuses their nodes" {
+  var memory = video_memory(256), visited = 0
+  for _ in 0..100 { memory.free(memory.allocate(buffer, 10)) }
+  _ = memory.allocate(buffer, 10)
+  memory.layout.each_hole((id, _) => { visited = max(visited, Int(id)) })
+  expect visited == 1
+}
