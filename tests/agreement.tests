@@ -1,0 +1,106 @@
+// Runs the allocator and the model through the same steps.
+
+import pagefence { Allocator, Block, Conflicts, NotAllocated }
+import random
+import ./model { Model, Placed }
+
+const kind_count = 4
+
+type SomeKind = Int where 0 <= it < kind_count
+type Exponent = Int where 0 <= it <= 7
+type SmallSize = Int where 1 <= it <= 80
+
+type Step =
+  | allocate(SomeKind, SmallSize, Exponent)
+  // Asks for one byte more than fits anywhere, and then for exactly what does.
+  | allocate_largest(SomeKind, Exponent)
+  | free(u8)
+  | free_again(u8)
+
+// `live` is in the same order as the model's blocks.
+type Trial { memory: Allocator, model: Model, live: List<Block> = [], freed: List<Block> = [] }
+
+fn Trial.new(size: Int, page_size: Int, pairs: [(Int, Int)]) -> Trial {
+  memory = Allocator.new(size, page_size, Conflicts.new(kind_count, pairs))
+  Trial { memory, model: Model { size, page_size, pairs } }
+}
+
+fn Trial.allocate(edit self, kind: Int, size: Int, alignment: Int) {
+  if size > @model.largest_fit(kind, alignment) {
+    expect @memory.allocate(kind, size, alignment) fails :no_room
+    return
+  }
+
+  block = @memory.allocate(kind, size, alignment)
+  expect block.kind == kind and block.size == size
+  placed = Placed { kind, offset: block.offset, size }
+  expect @model.is_legal(placed, alignment)
+  @model.blocks.push(placed)
+  @live.push(block)
+}
+
+fn Trial.free(edit self, at: Int) {
+  block = @live.swap_remove(at)
+  @memory.free(block)
+  @model.blocks.swap_remove(at)
+  @freed.push(block)
+}
+
+fn Trial.step(edit self, step: Step) {
+  match step {
+    :allocate(kind, size, exponent) => @allocate(kind, size, 1 << exponent)
+    :allocate_largest(kind, exponent) => {
+      largest = @model.largest_fit(kind, 1 << exponent)
+      @allocate(kind, largest + 1, 1 << exponent)
+      if largest > 0 { @allocate(kind, largest, 1 << exponent) }
+    }
+    :free(pick) => if not @live.is_empty() { @free(Int(pick) % @live.size) }
+    :free_again(pick) => if not @freed.is_empty() {
+      expect @memory.free(@freed[Int(pick) % @freed.size]) fails NotAllocated {}
+    }
+  }
+
+  expect @memory.free_bytes() == @model.free_bytes()
+}
+
+// Once everything is freed, no trace of padding may be left.
+fn Trial.finish(edit self) {
+  while not @live.is_empty() { @step(:free(0)) }
+  for kind in 0..kind_count {
+    @step(:allocate_largest(kind, 0))
+    @step(:free(0))
+  }
+}
+
+test "any steps agree with the model" (
+  size: u8,
+  page_exponent: Exponent,
+  pairs: List<(SomeKind, SomeKind)>,
+  steps: List<Step>,
+) {
+  var trial = Trial.new(size, 1 << page_exponent, pairs.map(((a, b)) => (Int(a), Int(b))))
+  for step in steps { trial.step(step) }
+  trial.finish()
+}
+
+fn random_step(edit rng: random.Rng) -> Step {
+  kind = rng.below(kind_count)
+  exponent = if rng.below(3) == 0 { rng.below(8) } else { 0 }
+  match rng.below(20) {
+    0..=9 => :allocate(kind, 1 + rng.below(6), exponent)
+    10 => :allocate(kind, 1 + rng.below(80), exponent)
+    11 => :allocate_largest(kind, exponent)
+    12 => :free_again(u8(rng.below(256)))
+    else => :free(u8(rng.below(256)))
+  }
+}
+
+// Generated lists are short, so this one crowds pages with small blocks of kinds that mostly mix.
+test "a long run in a crowded region agrees with the model" (seed: u32) {
+  set_time_limit(120s)
+  var rng = random.new(seed)
+  pairs = List.filled_by(1 + rng.below(3), _ => (rng.below(kind_count), rng.below(kind_count)))
+  var trial = Trial.new(200 + rng.below(300), 4 << rng.below(5), pairs)
+  for _ in 0..500 { trial.step(random_step(edit rng)) }
+  trial.finish()
+}
