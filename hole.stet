@@ -15,6 +15,8 @@ pub data Hole {
   barred_high: KindSet,
 }
 
+pub fn Hole.size(self) -> Size { @end - @start }
+
 // The offsets from `start` up to `end`. It's empty if they're equal or crossed.
 pub data Span { start: Int, end: Int }
 

@@ -16,6 +16,8 @@ const wall: Id = 0
 // The serial number of the wall and of vacant nodes, which no Block has.
 const no_serial = 0
 
+const no_hole = Hole { start: 0, end: 0, barred_low: 0, barred_high: 0 }
+
 // A block that was placed. It's also the handle that frees it.
 pub type Block {
   pub readonly offset: Size,
@@ -55,6 +57,8 @@ pub fn Layout.new(size: Size, page_size: PowerOfTwo, conflicts: Conflicts) -> La
   Layout { page_size, conflicts, free_bytes: size, nodes: [Node { start: size, end: 0 }] }
 }
 
+pub fn Layout.size(self) -> Size { @nodes[wall].start }
+
 // The hole above a node.
 pub inline fn Layout.hole(self, id: Id) -> Hole {
   low = @nodes[id]
@@ -83,8 +87,16 @@ pub fn Layout.has(self, block: Block) -> Bool {
     and node.end - node.start == block.size
 }
 
-// Puts a block in the hole above `below`. The caller has chosen a legal offset.
-pub fn Layout.insert(edit self, below: Id, kind: Kind, offset: Size, size: Size) -> Block {
+// Puts a block in the hole above `below`. The caller has chosen a legal offset. `on_change` is told
+// of each hole whose usable spans may have changed.
+pub fn Layout.insert(
+  edit self,
+  below: Id,
+  kind: Kind,
+  offset: Size,
+  size: Size,
+  on_change: fn(Id, Hole),
+) -> Block {
   above = @nodes[below].above
   @last_serial += 1
   id = @store(Node {
@@ -102,12 +114,16 @@ pub fn Layout.insert(edit self, below: Id, kind: Kind, offset: Size, size: Size)
 
   @nodes[id].bars_upward = @work_out_bars_upward(id)
   @nodes[id].bars_downward = @work_out_bars_downward(id)
-  @spread_bars(below, above)
+  @spread_bars(below, above, on_change)
+  on_change(below, @hole(below))
+  @report_unless_empty(id, on_change)
   Block { offset, size, kind, id, serial: @last_serial }
 }
 
-// Takes out a block that the layout has.
-pub fn Layout.remove(edit self, block: Block) {
+// Takes out a block that the layout has. `on_change` is as for `insert`.
+pub fn Layout.remove(edit self, block: Block, on_change: fn(Id, Hole)) {
+  if @hole(block.id).size() > 0 { on_change(block.id, no_hole) }
+
   below = @nodes[block.id].below
   above = @nodes[block.id].above
   @nodes[below].above = above
@@ -116,7 +132,14 @@ pub fn Layout.remove(edit self, block: Block) {
   @vacant.push(block.id)
   @free_bytes += block.size
 
-  @spread_bars(below, above)
+  @spread_bars(below, above, on_change)
+  on_change(below, @hole(below))
+}
+
+// Most holes are empty, and one that was empty before has nothing to report.
+inline fn Layout.report_unless_empty(self, id: Id, on_change: fn(Id, Hole)) {
+  gap = @hole(id)
+  if gap.size() > 0 { on_change(id, gap) }
 }
 
 inline fn Layout.store(edit self, node: Node) -> Id {
@@ -131,12 +154,13 @@ inline fn Layout.store(edit self, node: Node) -> Id {
 
 // Brings the bars up to date after a block came or went between two nodes. Each walk stops at the
 // first node that's unaffected, which is the very first unless the page's mix of kinds has changed.
-fn Layout.spread_bars(edit self, below: Id, above: Id) {
+fn Layout.spread_bars(edit self, below: Id, above: Id, on_change: fn(Id, Hole)) {
   var id = above
   while id != wall {
     bars = @work_out_bars_upward(id)
     if bars == @nodes[id].bars_upward { break }
     @nodes[id].bars_upward = bars
+    @report_unless_empty(id, on_change)
     id = @nodes[id].above
   }
 
@@ -146,6 +170,7 @@ fn Layout.spread_bars(edit self, below: Id, above: Id) {
     if bars == @nodes[id].bars_downward { break }
     @nodes[id].bars_downward = bars
     id = @nodes[id].below
+    @report_unless_empty(id, on_change)
   }
 }
 

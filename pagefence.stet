@@ -4,8 +4,9 @@
 pub module
 
 import ./conflicts { only }
-import ./hole { PowerOfTwo, Span }
-import ./layout { Id, Layout }
+import ./hole { PowerOfTwo }
+import ./hole_index { HoleIndex }
+import ./layout { Layout }
 
 pub type Block = layout.Block
 pub type Conflicts = conflicts.Conflicts
@@ -43,13 +44,13 @@ NotAllocated is Shown {
 }
 
 // It's unique because a silent copy would hand out the same bytes twice.
-pub unique type Allocator { layout: Layout }
+pub unique type Allocator { layout: Layout, holes: HoleIndex }
 
 // Manages the offsets from 0 up to `size`. Offset 0 is the start of a page.
 pub fn Allocator.new(size: Int, page_size: Int, table: Conflicts) -> Allocator fails RegionError {
   region_size = Size.of(size) else fail :bad_region_size(size)
   page = PowerOfTwo.of(page_size) else fail :bad_page_size(page_size)
-  Allocator { layout: Layout.new(region_size, page, table) }
+  Allocator { layout: Layout.new(region_size, page, table), holes: HoleIndex.new(page) }
 }
 
 // Places a block at a multiple of `alignment`, in pages that hold no kind that it conflicts with.
@@ -60,26 +61,16 @@ pub fn Allocator.allocate(edit self, kind: Int, size: Int, alignment: Int = 1) -
   step = PowerOfTwo.of(alignment) else fail :bad_alignment(alignment)
   if size > @layout.free_bytes { fail :no_room }
 
-  id = @find_hole(kind, size, step) else fail :no_room
+  id = @holes.find(@layout, kind, size, step) else fail :no_room
   span = @layout.hole(id).usable_span(only(kind), @layout.page_size, step)
-  @layout.insert(id, kind, span.start, size)
+  @layout.insert(id, kind, span.start, size, (changed, gap) => @holes.update(changed, gap))
 }
 
 // Frees a block, along with any padding that only it required.
 pub fn Allocator.free(edit self, block: Block) fails NotAllocated {
   if not @layout.has(block) { fail NotAllocated {} }
-  @layout.remove(block)
+  @layout.remove(block, (changed, gap) => @holes.update(changed, gap))
 }
 
 // The bytes that are in no block, including padding.
 pub fn Allocator.free_bytes(self) -> Size { @layout.free_bytes }
-
-fn Allocator.find_hole(self, kind: Kind, size: Size, alignment: PowerOfTwo) -> Id? {
-  var found: Id? = none
-  @layout.each_hole((id, gap) => {
-    span = gap.usable_span(only(kind), @layout.page_size, alignment)
-    if found is none and span.size() >= size { found = id }
-  })
-
-  found
-}
