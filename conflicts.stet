@@ -38,6 +38,8 @@ pub fn Conflicts.new(kind_count: Int, pairs: [(Int, Int)]) -> Conflicts fails Ta
   Conflicts { kind_count, rows }
 }
 
+pub fn Conflicts.has(self, kind: Int) -> Bool { 0 <= kind < @kind_count }
+
 // The kinds that a block of this kind keeps out of its pages.
 pub fn Conflicts.barred_by(self, kind: Kind) -> KindSet { @rows[kind] }
 

@@ -35,6 +35,11 @@ pub inline fn Hole.usable_span(
   Span { start: align_up(@start, step), end }
 }
 
+// How many of the hole's bytes are closed to at least one of these kinds.
+pub inline fn Hole.barred_bytes(self, kinds: KindSet, page_size: PowerOfTwo) -> Size {
+  @size() - @usable_span(kinds, page_size).size()
+}
+
 // The offset of a block that's pushed against the end of a span.
 pub fn Span.highest_offset(self, size: Size, alignment: PowerOfTwo) -> Size {
   require size <= @end

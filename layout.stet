@@ -39,6 +39,8 @@ type Node {
   bars_upward: KindSet = 0,
   // The same for this block and those above it, and the page that the byte before `start` is in.
   bars_downward: KindSet = 0,
+  // The bytes of the hole above that are barred to this block's kind or to the next one's.
+  padding: Size = 0,
   serial: Int = no_serial,
   below: Id = wall,
   above: Id = wall,
@@ -48,6 +50,8 @@ pub type Layout {
   pub readonly page_size: PowerOfTwo,
   pub readonly conflicts: Conflicts,
   pub readonly free_bytes: Size,
+  // The sum of the nodes' padding.
+  pub readonly padding: Int = 0,
   nodes: List<Node>,
   vacant: List<Id> = [],
   last_serial: Int = no_serial,
@@ -115,7 +119,7 @@ pub fn Layout.insert(
   @nodes[id].bars_upward = @work_out_bars_upward(id)
   @nodes[id].bars_downward = @work_out_bars_downward(id)
   @spread_bars(below, above, on_change)
-  on_change(below, @hole(below))
+  @report(below, on_change)
   @report_unless_empty(id, on_change)
   Block { offset, size, kind, id, serial: @last_serial }
 }
@@ -131,15 +135,24 @@ pub fn Layout.remove(edit self, block: Block, on_change: fn(Id, Hole)) {
   @nodes[block.id].serial = no_serial
   @vacant.push(block.id)
   @free_bytes += block.size
+  @padding -= @nodes[block.id].padding
 
   @spread_bars(below, above, on_change)
-  on_change(below, @hole(below))
+  @report(below, on_change)
+}
+
+// Counts a hole's padding again after it has changed, and passes the change on.
+inline fn Layout.report(edit self, id: Id, on_change: fn(Id, Hole)) {
+  gap = @hole(id)
+  padding = gap.barred_bytes(@nodes[id].kinds | @nodes[@nodes[id].above].kinds, @page_size)
+  @padding += padding - @nodes[id].padding
+  @nodes[id].padding = padding
+  on_change(id, gap)
 }
 
 // Most holes are empty, and one that was empty before has nothing to report.
-inline fn Layout.report_unless_empty(self, id: Id, on_change: fn(Id, Hole)) {
-  gap = @hole(id)
-  if gap.size() > 0 { on_change(id, gap) }
+inline fn Layout.report_unless_empty(edit self, id: Id, on_change: fn(Id, Hole)) {
+  if @hole(id).size() > 0 { @report(id, on_change) }
 }
 
 inline fn Layout.store(edit self, node: Node) -> Id {

@@ -56,7 +56,7 @@ pub fn Allocator.new(size: Int, page_size: Int, table: Conflicts) -> Allocator f
 // Places a block at a multiple of `alignment`, in pages that hold no kind that it conflicts with.
 pub fn Allocator.allocate(edit self, kind: Int, size: Int, alignment: Int = 1) -> Block
     fails Refusal {
-  if not 0 <= kind < @layout.conflicts.kind_count { fail :unknown_kind(kind) }
+  if not @layout.conflicts.has(kind) { fail :unknown_kind(kind) }
   if size < 1 { fail :bad_size(size) }
   step = PowerOfTwo.of(alignment) else fail :bad_alignment(alignment)
   if size > @layout.free_bytes { fail :no_room }
@@ -74,3 +74,16 @@ pub fn Allocator.free(edit self, block: Block) fails NotAllocated {
 
 // The bytes that are in no block, including padding.
 pub fn Allocator.free_bytes(self) -> Size { @layout.free_bytes }
+
+// The bytes lost to separation: the free bytes that a block on either side of their hole is barred
+// from. Kinds that may share the page can still be placed there.
+pub fn Allocator.padding(self) -> Size { @layout.padding }
+
+// The free bytes that this kind is barred from. Unlike `padding`, it looks at every hole.
+pub fn Allocator.padding_for(self, kind: Int) -> Size fails Refusal {
+  if not @layout.conflicts.has(kind) { fail :unknown_kind(kind) }
+
+  var total = 0
+  @layout.each_hole((_, gap) => { total += gap.barred_bytes(only(kind), @layout.page_size) })
+  total
+}

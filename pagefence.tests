@@ -37,6 +37,29 @@ test "a page stays barred until the last block that bars it is freed" {
   expect memory.allocate(picture, 256).offset == 0
 }
 
+test "padding is reported, and is usable as soon as the block that required it is freed" {
+  var memory = video_memory(512)
+  vertices = memory.allocate(buffer, 100)
+  expect memory.padding() == 0
+  expect memory.padding_for(picture) == 156 and memory.padding_for(buffer) == 0
+
+  _ = memory.allocate(picture, 256)
+  expect memory.padding() == 156 and memory.free_bytes() == 156
+  expect memory.allocate(picture, 1) fails :no_room
+
+  memory.free(vertices)
+  expect memory.padding() == 0 and memory.padding_for(picture) == 0
+  expect memory.allocate(picture, 256).offset == 0
+}
+
+test "padding can still be filled by the kinds that may share its page" {
+  var memory = video_memory(512)
+  _ = memory.allocate(buffer, 100)
+  _ = memory.allocate(picture, 256)
+  _ = memory.allocate(buffer, 56)
+  expect memory.padding() == 100
+}
+
 test "a kind that conflicts with itself gets a page for each block" {
   var memory = Allocator.new(512, 256, Conflicts.new(1, [(0, 0)]))
   expect memory.allocate(0, 1).offset / 256 != memory.allocate(0, 1).offset / 256
@@ -67,6 +90,7 @@ test "bad arguments are refused" {
 
   var memory = video_memory(256)
   expect memory.allocate(each(-1, 4, 64), 1) fails Refusal.unknown_kind(_)
+  expect memory.padding_for(4) fails Refusal.unknown_kind(4)
   expect memory.allocate(buffer, each(0, -1)) fails Refusal.bad_size(_)
   expect memory.allocate(buffer, 1, each(0, -4, 12)) fails Refusal.bad_alignment(_)
   expect memory.free_bytes() == 256

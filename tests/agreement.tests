@@ -61,6 +61,8 @@ fn Trial.step(edit self, step: Step) {
   }
 
   expect @memory.free_bytes() == @model.free_bytes()
+  expect @memory.padding() == @model.padding()
+  for kind in 0..kind_count { expect @memory.padding_for(kind) == @model.padding_for(kind) }
 }
 
 // Once everything is freed, no trace of padding may be left.

@@ -41,4 +41,27 @@ pub fn Model.largest_fit(self, kind: Int, alignment: Int) -> Int {
   largest
 }
 
+pub fn Model.padding_for(self, kind: Int) -> Int {
+  @free_bytes() - @open_bytes(kind).count(is_open => is_open)
+}
+
+// Counts the free bytes that are closed to the kind of a block on either side of their hole.
+pub fn Model.padding(self) -> Int {
+  var is_padding = List.filled(@size, false), is_free = List.filled(@size, true)
+  for block in @blocks { is_free[block.offset..block.offset + block.size].fill(false) }
+  for block in @blocks {
+    var start = block.offset, end = block.offset + block.size
+    while start > 0 and is_free[start - 1] { start -= 1 }
+    while end < @size and is_free[end] { end += 1 }
+    if end - start == block.size { continue }
+
+    is_open = @open_bytes(block.kind)
+    for at in start..end {
+      if is_free[at] and not is_open[at] { is_padding[at] = true }
+    }
+  }
+
+  is_padding.count(byte => byte)
+}
+
 pub fn Model.free_bytes(self) -> Int { @size - @blocks.sum(block => block.size) }
