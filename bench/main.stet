@@ -1,0 +1,132 @@
+// Times the allocator at full size and measures its padding. It checks the blocks that it's left
+// with, and panics if they break a rule.
+
+import pagefence { Allocator, Block, Conflicts }
+import random
+
+const buffer = 0
+const picture = 1
+const target = 2
+const staging = 3
+const pairs = [(buffer, picture), (buffer, target), (picture, target)]
+
+const page_size = 4096
+const turns = 2_000_000
+
+data Request { kind: Int, size: Int, alignment: Int }
+
+fn video_memory(size: Int) -> Allocator { Allocator.new(size, page_size, Conflicts.new(4, pairs)) }
+
+// The sizes average about 11 KB, so most blocks begin or end in a page that others could share.
+fn random_request(edit rng: random.Rng) -> Request {
+  match rng.below(10) {
+    0..=4 => Request { kind: buffer, size: 16 + rng.below(4000), alignment: 16 << rng.below(5) }
+    5..=7 => Request { kind: picture, size: 256 * (1 + rng.below(128)), alignment: 256 }
+    8 => Request { kind: target, size: 1024 * (1 + rng.below(96)), alignment: 1024 }
+    else => Request { kind: staging, size: 1 + rng.below(2000), alignment: 4 }
+  }
+}
+
+fn check(blocks: [Block]) {
+  // For each kind, the last page that it has touched so far.
+  var last_pages = [-1; 4], end = 0
+  for block in blocks.sorted_by(each => each.offset) {
+    if block.offset < end { panic("two blocks overlap") }
+    for kind, page in last_pages {
+      is_conflict = pairs.has((kind, block.kind)) or pairs.has((block.kind, kind))
+      if is_conflict and page == block.offset / page_size {
+        panic("conflicting kinds share a page")
+      }
+    }
+
+    end = block.offset + block.size
+    last_pages[block.kind] = (end - 1) / page_size
+  }
+}
+
+fn nanoseconds_each(start: MonotonicTime, calls: Int) -> Int {
+  (Clock.monotonic() - start).micros() * 1000 / calls
+}
+
+fn percent(part: Int, whole: Int) -> Text { "{(100.0 * F64(part) / F64(whole)).to_fixed(2)}%" }
+
+// Keeps `count` blocks alive, and frees a random one for each that it allocates. It frees more if a
+// request is refused, so a small region is always as full as it can get.
+fn churn(title: Str, count: Int, region_size: Int) {
+  var rng = random.new(1), memory = video_memory(region_size), live = List<Block>()
+  requests = List.filled_by(count + turns, _ => random_request(edit rng))
+
+  var calls = 0
+  start = Clock.monotonic()
+  for request in requests {
+    loop {
+      calls += 1
+      if live.size < count {
+        block = memory.allocate(request.kind, request.size, request.alignment) catch :no_room {
+          calls += 1
+          memory.free(live.swap_remove(rng.below(live.size)))
+          continue
+        }
+
+        live.push(block)
+        break
+      }
+
+      memory.free(live.swap_remove(rng.below(live.size)))
+    }
+  }
+
+  time = nanoseconds_each(start, calls)
+  used = region_size - memory.free_bytes()
+  Console.print(
+    "{title}: {time} ns a call, {percent(used, region_size)} full, "
+      + "padding is {percent(memory.padding(), used)} of the bytes in use"
+  )
+
+  check(live)
+  for block in live { memory.free(block) }
+  if memory.padding() != 0 { panic("an empty region has padding") }
+  _ = memory.allocate(picture, region_size)
+}
+
+// Half a million holes are large enough for a request, and none of them is aligned for it.
+fn misaligned_holes() {
+  count = 1_000_000
+  var memory = video_memory(count * 64)
+  blocks = List.filled_by(count, _ => memory.allocate(buffer, 64))
+  for block in blocks {
+    if block.offset % 128 != 0 { memory.free(block) }
+  }
+
+  start = Clock.monotonic()
+  for _ in 0..turns {
+    _ = memory.allocate(buffer, 64, 128) catch :no_room { continue }
+    panic("a misaligned hole was used")
+  }
+
+  Console.print(
+    "refusals among 500,000 misaligned holes: {nanoseconds_each(start, turns)} ns a call"
+  )
+}
+
+// The slowest case: each call changes what's barred from a page of 2,048 blocks and as many holes.
+fn crowded_page() {
+  var memory = video_memory(page_size)
+  blocks = List.filled_by(page_size, _ => memory.allocate(staging, 1))
+  for block in blocks {
+    if block.offset % 2 == 0 { memory.free(block) }
+  }
+
+  start = Clock.monotonic()
+  for turn in 0..1000 { memory.free(memory.allocate(turn % 3, 1)) }
+  Console.print("barring a page of 2,048 holes: {nanoseconds_each(start, 2000)} ns a call")
+}
+
+fn main() {
+  churn("1,000 blocks", 1000, 1 << 24)
+  churn("100,000 blocks", 100_000, 1 << 31)
+  churn("1,000,000 blocks", 1_000_000, 1 << 34)
+  churn("a full region of 64 MiB", 100_000, 1 << 26)
+  misaligned_holes()
+  crowded_page()
+}
