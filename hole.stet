@@ -62,7 +62,7 @@ inline fn align_up(offset: Size, step: PowerOfTwo) -> Int {
 }
 
 // Whether a block may lie at this offset, worked out from the first and last pages that it touches.
-spec fn Hole.allows(
+pub spec fn Hole.allows(
   self,
   kinds: KindSet,
   page_size: PowerOfTwo,

@@ -6,6 +6,7 @@
 
 import ./conflicts { Conflicts, Kind, KindSet, only }
 import ./hole { Hole, PowerOfTwo }
+import ./placement { Neighbors }
 
 pub type Id = u32
 
@@ -73,6 +74,11 @@ pub inline fn Layout.hole(self, id: Id) -> Hole {
     barred_low: low.bars_upward,
     barred_high: high.bars_downward,
   }
+}
+
+// The kinds on each side of the hole above a node.
+pub inline fn Layout.neighbors(self, id: Id) -> Neighbors {
+  Neighbors { low: @nodes[id].kinds, high: @nodes[@nodes[id].above].kinds }
 }
 
 // Visits every hole, including the empty ones, in no particular order.
@@ -144,7 +150,8 @@ pub fn Layout.remove(edit self, block: Block, on_change: fn(Id, Hole)) {
 // Counts a hole's padding again after it has changed, and passes the change on.
 inline fn Layout.report(edit self, id: Id, on_change: fn(Id, Hole)) {
   gap = @hole(id)
-  padding = gap.barred_bytes(@nodes[id].kinds | @nodes[@nodes[id].above].kinds, @page_size)
+  neighbors = @neighbors(id)
+  padding = gap.barred_bytes(neighbors.low | neighbors.high, @page_size)
   @padding += padding - @nodes[id].padding
   @nodes[id].padding = padding
   on_change(id, gap)

@@ -7,6 +7,7 @@ import ./conflicts { only }
 import ./hole { PowerOfTwo }
 import ./hole_index { HoleIndex }
 import ./layout { Layout }
+import ./placement { choose_offset }
 
 pub type Block = layout.Block
 pub type Conflicts = conflicts.Conflicts
@@ -62,8 +63,9 @@ pub fn Allocator.allocate(edit self, kind: Int, size: Int, alignment: Int = 1) -
   if size > @layout.free_bytes { fail :no_room }
 
   id = @holes.find(@layout, kind, size, step) else fail :no_room
-  span = @layout.hole(id).usable_span(only(kind), @layout.page_size, step)
-  @layout.insert(id, kind, span.start, size, (changed, gap) => @holes.update(changed, gap))
+  chosen = @layout.hole(id)
+  offset = choose_offset(chosen, @layout.neighbors(id), only(kind), @layout.page_size, size, step)
+  @layout.insert(id, kind, offset, size, (changed, gap) => @holes.update(changed, gap))
 }
 
 // Frees a block, along with any padding that only it required.

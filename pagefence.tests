@@ -19,11 +19,13 @@ test "kinds that don't conflict share a page" {
 test "a block beyond the immediate neighbor still bars its page" {
   var memory = video_memory(256)
   far = memory.allocate(buffer, 10)
-  for _ in 0..5 { _ = memory.allocate(staging, 10) }
+  between = List.filled_by(6, _ => memory.allocate(staging, 41))
+  memory.free(between.first_where(block => block.offset == 215) else panic("the page is full"))
+  expect far.offset == 0
   expect memory.allocate(picture, 1) fails :no_room
 
   memory.free(far)
-  expect memory.allocate(picture, 196) succeeds
+  expect memory.allocate(picture, 41).offset == 215
   expect memory.allocate(picture, 10).offset == 0
 }
 
@@ -58,6 +60,37 @@ test "padding can still be filled by the kinds that may share its page" {
   _ = memory.allocate(picture, 256)
   _ = memory.allocate(buffer, 56)
   expect memory.padding() == 100
+}
+
+test "two conflicting kinds grow from opposite ends, and fill the region with no padding" {
+  // With blocks of a whole page, neither end skips anything, and the neighbors decide.
+  size = each(64, 256)
+  var memory = video_memory(8192)
+  for n in 0..4096 / size {
+    expect memory.allocate(buffer, size).offset == n * size
+    expect memory.allocate(picture, size).offset == 8192 - (n + 1) * size
+  }
+
+  expect memory.free_bytes() == 0
+}
+
+test "a third kind takes the end where it skips fewer bytes" {
+  (buffer_size, picture_size, offset) = each((250, 10, 256), (10, 250, 3740))
+  var memory = video_memory(4096)
+  _ = memory.allocate(buffer, buffer_size)
+  _ = memory.allocate(picture, picture_size)
+  expect memory.allocate(target, 100).offset == offset
+}
+
+test "three kinds that take turns lose little, though no size is a multiple of the page" {
+  var memory = video_memory(1 << 16), turn = 0
+  loop {
+    _ = memory.allocate(turn % 3, 50) catch :no_room { break }
+    turn += 1
+  }
+
+  // Five blocks fit in a page, and so a page for each block would hold a fifth of this.
+  expect turn >= 5 * (256 - 2)
 }
 
 test "a kind that conflicts with itself gets a page for each block" {

@@ -56,7 +56,7 @@ fn churn(title: Str, count: Int, region_size: Int) {
   var rng = random.new(1), memory = video_memory(region_size), live = List<Block>()
   requests = List.filled_by(count + turns, _ => random_request(edit rng))
 
-  var calls = 0
+  var calls = 0, used = 0, padding = 0
   start = Clock.monotonic()
   for request in requests {
     loop {
@@ -74,13 +74,15 @@ fn churn(title: Str, count: Int, region_size: Int) {
 
       memory.free(live.swap_remove(rng.below(live.size)))
     }
+
+    used += region_size - memory.free_bytes()
+    padding += memory.padding()
   }
 
   time = nanoseconds_each(start, calls)
-  used = region_size - memory.free_bytes()
   Console.print(
-    "{title}: {time} ns a call, {percent(used, region_size)} full, "
-      + "padding is {percent(memory.padding(), used)} of the bytes in use"
+    "{title}: {time} ns a call, {percent(used / requests.size, region_size)} full, "
+      + "padding is {percent(padding, used)} of the bytes in use"
   )
 
   check(live)
