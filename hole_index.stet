@@ -8,6 +8,10 @@ import ./hole { Hole, PowerOfTwo }
 import ./layout { Id, Layout }
 import ./size_index { SizeIndex }
 
+// How many holes that fit are looked at, in search of one that needs no padding. In the benchmark,
+// more than this left a full region holding less.
+const max_candidates = 4
+
 type View {
   kinds: KindSet,
   // Kinds that have the same conflicts have the same spans, so they share their views.
@@ -27,7 +31,8 @@ pub fn HoleIndex.update(edit self, id: Id, gap: Hole) {
   }
 }
 
-// Returns a hole that has a legal position for the block, if any does. It prefers a small one.
+// Returns a hole that has a legal position for the block, if any does. It prefers a small one,
+// and among the smallest few, one with an end where the block needs no padding.
 pub fn HoleIndex.find(
   edit self,
   region: Layout,
@@ -35,36 +40,53 @@ pub fn HoleIndex.find(
   size: Size,
   alignment: PowerOfTwo,
 ) -> Id? {
-  // A view for a smaller alignment may overstate a span, but never understates one. So what it
-  // offers has to be checked, and if it offers nothing, then nothing fits.
-  if @closest_view(region.conflicts.barred_by(kind), alignment) is some(view) {
-    var was_offered = false
-    found = view.spans.find(size, id => {
-      was_offered = true
-      region.hole(id).usable_span(only(kind), @page_size, alignment).size() >= size
-    })
-
-    if found is not none or not was_offered { return found }
+  if @closest_view(region.conflicts.barred_by(kind), alignment) is some(at) {
+    answer = @views[at].search(region, size, alignment)
+    if answer is not :unsure { return answer.hole() }
   }
 
-  // Only a view for this very alignment can say. It offers no hole that doesn't fit, so once it
-  // exists, no request for this kind and alignment gets here again.
-  exact = View.new(region, kind, alignment)
-  found = exact.spans.find(size, _ => true)
-  @views.push(exact)
-  found
+  // A view for this very alignment is never unsure, so each kind and alignment gets here only once.
+  @views.push(View.new(region, kind, alignment))
+  @views[@views.size - 1].search(region, size, alignment).hole()
 }
 
 // Of the views for kinds with these conflicts, the one with the largest alignment up to this one.
-inline fn HoleIndex.closest_view(self, barred: KindSet, alignment: PowerOfTwo) -> read View? {
-  var closest = 0, closest_alignment = 0
+inline fn HoleIndex.closest_view(self, barred: KindSet, alignment: PowerOfTwo) -> Int? {
+  var closest: Int? = none, closest_alignment = 0
   for at, view in @views {
     if view.conflicts == barred and closest_alignment < view.alignment <= alignment {
-      (closest, closest_alignment) = (at, view.alignment)
+      closest = at
+      closest_alignment = view.alignment
     }
   }
 
-  if closest_alignment == 0 { none } else { @views[closest] }
+  closest
+}
+
+type Answer = found(Id) | nothing_fits | unsure
+
+fn Answer.hole(self) -> Id? {
+  if self is :found(id) { id } else { none }
+}
+
+// A view for a smaller alignment may overstate a span, but never understates one. So each hole that
+// it offers has to be checked, and if it offers none, then nothing fits.
+fn View.search(self, region: Layout, size: Size, alignment: PowerOfTwo) -> Answer {
+  var answer = Answer.nothing_fits, candidates = 0
+  _ = @spans.find(size, id => {
+    gap = region.hole(id)
+    if gap.usable_span(@kinds, region.page_size, alignment).size() < size {
+      if candidates == 0 { answer = :unsure }
+      return false
+    }
+
+    has_open_end = (gap.barred_low & gap.barred_high & @kinds) == 0
+    if has_open_end or candidates == 0 { answer = :found(id) }
+    candidates += 1
+    has_open_end or candidates == max_candidates
+  })
+
+  answer
 }
 
 fn View.new(region: Layout, kind: Kind, alignment: PowerOfTwo) -> View {

@@ -82,6 +82,19 @@ test "a third kind takes the end where it skips fewer bytes" {
   expect memory.allocate(target, 100).offset == offset
 }
 
+test "a hole that needs no padding is preferred to a slightly tighter one that does" {
+  var memory = video_memory(4096)
+  blocks = [100, 500, 424, 512, 2560].map(size => memory.allocate(buffer, size))
+  memory.free(blocks[1])  // Pictures may use 256 to 512, but would skip bytes at either end.
+  memory.free(blocks[3])  // They may use all of 1024 to 1536.
+  expect memory.allocate(picture, 256).offset == 1024
+  expect memory.allocate(picture, 256).offset == 1280
+  expect memory.padding() == 0
+
+  expect memory.allocate(picture, 256).offset == 256
+  expect memory.padding() == 156 + 88
+}
+
 test "three kinds that take turns lose little, though no size is a multiple of the page" {
   var memory = video_memory(1 << 16), turn = 0
   loop {
