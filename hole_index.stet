@@ -71,7 +71,7 @@ fn Answer.hole(self) -> Id? {
 
 // A view for a smaller alignment may overstate a span, but never understates one. So each hole that
 // it offers has to be checked, and if it offers none, then nothing fits.
-fn View.search(self, region: Layout, size: Size, alignment: PowerOfTwo) -> Answer {
+fn View.search(edit self, region: Layout, size: Size, alignment: PowerOfTwo) -> Answer {
   var answer = Answer.nothing_fits, candidates = 0
   _ = @spans.find(size, id => {
     gap = region.hole(id)

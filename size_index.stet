@@ -1,8 +1,9 @@
 // Files ids by a size, and finds one whose size is just large enough.
 //
 // Sizes that are within a sixteenth of each other share a bin, and a bitmap says which bins are in
-// use. Each bin is a heap with its largest entry first. That's what makes a search exact without a
-// scan: if the first entry of a bin is too small, then all of them are.
+// use. A bin starts out unordered, which makes a change take constant time. Only when a search
+// can't be settled without a bin's largest entry does that bin become a heap, and it stays one
+// until it's empty. So a search is exact, and no entry is scanned twice.
 
 const bins_per_doubling = 16
 
@@ -21,7 +22,7 @@ const small_bin = 256
 type Entry { size: Size, id: u32 }
 
 // `peak` is the most entries that it has had since it last gave memory back.
-type Bin { heap: List<Entry> = [], peak: Size = 0 }
+type Bin { entries: List<Entry> = [], is_heap: Bool = false, peak: Size = 0 }
 
 type Place { bin: u32 = no_bin, at: u32 = 0 }
 
@@ -49,9 +50,7 @@ pub inline fn SizeIndex.set(edit self, id: u32, size: Size) {
   place = @places[id]
   bin = bin_of(size)
   if bin == place.bin {
-    if bin != no_bin {
-      settle(edit @bins[bin].heap, edit @places, place, Entry { size, id })
-    }
+    if bin != no_bin { @bins[bin].put(edit @places, place, Entry { size, id }) }
 
     return
   }
@@ -60,19 +59,36 @@ pub inline fn SizeIndex.set(edit self, id: u32, size: Size) {
   if bin != no_bin { @add(bin, Entry { size, id }) }
 }
 
-// Offers `accepts` up to two ids from each bin, all of at least this size, beginning with the
-// smallest bin. Returns the first that it takes. It's offered one if any id is large enough.
-pub inline fn SizeIndex.find(self, size: Size, accepts: fn(u32) -> Bool) -> u32? {
-  var bin = bin_of(size)
-  loop {
-    bin = try @next_used_bin(bin)
-    heap = @bins[bin].heap[..]
+// Offers `accepts` a few ids from each bin, all of at least this size, beginning with the smallest
+// bin. Returns the first that it takes. It's offered one if any id is large enough.
+pub inline fn SizeIndex.find(edit self, size: Size, accepts: fn(u32) -> Bool) -> u32? {
+  own_bin = bin_of(size)
+  var bin = try @next_used_bin(own_bin)
 
-    // The last entry is the cheapest to remove, and tends to be a closer fit than the first.
-    last = heap[heap.size - 1]
+  // Every entry of a later bin is large enough. With no such bin, only the largest here can say.
+  if bin == own_bin and not @bins[bin].is_heap and @next_used_bin(bin + 1) is none {
+    entries = @bins[bin].entries[..]
+    if entries[entries.size - 1].size < size { @make_heap(bin) }
+  }
+
+  loop {
+    // The last entry is the cheapest to remove, and the first is the largest if this is a heap.
+    entries = @bins[bin].entries[..]
+    last = entries[entries.size - 1]
     if last.size >= size and accepts(last.id) { return last.id }
-    if heap.size > 1 and heap[0].size >= size and accepts(heap[0].id) { return heap[0].id }
-    bin += 1
+    first = entries[0]
+    if first.id != last.id and first.size >= size and accepts(first.id) { return first.id }
+    bin = try @next_used_bin(bin + 1)
+  }
+}
+
+fn SizeIndex.make_heap(edit self, bin: Int) {
+  edit target = @bins[bin]
+  target.is_heap = true
+  for at in 1..target.entries.size {
+    entry = target.entries[at]
+    place = Place { bin: u32(bin), at: u32(at) }
+    settle(edit target.entries[..at + 1], edit @places, place, entry)
   }
 }
 
@@ -90,36 +106,44 @@ inline fn SizeIndex.next_used_bin(self, from: Int) -> Int? {
 
 inline fn SizeIndex.add(edit self, bin: Int, entry: Entry) {
   edit target = @bins[bin]
-  place = Place { bin: u32(bin), at: u32(target.heap.size) }
-  target.heap.push(entry)
-  target.peak = max(target.peak, target.heap.size)
-  settle(edit target.heap, edit @places, place, entry)
+  place = Place { bin: u32(bin), at: u32(target.entries.size) }
+  target.entries.push(entry)
+  target.peak = max(target.peak, target.entries.size)
+  target.put(edit @places, place, entry)
   @used_bins[bin >> 6] |= u64(1) << (bin & 63)
   @used_words |= u64(1) << (bin >> 6)
 }
 
 inline fn SizeIndex.remove(edit self, id: u32, place: Place) {
   edit source = @bins[place.bin]
-  last = source.heap.pop() else panic("a place names a bin that has its entry")
+  last = source.entries.pop() else panic("a place names a bin that has its entry")
   @places[id] = Place {}
-  if last.id != id { settle(edit source.heap, edit @places, place, last) }
+  if last.id != id { source.put(edit @places, place, last) }
 
   // Otherwise a crowd of ids that moved from bin to bin would leave its memory behind in each.
-  if source.peak > small_bin and source.heap.size < source.peak / 4 {
-    source.heap.shrink_to_fit()
-    source.peak = source.heap.size
+  if source.peak > small_bin and source.entries.size < source.peak / 4 {
+    source.entries.shrink_to_fit()
+    source.peak = source.entries.size
   }
 
-  if source.heap.is_empty() {
+  if source.entries.is_empty() {
+    source.is_heap = false
     word = place.bin >> 6
     @used_bins[word] &= ~(u64(1) << (place.bin & 63))
     if @used_bins[word] == 0 { @used_words &= ~(u64(1) << word) }
   }
 }
 
+// Overwrites the entry at a place.
+inline fn Bin.put(edit self, edit places: [Place], place: Place, entry: Entry) {
+  if @is_heap { return settle(edit @entries, edit places, place, entry) }
+  @entries[place.at] = entry
+  places[entry.id] = place
+}
+
 // Overwrites the entry at a place, and moves the new one up or down to where it belongs in the
 // heap.
-inline fn settle(edit heap: [Entry], edit places: [Place], place: Place, entry: Entry) {
+fn settle(edit heap: [Entry], edit places: [Place], place: Place, entry: Entry) {
   var at = Int(place.at)
   while at > 0 {
     parent = (at - 1) >> 1

@@ -2,7 +2,7 @@ import random
 
 const max_size = 1 << 56
 
-fn SizeIndex.find_any(self, size: Size) -> u32? { @find(size, _ => true) }
+fn SizeIndex.find_any(edit self, size: Size) -> u32? { @find(size, _ => true) }
 
 test "bins rise one at a time with the size, and all fit in the bitmap" {
   for size in 1..5000 { expect 0 <= bin_of(size) - bin_of(size - 1) <= 1 }
@@ -56,7 +56,10 @@ test "it agrees with a plain list of sizes" (seed: u32) {
     }
 
     for bin in index.bins {
-      for at in 1..bin.heap.size { expect bin.heap[at].size <= bin.heap[(at - 1) / 2].size }
+      if not bin.is_heap { continue }
+      for at in 1..bin.entries.size {
+        expect bin.entries[at].size <= bin.entries[(at - 1) / 2].size
+      }
     }
   }
 }
