@@ -112,6 +112,16 @@ test "a kind that conflicts with itself gets a page for each block" {
   expect memory.allocate(0, 1) fails :no_room
 }
 
+test "the last of 64 kinds is kept apart like any other" {
+  var memory = Allocator.new(256, 256, Conflicts.new(64, [(0, 63)]))
+  for kind in 1..63 { _ = memory.allocate(kind, 1) }
+  last = memory.allocate(63, 1)
+  expect memory.allocate(0, 1) fails :no_room
+  memory.free(last)
+  _ = memory.allocate(0, 1)
+  expect memory.allocate(63, 1) fails :no_room
+}
+
 test "a second free is refused, even when an equal block has taken the place" {
   var memory = video_memory(256)
   stale = memory.allocate(buffer, 256)

@@ -111,7 +111,7 @@ fn misaligned_holes() {
   )
 }
 
-// The slowest case: each call changes what's barred from a page of 2,048 blocks and as many holes.
+// Each call changes what's barred from a page of 2,048 blocks and as many holes.
 fn crowded_page() {
   var memory = video_memory(page_size)
   blocks = List.filled_by(page_size, _ => memory.allocate(staging, 1))
@@ -124,6 +124,23 @@ fn crowded_page() {
   Console.print("barring a page of 2,048 holes: {nanoseconds_each(start, 2000)} ns a call")
 }
 
+// Each kind has different conflicts, so each needs its own index of the holes.
+fn most_kinds() {
+  table = Conflicts.new(64, List.filled_by(64, kind => (kind, (kind + 1) % 64)))
+  var rng = random.new(1), memory = Allocator.new(1 << 26, page_size, table), live = List<Block>()
+  calls = turns / 10
+  start = Clock.monotonic()
+  for _ in 0..calls {
+    if live.size == 1000 {
+      memory.free(live.swap_remove(rng.below(live.size)))
+    } else {
+      live.push(memory.allocate(rng.below(64), 1 + rng.below(20_000), 1 << rng.below(12)))
+    }
+  }
+
+  Console.print("1,000 blocks of 64 kinds: {nanoseconds_each(start, calls)} ns a call")
+}
+
 fn main() {
   churn("1,000 blocks", 1000, 1 << 24)
   churn("100,000 blocks", 100_000, 1 << 31)
@@ -131,4 +148,5 @@ fn main() {
   churn("a full region of 64 MiB", 100_000, 1 << 26)
   misaligned_holes()
   crowded_page()
+  most_kinds()
 }
