@@ -1,7 +1,7 @@
 // Chooses which end of a hole a block goes at. Either is legal, so this only affects the padding.
 
 import ./conflicts { KindSet }
-import ./hole { Hole, PowerOfTwo }
+import ./hole { Hole, PowerOfTwo, both_ends_are_legal }
 
 // The kinds of the blocks on each side of a hole. A set is empty at the edge of the region.
 pub data Neighbors { low: KindSet, high: KindSet }
@@ -24,6 +24,7 @@ pub inline fn choose_offset(
   high_cost = (gap.end - open.end, strangeness(neighbors.high, kinds))
 
   span = gap.usable_span(kinds, page_size, alignment)
+  proof both_ends_are_legal(gap, kinds, page_size, alignment, size)
   if low_cost <= high_cost { span.start } else { span.highest_offset(size, alignment) }
 }
 
