@@ -171,3 +171,9 @@ test "a steady turnover of blocks reuses their nodes" {
   memory.layout.each_hole((id, _) => { visited = max(visited, Int(id)) })
   expect visited == 1
 }
+
+test "a failure's message names the number that was wrong" {
+  expect "{TableError.bad_kind_count(65)}" == "a table has from 1 to 64 kinds, and not 65"
+  expect "{RegionError.bad_page_size(100)}" == "the page size 100 isn't a power of two"
+  expect "{Refusal.bad_alignment(12)}" == "the alignment 12 isn't a power of two"
+}

@@ -106,3 +106,15 @@ test "a long run in a crowded region agrees with the model" (seed: u32) {
   for _ in 0..500 { trial.step(random_step(edit rng)) }
   trial.finish()
 }
+
+// The first request at an alignment is a case of its own, since no index has allowed for it yet.
+test "a new alignment finds the rare hole that fits among many that don't" (seed: u32) {
+  var rng = random.new(seed), trial = Trial.new(300, 16, [(0, 1)])
+  for _ in 0..150 { trial.allocate(rng.below(kind_count), 1 + rng.below(4), 1) }
+  for _ in 0..30 { trial.free(rng.below(trial.live.size)) }
+  for exponent in 1..=7 {
+    for kind in 0..kind_count {
+      trial.allocate(kind, max(trial.model.largest_fit(kind, 1 << exponent), 1), 1 << exponent)
+    }
+  }
+}
