@@ -12,3 +12,11 @@
 4. When I free a block, its bytes and the padding that it required can be used at once.
 5. The padding and the free bytes that I'm told of are exact.
 6. A call that's refused, such as a second free of one block, leaves my blocks as they were.
+
+## Other rules
+- A region may be empty, and needn't be a whole number of pages. Offset 0 is the start of a page.
+- A request for no bytes is refused, since it would have no page to keep apart.
+- Bytes that are skipped for alignment stay free, and count as padding only if they're also barred.
+- A block from another allocator is refused, unless this one has a twin of it: a block of the same offset, size and kind, from the same point in the same history. Then the twin is freed.
+- The same calls always give the same offsets.
+- At most 2^32 - 1 blocks can be alive at once, which takes over 256 GiB of bookkeeping. One more panics.
