@@ -1,0 +1,112 @@
+// A video app's session in a region of 1 GiB, with about 25,000 blocks alive. It prints a digest of
+// every answer, so that two builds can be compared, and logs the time. Its optional arguments are
+// the number of frames and the seed.
+
+import pagefence { Allocator, Block, Conflicts }
+import random
+
+const buffer = 0
+const picture = 1
+const target = 2
+
+const region_size = 1 << 30
+const page_size = 1 << 16
+
+// The most frames that a block stays for, usually and at all.
+const short_life = 8
+const long_life = 2000
+
+data Request { kind: Int, size: Int, alignment: Int, life: Int }
+
+// A size from 2^low up to 2^high, with each doubling as likely as the next.
+fn spread_size(edit rng: random.Rng, low: Int, high: Int) -> Int {
+  floor = 1 << (low + rng.below(high - low))
+  floor + rng.below(floor)
+}
+
+fn usual_life(edit rng: random.Rng) -> Int { 2 + rng.below(short_life - 1) }
+
+fn mixed_life(edit rng: random.Rng) -> Int {
+  if rng.below(10) == 0 { 2 + rng.below(long_life - 1) } else { usual_life(edit rng) }
+}
+
+fn plan_frame(edit rng: random.Rng, edit requests: List<Request>) {
+  requests.clear()
+  for _ in 0..200 {
+    size = spread_size(edit rng, 6, 16)
+    alignment = 16 << (2 * rng.below(3))
+    requests.push(Request { kind: buffer, size, alignment, life: mixed_life(edit rng) })
+  }
+
+  for _ in 0..40 {
+    size = spread_size(edit rng, 12, 19)
+    alignment = 256 << (4 * rng.below(2))
+    requests.push(Request { kind: picture, size, alignment, life: mixed_life(edit rng) })
+  }
+
+  for _ in 0..4 {
+    size = spread_size(edit rng, 16, 23)
+    alignment = 4096 << (4 * rng.below(2))
+    requests.push(Request { kind: target, size, alignment, life: usual_life(edit rng) })
+  }
+
+  decoded = Request { kind: picture, size: 3 << 20, alignment: 4096, life: usual_life(edit rng) }
+  requests.push(decoded)
+  rng.shuffle(edit requests)
+}
+
+fn mix(digest: u64, answer: Int) -> u64 { (digest +% u64(answer)) *% 0x9e37_79b9_7f4a_7c15 }
+
+fn argument(at: Int, default: Int) -> Int {
+  args = Env.args()
+  text = args.get(at) else return default
+  text.to_int() else panic("an argument isn't a number")
+}
+
+fn main() {
+  frames = argument(0, 100_000)
+  conflicts = Conflicts.new(3, [(buffer, picture), (buffer, target), (picture, target)])
+  var memory = Allocator.new(region_size, page_size, conflicts)
+  var rng = random.new(argument(1, 1)), requests = List<Request>()
+
+  // Each is a ring of the blocks that are to be freed in the coming frames.
+  var due_soon = List.filled(short_life, List<Block>())
+  var due_later = List.filled(long_life, List<Block>())
+
+  var digest: u64 = 0, calls = 0, refusals = 0, time = 0s
+  for frame in 0..frames {
+    plan_frame(edit rng, edit requests)
+    start = Clock.monotonic()
+
+    edit soon = due_soon[frame % short_life]
+    soon.append(due_later[frame % long_life].take())
+    for block in soon { memory.free(block) }
+    calls += soon.size + requests.size
+    soon.clear()
+
+    for request in requests {
+      block = memory.allocate(request.kind, request.size, request.alignment) catch :no_room {
+        refusals += 1
+        continue
+      }
+
+      digest = mix(digest, block.offset)
+      if request.life <= short_life {
+        due_soon[(frame + request.life) % short_life].push(block)
+      } else {
+        due_later[(frame + request.life) % long_life].push(block)
+      }
+    }
+
+    digest = mix(mix(digest, memory.padding()), memory.free_bytes())
+    time += Clock.monotonic() - start
+  }
+
+  alive = due_soon.sum(blocks => blocks.size) + due_later.sum(blocks => blocks.size)
+  Console.print(
+    "{alive} blocks, {memory.free_bytes()} bytes free, {memory.padding()} of padding, "
+      + "{refusals} refusals, digest {digest.hex(16)}"
+  )
+
+  Log.line("{calls} calls in {time.ms()} ms, {time.micros() * 1000 / max(calls, 1)} ns a call")
+}
