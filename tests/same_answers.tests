@@ -1,0 +1,135 @@
+// Runs the allocator and its plain version through the same calls, and compares every answer.
+
+import pagefence { Allocator, Block, Conflicts, NotAllocated }
+import random
+import ./plain/allocator { PlainAllocator, PlainBlock }
+
+type Twins { block: Block, plain: PlainBlock }
+
+type Trial { memory: Allocator, plain: PlainAllocator, kind_count: Int, live: List<Twins> = [] }
+
+fn Trial.new(size: Int, page_size: Int, table: Conflicts) -> Trial {
+  Trial {
+    memory: Allocator.new(size, page_size, table),
+    plain: PlainAllocator.new(size, page_size, table),
+    kind_count: table.kind_count,
+  }
+}
+
+fn Trial.compare_counts(self) {
+  expect @memory.free_bytes() == @plain.free_bytes()
+  expect @memory.padding() == @plain.padding()
+}
+
+fn Trial.allocate(edit self, kind: Int, size: Int, alignment: Int) {
+  if @plain.allocate(kind, size, alignment) is some(plain) {
+    block = @memory.allocate(kind, size, alignment)
+    expect (block.offset, block.size, block.kind) == (plain.offset, plain.size, plain.kind)
+    @live.push(Twins { block, plain })
+  } else {
+    expect @memory.allocate(kind, size, alignment) fails :no_room
+  }
+
+  @compare_counts()
+}
+
+fn Trial.free_any(edit self, edit rng: random.Rng) {
+  if @live.is_empty() { return }
+  twins = @live.swap_remove(rng.below(@live.size))
+  @memory.free(twins.block)
+  expect @plain.free(twins.plain)
+  expect @memory.free(twins.block) fails NotAllocated {}
+  @compare_counts()
+}
+
+fn Trial.finish(edit self, edit rng: random.Rng) {
+  for kind in 0..@kind_count { expect @memory.padding_for(kind) == @plain.padding_for(kind) }
+  while not @live.is_empty() { @free_any(edit rng) }
+}
+
+// A size from 2^low up to 2^high, with each doubling as likely as the next.
+fn spread_size(edit rng: random.Rng, low: Int, high: Int) -> Int {
+  floor = 1 << (low + rng.below(high - low))
+  floor + rng.below(floor)
+}
+
+// Half of the tables sort the kinds into families that never share a page, as real devices do.
+fn any_table(edit rng: random.Rng) -> Conflicts {
+  count = if rng.below(8) == 0 { 64 } else { 1 + rng.below(5) }
+  families = List.filled_by(count, _ => rng.below(3))
+  has_families = rng.below(2) == 0
+  var pairs = List<(Int, Int)>()
+  for a in 0..count {
+    for b in 0..=a {
+      is_pair = if has_families {
+        families[a] != families[b] or families[a] == 2
+      } else {
+        rng.below(4) == 0
+      }
+
+      if is_pair { pairs.push((a, b)) }
+    }
+  }
+
+  Conflicts.new(count, pairs)
+}
+
+test "any table and any scale give the plain version's answers" (seed: u32) {
+  set_time_limit(120s)
+  var rng = random.new(seed)
+
+  // The sizes are near 2^scale, and the region holds from a few of them to hundreds.
+  scale = if rng.below(2) == 0 { rng.below(12) } else { rng.below(52) }
+  region_size = min(spread_size(edit rng, scale + 4, scale + 11), 1 << 56)
+  page_size = 1 << if rng.below(8) == 0 { rng.below(63) } else { scale + rng.below(7) }
+  var trial = Trial.new(region_size, page_size, any_table(edit rng))
+  kinds = List.filled_by(4, _ => rng.below(trial.kind_count))
+  doublings = 1 + rng.below(5)
+
+  for step in 0..1200 {
+    // The region fills and drains in turn.
+    if rng.below(10) < (if step / 200 % 3 == 2 { 7 } else { 3 }) {
+      trial.free_any(edit rng)
+      continue
+    }
+
+    alignment = 1 << if rng.below(50) == 0 { rng.below(63) } else { rng.below(scale + 4) }
+    trial.allocate(kinds[rng.below(4)], spread_size(edit rng, scale, scale + doublings), alignment)
+  }
+
+  trial.finish(edit rng)
+}
+
+// The largest holes are all of about one size, so a request often depends on which is the largest.
+test "a full region of similar holes gives the plain version's answers" (seed: u32) {
+  set_time_limit(120s)
+  var rng = random.new(seed), trial = Trial.new(150_000, 256 << rng.below(8), any_table(edit rng))
+  for _ in 0..1000 {
+    if rng.below(20) == 0 {
+      for _ in 0..15 { trial.free_any(edit rng) }
+    }
+
+    kind = if rng.below(5) == 0 { rng.below(min(trial.kind_count, 4)) } else { 0 }
+    size = if rng.below(4) == 0 { 1 + rng.below(16) } else { 1024 + rng.below(64) }
+    trial.allocate(kind, size, 1 << rng.below(3))
+  }
+
+  trial.finish(edit rng)
+}
+
+test "a video app's requests give the plain version's answers" {
+  set_time_limit(120s)
+  var rng = random.new(each(1, 2))
+  var trial = Trial.new(1 << 27, 1 << 16, Conflicts.new(3, [(0, 1), (0, 2), (1, 2)]))
+  for _ in 0..20_000 {
+    if trial.live.size >= 1500 { trial.free_any(edit rng) }
+    match rng.below(245) {
+      0..=199 => trial.allocate(0, spread_size(edit rng, 6, 16), 16 << (2 * rng.below(3)))
+      200..=239 => trial.allocate(1, spread_size(edit rng, 12, 19), 256 << (4 * rng.below(2)))
+      240 => trial.allocate(1, 3 << 20, 4096)
+      else => trial.allocate(2, spread_size(edit rng, 16, 23), 4096 << (4 * rng.below(2)))
+    }
+  }
+
+  trial.finish(edit rng)
+}
