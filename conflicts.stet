@@ -1,6 +1,6 @@
 // The user's table of which kinds of resource may not share a page.
 
-// A set of kinds has to fit in one word, since every block stores two.
+// A set of kinds has to fit in one word, since a hole may store two.
 pub const max_kinds = 64
 
 pub type Kind = Int where 0 <= it < max_kinds
@@ -19,7 +19,7 @@ TableError is Shown {
   }
 }
 
-pub type Conflicts { pub readonly kind_count: Int, rows: [KindSet; max_kinds] }
+pub type Conflicts { pub readonly kind_count: Int, is_mixing: Bool, rows: [KindSet; max_kinds] }
   where 1 <= kind_count <= max_kinds
 
 // The kinds are numbered from 0. Each pair conflicts in both orders, and a kind that's paired with
@@ -35,10 +35,21 @@ pub fn Conflicts.new(kind_count: Int, pairs: [(Int, Int)]) -> Conflicts fails Ta
     rows[b] |= only(a)
   }
 
-  Conflicts { kind_count, rows }
+  var is_mixing = false
+  for a in 0..kind_count {
+    for b in 0..a {
+      if (rows[a] & only(b)) == 0 and rows[a] != rows[b] { is_mixing = true }
+    }
+  }
+
+  Conflicts { kind_count, is_mixing, rows }
 }
 
 pub fn Conflicts.has(self, kind: Int) -> Bool { 0 <= kind < @kind_count }
+
+// Whether two kinds with different conflicts may share a page. If not, every block in a page bars
+// the same kinds from it.
+internal fn Conflicts.mixes(self) -> Bool { @is_mixing }
 
 // The kinds that a block of this kind keeps out of its pages.
 pub fn Conflicts.barred_by(self, kind: Kind) -> KindSet { @rows[kind] }

@@ -23,3 +23,11 @@ test "a table with a bad count or an unknown kind is refused" {
   expect Conflicts.new(3, [(0, 3)]) fails :unknown_kind(3)
   expect Conflicts.new(3, [(-1, 0)]) fails :unknown_kind(-1)
 }
+
+test "a table mixes when kinds with different conflicts may share a page" {
+  expect not Conflicts.new(2, []).mixes()
+  expect not Conflicts.new(3, [(0, 1), (0, 2), (1, 2)]).mixes()
+  expect not Conflicts.new(3, [(0, 2), (1, 2), (2, 2)]).mixes()
+  expect Conflicts.new(3, [(0, 1)]).mixes()
+  expect Conflicts.new(2, [(1, 1)]).mixes()
+}

@@ -40,6 +40,13 @@ pub inline fn Hole.barred_bytes(self, kinds: KindSet, page_size: PowerOfTwo) -> 
   @size() - @usable_span(kinds, page_size).size()
 }
 
+// Whether a block of these kinds can go at one end or the other without skipping to a new page.
+pub inline fn Hole.has_open_end(self, kinds: KindSet, page_size: PowerOfTwo) -> Bool {
+  (@barred_low & @barred_high & kinds) == 0
+    or (@start & (page_size - 1)) == 0
+    or (@end & (page_size - 1)) == 0
+}
+
 // The offset of a block that's pushed against the end of a span.
 pub fn Span.highest_offset(self, size: Size, alignment: PowerOfTwo) -> Size {
   require size <= @end

@@ -80,7 +80,7 @@ fn View.search(edit self, region: Layout, size: Size, alignment: PowerOfTwo) -> 
       return false
     }
 
-    has_open_end = (gap.barred_low & gap.barred_high & @kinds) == 0
+    has_open_end = gap.has_open_end(@kinds, region.page_size)
     if has_open_end or candidates == 0 { answer = :found(id) }
     candidates += 1
     has_open_end or candidates == max_candidates

@@ -5,7 +5,7 @@ import ./conflicts { Conflicts }
 fn layout_with_holes(starts: [Int]) -> Layout {
   var region = Layout.new(4096, 16, Conflicts.new(3, [(0, 2), (1, 2)])), offset = 0
   for at, end in starts + [4096] {
-    _ = region.insert(Id(at), 0, offset, end - offset, (_, _) => {})
+    _ = region.insert(Id(at), 0, offset, end - offset, (_, _, _) => {})
     offset = end + 40
   }
 

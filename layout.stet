@@ -1,10 +1,11 @@
 // The blocks of a region in address order, and the kinds that they bar from the holes between them.
 //
-// The blocks form a ring of linked nodes. A hole has no node of its own: it's the gap above a node,
-// is named by that node's id, and may be empty. So unlinking a block is all it takes to merge
-// holes. Nothing is stored for each page, and memory depends only on the number of blocks.
+// The blocks form a ring of linked nodes. A hole has no node of its own: it's the gap above a
+// block, is named by that node's id, and may be empty. The node holds both of the hole's edges, so
+// looking at a hole reads 32 bytes in one place. Memory depends only on the number of blocks.
 
-import ./conflicts { Conflicts, Kind, KindSet, only }
+import hint
+import ./conflicts { Conflicts, Kind, KindSet, max_kinds, only }
 import ./hole { Hole, PowerOfTwo }
 import ./placement { Neighbors }
 
@@ -13,6 +14,7 @@ pub type Id = u32
 // The node that closes the ring. It ends at 0 and starts at the region's size, so it's both the
 // floor of the lowest hole and the ceiling of the highest. It has no kind and bars nothing.
 const wall: Id = 0
+const no_kind = max_kinds
 
 // The serial number of the wall and of vacant nodes, which no Block has.
 const no_serial = 0
@@ -30,58 +32,87 @@ pub type Block {
 
 Block is Equal
 
-type Node {
-  start: Size,
-  end: Size,
-  // Has just the block's kind.
-  kinds: KindSet = 0,
-  // The kinds that this block, and all those below it, bar from the page that `end` is in. Passing
-  // the set from node to node is how a hole learns of blocks beyond its immediate neighbor.
-  bars_upward: KindSet = 0,
-  // The same for this block and those above it, and the page that the byte before `start` is in.
-  bars_downward: KindSet = 0,
-  // The bytes of the hole above that are barred to this block's kind or to the next one's.
-  padding: Size = 0,
-  serial: Int = no_serial,
-  below: Id = wall,
-  above: Id = wall,
+// Where a hole meets a block: an offset, with the block's kind or `no_kind` in its low 7 bits.
+type Edge { bits: u64 } where (bits >> 7) <= (1 << 56)
+
+type Side = Int where 0 <= it < 128
+
+inline fn Edge.new(offset: Size, side: Side) -> Edge {
+  Edge { bits: u64(offset) * 128 + u64(side) }
 }
+
+inline fn Edge.offset(self) -> Size { Int(@bits >> 7) }
+
+inline fn Edge.side(self) -> Side { Int(@bits & 127) }
+
+// The set that has just the block's kind, which is empty for the wall.
+inline fn Edge.kinds(self) -> KindSet { u64(@side() != no_kind) << (@side() & 63) }
+
+// The block ends at `low`, and starts at the `high` of the node below it. A vacant node's `below`
+// is the next vacant one.
+type Node { low: Edge, high: Edge, serial: Int, below: Id, above: Id }
+
+// The kinds that all the blocks below a hole bar from its first page, and that all those above it
+// bar from its last. Passing them from hole to hole is how one learns of blocks beyond its
+// neighbors.
+type Bars { low: KindSet = 0, high: KindSet = 0 }
+
+// A hole, and the two that a block cuts it into. The whole hole and the low one have the same id.
+pub data Cut { low_id: Id, high_id: Id, whole: Hole, low: Hole, high: Hole }
 
 pub type Layout {
   pub readonly page_size: PowerOfTwo,
   pub readonly conflicts: Conflicts,
   pub readonly free_bytes: Size,
-  // The sum of the nodes' padding.
   pub readonly padding: Int = 0,
   nodes: List<Node>,
-  vacant: List<Id> = [],
+  // Has an item for each node if the table mixes. If not, a hole's neighbors speak for their pages.
+  bars: List<Bars>,
+  barred_by: [KindSet; 128],
+  first_vacant: Id = wall,
   last_serial: Int = no_serial,
 }
 
 pub fn Layout.new(size: Size, page_size: PowerOfTwo, conflicts: Conflicts) -> Layout {
-  Layout { page_size, conflicts, free_bytes: size, nodes: [Node { start: size, end: 0 }] }
+  var barred_by = [KindSet(0); 128]
+  for kind in 0..conflicts.kind_count { barred_by[kind] = conflicts.barred_by(kind) }
+
+  (low, high) = (Edge.new(0, no_kind), Edge.new(size, no_kind))
+  Layout {
+    page_size,
+    conflicts,
+    free_bytes: size,
+    nodes: [Node { low, high, serial: no_serial, below: wall, above: wall }],
+    bars: List.filled(Int(conflicts.mixes()), Bars {}),
+    barred_by,
+  }
 }
 
-pub fn Layout.size(self) -> Size { @nodes[wall].start }
+pub fn Layout.size(self) -> Size { @nodes[@nodes[wall].below].high.offset() }
 
 // The hole above a node.
 pub inline fn Layout.hole(self, id: Id) -> Hole {
-  low = @nodes[id]
-  high = @nodes[low.above]
+  node = @nodes[id]
+  bars = if @conflicts.mixes() {
+    @bars[id]
+  } else {
+    Bars { low: @barred_by[node.low.side()], high: @barred_by[node.high.side()] }
+  }
+
   Hole {
-    start: low.end,
-    end: high.start,
-    barred_low: low.bars_upward,
-    barred_high: high.bars_downward,
+    start: node.low.offset(),
+    end: node.high.offset(),
+    barred_low: bars.low,
+    barred_high: bars.high,
   }
 }
 
 // The kinds on each side of the hole above a node.
 pub inline fn Layout.neighbors(self, id: Id) -> Neighbors {
-  Neighbors { low: @nodes[id].kinds, high: @nodes[@nodes[id].above].kinds }
+  Neighbors { low: @nodes[id].low.kinds(), high: @nodes[id].high.kinds() }
 }
 
-// Visits every hole, including the empty ones, in no particular order.
+// Visits every hole, including the empty ones, in the order of their ids.
 pub fn Layout.each_hole(self, visit: fn(Id, Hole)) {
   for id, node in @nodes {
     if id == wall or node.serial != no_serial { visit(Id(id), @hole(Id(id))) }
@@ -89,133 +120,169 @@ pub fn Layout.each_hole(self, visit: fn(Id, Hole)) {
 }
 
 // Whether a block is here and hasn't been freed.
-pub fn Layout.has(self, block: Block) -> Bool {
+pub inline fn Layout.has(self, block: Block) -> Bool {
   node = @nodes.get(block.id) else return false
   node.serial == block.serial
-    and node.kinds == only(block.kind)
-    and node.start == block.offset
-    and node.end - node.start == block.size
+    and @nodes[node.below].high == Edge.new(block.offset, block.kind)
+    and node.low.offset() - block.offset == block.size
 }
 
 // Puts a block in the hole above `below`. The caller has chosen a legal offset. `on_change` is told
-// of each hole whose usable spans may have changed.
-pub fn Layout.insert(
+// of each other hole whose bars change, with the hole as it was and as it is.
+pub inline fn Layout.insert(
   edit self,
   below: Id,
   kind: Kind,
   offset: Size,
   size: Size,
-  on_change: fn(Id, Hole),
-) -> Block {
-  above = @nodes[below].above
-  @last_serial += 1
-  id = @store(Node {
-    start: offset,
-    end: offset + size,
-    kinds: only(kind),
-    serial: @last_serial,
-    below,
-    above,
-  })
+  on_change: fn(Id, Hole, Hole),
+) -> (Block, Cut) {
+  whole = @hole(below)
+  neighbors = @neighbors(below)
+  block = @link(below, kind, offset, size)
+  if @conflicts.mixes() {
+    @bars[block.id] = Bars { low: @work_out_low_bars(block.id), high: whole.barred_high }
+    @bars[below].high = @work_out_high_bars(below)
+    above = @nodes[block.id].above
+    if @are_bars_stale(below, above) { @spread_bars(below, above, on_change) }
+  }
 
-  @nodes[below].above = id
-  @nodes[above].below = id
+  cut = Cut { low_id: below, high_id: block.id, whole, low: @hole(below), high: @hole(block.id) }
+  @padding += cut.added_padding(neighbors, only(kind), @page_size)
+  (block, cut)
+}
+
+// Takes out a block that the layout has, and returns the cut that this undoes. `on_change` is as
+// for `insert`. If it's told of any hole, it's first told that the high one is gone, and the cut
+// then leaves that one out. The order decides which of several equal holes is filled next.
+pub inline fn Layout.remove(edit self, block: Block, on_change: fn(Id, Hole, Hole)) -> Cut {
+  below = @nodes[block.id].below
+  above = @nodes[block.id].above
+  low = @hole(below)
+  high = @hole(block.id)
+  @unlink(block)
+
+  whole = Hole { ..low, end: high.end, barred_high: high.barred_high }
+  var cut = Cut { low_id: below, high_id: block.id, whole, low, high }
+  @padding -= cut.added_padding(@neighbors(below), only(block.kind), @page_size)
+  if @conflicts.mixes() {
+    @bars[below].high = high.barred_high
+    if @are_bars_stale(below, above) {
+      on_change(block.id, high, no_hole)
+      cut.high = no_hole
+      @spread_bars(below, above, on_change)
+    }
+  }
+
+  cut
+}
+
+// How much more padding the two holes have than the whole one, given the whole one's neighbors.
+inline fn Cut.added_padding(
+  self,
+  neighbors: Neighbors,
+  kinds: KindSet,
+  page_size: PowerOfTwo,
+) -> Int {
+  @low.barred_bytes(neighbors.low | kinds, page_size)
+    + @high.barred_bytes(kinds | neighbors.high, page_size)
+    - @whole.barred_bytes(neighbors.low | neighbors.high, page_size)
+}
+
+inline fn Layout.link(edit self, below: Id, kind: Kind, offset: Size, size: Size) -> Block {
+  if @first_vacant == wall {
+    hint.cold_path()
+    @add_vacant_node()
+  }
+
+  id = @first_vacant
+  @first_vacant = @nodes[id].below
+  @last_serial += 1
   @free_bytes -= size
 
-  @nodes[id].bars_upward = @work_out_bars_upward(id)
-  @nodes[id].bars_downward = @work_out_bars_downward(id)
-  @spread_bars(below, above, on_change)
-  @report(below, on_change)
-  @report_unless_empty(id, on_change)
+  high = @nodes[below].high
+  above = @nodes[below].above
+  @nodes[id] = Node { low: Edge.new(offset + size, kind), high, serial: @last_serial, below, above }
+  @nodes[below].high = Edge.new(offset, kind)
+  @nodes[below].above = id
+  @nodes[above].below = id
   Block { offset, size, kind, id, serial: @last_serial }
 }
 
-// Takes out a block that the layout has. `on_change` is as for `insert`.
-pub fn Layout.remove(edit self, block: Block, on_change: fn(Id, Hole)) {
-  if @hole(block.id).size() > 0 { on_change(block.id, no_hole) }
-
-  below = @nodes[block.id].below
-  above = @nodes[block.id].above
-  @nodes[below].above = above
-  @nodes[above].below = below
+inline fn Layout.unlink(edit self, block: Block) {
+  node = @nodes[block.id]
+  @nodes[node.below].high = node.high
+  @nodes[node.below].above = node.above
+  @nodes[node.above].below = node.below
   @nodes[block.id].serial = no_serial
-  @vacant.push(block.id)
+  @nodes[block.id].below = @first_vacant
+  @first_vacant = block.id
   @free_bytes += block.size
-  @padding -= @nodes[block.id].padding
-
-  @spread_bars(below, above, on_change)
-  @report(below, on_change)
 }
 
-// Counts a hole's padding again after it has changed, and passes the change on.
-inline fn Layout.report(edit self, id: Id, on_change: fn(Id, Hole)) {
-  gap = @hole(id)
-  neighbors = @neighbors(id)
-  padding = gap.barred_bytes(neighbors.low | neighbors.high, @page_size)
-  @padding += padding - @nodes[id].padding
-  @nodes[id].padding = padding
-  on_change(id, gap)
+fn Layout.add_vacant_node(edit self) {
+  @first_vacant = Id(@nodes.size)
+  nowhere = Edge.new(0, no_kind)
+  @nodes.push(Node { low: nowhere, high: nowhere, serial: no_serial, below: wall, above: wall })
+  if @conflicts.mixes() { @bars.push(Bars {}) }
 }
 
-// Most holes are empty, and one that was empty before has nothing to report.
-inline fn Layout.report_unless_empty(edit self, id: Id, on_change: fn(Id, Hole)) {
-  if @hole(id).size() > 0 { @report(id, on_change) }
+// Whether a block that came or went between two nodes has changed its pages' mix of kinds, as seen
+// from the holes beyond them.
+inline fn Layout.are_bars_stale(self, below: Id, above: Id) -> Bool {
+  @are_low_bars_stale(above) or @are_high_bars_stale(@nodes[below].below)
 }
 
-inline fn Layout.store(edit self, node: Node) -> Id {
-  if @vacant.pop() is some(id) {
-    @nodes[id] = node
-    return id
-  }
-
-  @nodes.push(node)
-  Id(@nodes.size - 1)
+inline fn Layout.are_low_bars_stale(self, id: Id) -> Bool {
+  @bars[id].low != @work_out_low_bars(id)
 }
 
-// Brings the bars up to date after a block came or went between two nodes. Each walk stops at the
-// first node that's unaffected, which is the very first unless the page's mix of kinds has changed.
-fn Layout.spread_bars(edit self, below: Id, above: Id, on_change: fn(Id, Hole)) {
+inline fn Layout.are_high_bars_stale(self, id: Id) -> Bool {
+  @bars[id].high != @work_out_high_bars(id)
+}
+
+// Brings those holes' bars up to date. Each walk stops at the first hole that's unaffected, as the
+// one beyond the wall always is.
+fn Layout.spread_bars(edit self, below: Id, above: Id, on_change: fn(Id, Hole, Hole)) {
   var id = above
-  while id != wall {
-    bars = @work_out_bars_upward(id)
-    if bars == @nodes[id].bars_upward { break }
-    @nodes[id].bars_upward = bars
-    @report_unless_empty(id, on_change)
+  while @are_low_bars_stale(id) {
+    @set_bars(id, Bars { ..@bars[id], low: @work_out_low_bars(id) }, on_change)
     id = @nodes[id].above
   }
 
-  id = below
-  while id != wall {
-    bars = @work_out_bars_downward(id)
-    if bars == @nodes[id].bars_downward { break }
-    @nodes[id].bars_downward = bars
+  id = @nodes[below].below
+  while @are_high_bars_stale(id) {
+    @set_bars(id, Bars { ..@bars[id], high: @work_out_high_bars(id) }, on_change)
     id = @nodes[id].below
-    @report_unless_empty(id, on_change)
   }
 }
 
-inline fn Layout.work_out_bars_upward(self, id: Id) -> KindSet {
-  node = @nodes[id]
-  @bars_at(node.end, node.kinds, @nodes[node.below].end, @nodes[node.below].bars_upward)
+inline fn Layout.set_bars(edit self, id: Id, bars: Bars, on_change: fn(Id, Hole, Hole)) {
+  before = @hole(id)
+  @bars[id] = bars
+  if before.size() == 0 { return }
+
+  after = Hole { ..before, barred_low: bars.low, barred_high: bars.high }
+  kinds = @neighbors(id).low | @neighbors(id).high
+  @padding += after.barred_bytes(kinds, @page_size) - before.barred_bytes(kinds, @page_size)
+  on_change(id, before, after)
 }
 
-inline fn Layout.work_out_bars_downward(self, id: Id) -> KindSet {
-  node = @nodes[id]
-  @bars_at(node.start, node.kinds, @nodes[node.above].start, @nodes[node.above].bars_downward)
+inline fn Layout.work_out_low_bars(self, id: Id) -> KindSet {
+  behind = @nodes[id].below
+  @bars_at(@nodes[id].low, @nodes[behind].low, @bars[behind].low)
 }
 
-// What's barred at one edge of a block, given what's barred at the same edge of the block behind
-// it.
-inline fn Layout.bars_at(
-  self,
-  edge: Size,
-  kinds: KindSet,
-  edge_behind: Size,
-  bars_behind: KindSet,
-) -> KindSet {
-  is_on_page_boundary = (edge & (@page_size - 1)) == 0
-  if is_on_page_boundary { return 0 }
+inline fn Layout.work_out_high_bars(self, id: Id) -> KindSet {
+  behind = @nodes[id].above
+  @bars_at(@nodes[id].high, @nodes[behind].high, @bars[behind].high)
+}
 
-  is_same_page = (edge ^ edge_behind) < @page_size
-  @conflicts.barred_by(kinds.trailing_zeros()) | if is_same_page { bars_behind } else { 0 }
+// What's barred at one edge of a hole, given what's barred at the same edge of the hole behind it.
+inline fn Layout.bars_at(self, edge: Edge, edge_behind: Edge, bars_behind: KindSet) -> KindSet {
+  is_on_page_boundary = (edge.offset() & (@page_size - 1)) == 0
+  if is_on_page_boundary or edge.side() == no_kind { return 0 }
+
+  is_same_page = (edge.offset() ^ edge_behind.offset()) < @page_size
+  @barred_by[edge.side()] | if is_same_page { bars_behind } else { 0 }
 }
