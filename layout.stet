@@ -88,7 +88,8 @@ pub fn Layout.new(size: Size, page_size: PowerOfTwo, conflicts: Conflicts) -> La
   }
 }
 
-pub fn Layout.size(self) -> Size { @nodes[@nodes[wall].below].high.offset() }
+// Every id is below this.
+pub fn Layout.id_count(self) -> Size { @nodes.size }
 
 // The hole above a node.
 pub inline fn Layout.hole(self, id: Id) -> Hole {

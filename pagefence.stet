@@ -4,7 +4,7 @@
 pub module
 
 import ./conflicts { only }
-import ./hole { Hole, PowerOfTwo }
+import ./hole { PowerOfTwo }
 import ./hole_index { HoleIndex }
 import ./layout { Layout }
 import ./placement { choose_offset }
@@ -65,22 +65,19 @@ pub fn Allocator.allocate(edit self, kind: Int, size: Int, alignment: Int = 1) -
   id = @holes.find(@layout, kind, size, step) else fail :no_room
   chosen = @layout.hole(id)
   offset = choose_offset(chosen, @layout.neighbors(id), only(kind), @layout.page_size, size, step)
-  (block, cut) =
-    @layout.insert(id, kind, offset, size, (changed, _, gap) => @holes.update(changed, gap))
-  @holes.update(cut.low_id, cut.low)
-  if cut.high.size() > 0 { @holes.update(cut.high_id, cut.high) }
+  (block, cut) = @layout.insert(id, kind, offset, size, (changed, before, after) => {
+    @holes.update(changed, before, after)
+  })
+
+  @holes.split(cut)
   block
 }
 
 // Frees a block, along with any padding that only it required.
 pub fn Allocator.free(edit self, block: Block) fails NotAllocated {
   if not @layout.has(block) { fail NotAllocated {} }
-  cut = @layout.remove(block, (changed, _, gap) => @holes.update(changed, gap))
-  if cut.high.size() > 0 {
-    @holes.update(cut.high_id, Hole { ..cut.high, end: cut.high.start })
-  }
-
-  @holes.update(cut.low_id, cut.whole)
+  cut = @layout.remove(block, (changed, before, after) => @holes.update(changed, before, after))
+  @holes.merge(cut)
 }
 
 // The bytes that are in no block, including padding.

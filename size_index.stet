@@ -1,167 +1,228 @@
 // Files ids by a size, and finds one whose size is just large enough.
 //
 // Sizes that are within a sixteenth of each other share a bin, and a bitmap says which bins are in
-// use. A bin starts out unordered, which makes a change take constant time. Only when a search
-// can't be settled without a bin's largest entry does that bin become a heap, and it stays one
-// until it's empty. So a search is exact, and no entry is scanned twice.
+// use. A bin starts out as an unordered ring of links, which makes a change take constant time.
+// Only when a search can't be settled without a bin's largest entry does that bin become a heap,
+// and it stays one until it's empty. So a search is exact, and no entry is scanned twice.
+//
+// A ring stores no sizes, so the caller says what size an id has been filed under.
+
+import hint
+import ./size_heap { Entry, SizeHeap }
+
+// An id whose size is 0 or less isn't filed.
+pub type Extent = Int where it <= 1 << 56
+
+type Filed = Int where 0 < it <= 1 << 56
 
 const bins_per_doubling = 16
+const bin_count = 58 * bins_per_doubling
+const bitmap_words = 15
 
-// Each size of up to this many bits has a bin to itself.
-const exact_bits = 5
+type Bin = Int where 0 <= it < bin_count
 
-// It has a bit for the bin of every Size.
-const bitmap_words = 14
+// A slot is a position in the list of links. Each bin's head comes first, and then each id.
+type Slot = u32
 
-// Size 0 is never filed, so its bin stands for an id that's absent.
-const no_bin = 0
-
-// A bin that has never been larger than this keeps its memory.
-const small_bin = 256
-
-type Entry { size: Size, id: u32 }
-
-// `peak` is the most entries that it has had since it last gave memory back.
-type Bin { entries: List<Entry> = [], is_heap: Bool = false, peak: Size = 0 }
-
-type Place { bin: u32 = no_bin, at: u32 = 0 }
+// A head's `before` and `after` are its bin's last and first entries, even if the bin is a heap. An
+// id in a heap has no neighbors, and its `before` is its position there.
+type Link { before: Slot = 0, after: Slot = 0 }
 
 pub type SizeIndex {
-  bins: List<Bin>,
-  // Where each id is filed.
-  places: List<Place> = [],
-  // Has a bit for each bin that isn't empty, and `used_words` has one for each word that isn't 0.
+  links: List<Link>,
+  // How many of `heaps` have entries.
+  heap_count: Int = 0,
+  // Has a bit for each bin that isn't empty.
   used_bins: [u64; bitmap_words] = [0; bitmap_words],
-  used_words: u64 = 0,
+  // The heap of each bin, up to the highest that has had one.
+  heaps: List<SizeHeap> = [],
 }
 
-inline fn bin_of(size: Size) -> Int {
-  shift = max(size.bit_width() - exact_bits, 0)
-  shift * bins_per_doubling + (size >> shift)
+// It's made of the position of the size's top bit, and its top five bits.
+inline fn bin_of(size: Filed) -> Bin {
+  zeros = size.leading_zeros()
+  (63 - zeros) * bins_per_doubling + Int((u64(size) <<% zeros) >> 59)
 }
 
-pub fn SizeIndex.new(max_size: Size) -> SizeIndex {
-  SizeIndex { bins: List.filled(bin_of(max_size) + 1, Bin {}) }
+inline fn slot_of(id: u32) -> Slot { id + bin_count }
+
+inline fn id_at(slot: Slot) -> u32 { slot - bin_count }
+
+// Makes an empty index with room for the ids below `id_count`.
+pub fn SizeIndex.new(id_count: Size) -> SizeIndex {
+  links = List.filled_by(bin_count + id_count, at => Link { before: Slot(at), after: Slot(at) })
+  SizeIndex { links }
 }
 
-// Files an id under a new size, or takes it out if that's 0.
-pub inline fn SizeIndex.set(edit self, id: u32, size: Size) {
-  if id >= @places.size { @places.grow_to(Int(id) + 1, Place {}) }
-  place = @places[id]
-  bin = bin_of(size)
-  if bin == place.bin {
-    if bin != no_bin { @bins[bin].put(edit @places, place, Entry { size, id }) }
+pub fn SizeIndex.grow_to(edit self, id_count: Size) {
+  @links.grow_to(bin_count + id_count, Link {})
+}
 
-    return
+// Files an id that had one size under another. If that's in another bin, the old bin's last entry
+// takes its place, and it becomes the new bin's last.
+pub inline fn SizeIndex.move(edit self, id: u32, from: Extent, to: Extent) {
+  if @heap_count == 0 { @move_in_rings(id, from, to) } else { @move_among_heaps(id, from, to) }
+}
+
+// Moves `low_id` from `whole` to `low`, and then files `high_id`. Neither part exceeds the whole.
+pub inline fn SizeIndex.split(edit self, low_id: u32, high_id: u32, sizes: Parts) {
+  if sizes.whole <= 0 { return }
+  if @heap_count == 0 {
+    @move_in_rings(low_id, sizes.whole, sizes.low)
+    @move_in_rings(high_id, 0, sizes.high)
+  } else {
+    hint.cold_path()
+    @move_among_heaps(low_id, sizes.whole, sizes.low)
+    @move_among_heaps(high_id, 0, sizes.high)
   }
-
-  if place.bin != no_bin { @remove(id, place) }
-  if bin != no_bin { @add(bin, Entry { size, id }) }
 }
 
-// Offers `accepts` a few ids from each bin, all of at least this size, beginning with the smallest
-// bin. Returns the first that it takes. It's offered one if any id is large enough.
-pub inline fn SizeIndex.find(edit self, size: Size, accepts: fn(u32) -> Bool) -> u32? {
-  own_bin = bin_of(size)
-  var bin = try @next_used_bin(own_bin)
+// Takes `high_id` out, and then moves `low_id` from `low` to `whole`.
+pub inline fn SizeIndex.merge(edit self, low_id: u32, high_id: u32, sizes: Parts) {
+  if sizes.whole <= 0 { return }
+  if @heap_count == 0 {
+    @move_in_rings(high_id, sizes.high, 0)
+    @move_in_rings(low_id, sizes.low, sizes.whole)
+  } else {
+    hint.cold_path()
+    @move_among_heaps(high_id, sizes.high, 0)
+    @move_among_heaps(low_id, sizes.low, sizes.whole)
+  }
+}
+
+pub data Parts { whole: Extent, low: Extent, high: Extent }
+
+// Offers `accepts` the last and first ids of each bin, from this size's own bin up, until it takes
+// one. Those of the first bin may be too small, but one that isn't is offered if there is any.
+pub inline fn SizeIndex.search(
+  edit self,
+  size: Size,
+  size_of: fn(u32) -> Size,
+  accepts: fn(u32) -> Bool,
+) {
+  var bin = bin_of(size)
 
   // Every entry of a later bin is large enough. With no such bin, only the largest here can say.
-  if bin == own_bin and not @bins[bin].is_heap and @next_used_bin(bin + 1) is none {
-    entries = @bins[bin].entries[..]
-    if entries[entries.size - 1].size < size { @make_heap(bin) }
+  if (@used_bins[bin >> 6] >> (bin & 63)) == 1 {
+    hint.cold_path()
+    is_unsettled = not @is_heap(bin)
+      and @next_used_bin(bin + 1) is none
+      and size_of(id_at(@links[bin].before)) < size
+    if is_unsettled { @make_heap(bin, size_of) }
   }
 
   loop {
-    // The last entry is the cheapest to remove, and the first is the largest if this is a heap.
-    entries = @bins[bin].entries[..]
-    last = entries[entries.size - 1]
-    if last.size >= size and accepts(last.id) { return last.id }
-    first = entries[0]
-    if first.id != last.id and first.size >= size and accepts(first.id) { return first.id }
-    bin = try @next_used_bin(bin + 1)
-  }
-}
+    bin = @next_used_bin(bin) else return
 
-fn SizeIndex.make_heap(edit self, bin: Int) {
-  edit target = @bins[bin]
-  target.is_heap = true
-  for at in 1..target.entries.size {
-    entry = target.entries[at]
-    place = Place { bin: u32(bin), at: u32(at) }
-    settle(edit target.entries[..at + 1], edit @places, place, entry)
+    // The last entry is the cheapest to remove, and the first is the largest if this is a heap.
+    head = @links[bin]
+    if accepts(id_at(head.before)) { return }
+    if head.after != head.before and accepts(id_at(head.after)) { return }
+    bin += 1
   }
 }
 
 // The lowest bin, from this one up, that has an entry.
-inline fn SizeIndex.next_used_bin(self, from: Int) -> Int? {
-  word = from >> 6
-  bits = @used_bins[word] >> (from & 63)
+inline fn SizeIndex.next_used_bin(self, from: Int) -> Bin? {
+  bits = @used_bins[from >> 6] >> (from & 63)
   if bits != 0 { return from + bits.trailing_zeros() }
 
-  later_words = @used_words >> (word + 1)
-  if later_words == 0 { return none }
-  next_word = word + 1 + later_words.trailing_zeros()
-  next_word * 64 + @used_bins[next_word].trailing_zeros()
+  for word in (from >> 6) + 1..bitmap_words {
+    if @used_bins[word] != 0 { return word * 64 + @used_bins[word].trailing_zeros() }
+  }
+
+  none
 }
 
-inline fn SizeIndex.add(edit self, bin: Int, entry: Entry) {
-  edit target = @bins[bin]
-  place = Place { bin: u32(bin), at: u32(target.entries.size) }
-  target.entries.push(entry)
-  target.peak = max(target.peak, target.entries.size)
-  target.put(edit @places, place, entry)
+inline fn SizeIndex.move_in_rings(edit self, id: u32, from: Extent, to: Extent) {
+  if from > 0 {
+    if to > 0 and bin_of(to) == bin_of(from) { return }
+    @unlink(slot_of(id), bin_of(from))
+  }
+
+  if to > 0 { @append(slot_of(id), bin_of(to)) }
+}
+
+inline fn SizeIndex.append(edit self, slot: Slot, bin: Bin) {
+  last = @links[bin].before
+  @links[slot] = Link { before: last, after: Slot(bin) }
+  @links[last].after = slot
+  @links[bin].before = slot
   @used_bins[bin >> 6] |= u64(1) << (bin & 63)
-  @used_words |= u64(1) << (bin >> 6)
 }
 
-inline fn SizeIndex.remove(edit self, id: u32, place: Place) {
-  edit source = @bins[place.bin]
-  last = source.entries.pop() else panic("a place names a bin that has its entry")
-  @places[id] = Place {}
-  if last.id != id { source.put(edit @places, place, last) }
-
-  // Otherwise a crowd of ids that moved from bin to bin would leave its memory behind in each.
-  if source.peak > small_bin and source.entries.size < source.peak / 4 {
-    source.entries.shrink_to_fit()
-    source.peak = source.entries.size
-  }
-
-  if source.entries.is_empty() {
-    source.is_heap = false
-    word = place.bin >> 6
-    @used_bins[word] &= ~(u64(1) << (place.bin & 63))
-    if @used_bins[word] == 0 { @used_words &= ~(u64(1) << word) }
-  }
+// Puts the bin's last entry in this one's place. In this order, the steps also work when the two
+// are neighbors or the same, so there's no branch to mispredict.
+inline fn SizeIndex.unlink(edit self, slot: Slot, bin: Bin) {
+  place = @links[slot]
+  last = @links[bin].before
+  @links[place.before].after = last
+  @links[place.after].before = last
+  new_last = @links[last].before
+  @links[last] = place
+  @links[new_last].after = Slot(bin)
+  @links[bin].before = new_last
+  @used_bins[bin >> 6] ^= u64(new_last == bin) << (bin & 63)
 }
 
-// Overwrites the entry at a place.
-inline fn Bin.put(edit self, edit places: [Place], place: Place, entry: Entry) {
-  if @is_heap { return settle(edit @entries, edit places, place, entry) }
-  @entries[place.at] = entry
-  places[entry.id] = place
+inline fn SizeIndex.is_heap(self, bin: Bin) -> Bool {
+  bin < @heaps.size and not @heaps[bin].entries.is_empty()
 }
 
-// Overwrites the entry at a place, and moves the new one up or down to where it belongs in the
-// heap.
-fn settle(edit heap: [Entry], edit places: [Place], place: Place, entry: Entry) {
-  var at = Int(place.at)
-  while at > 0 {
-    parent = (at - 1) >> 1
-    if heap[parent].size >= entry.size { break }
-    heap[at] = heap[parent]
-    places[heap[at].id].at = u32(at)
-    at = parent
+fn SizeIndex.make_heap(edit self, bin: Bin, size_of: fn(u32) -> Size) {
+  @heaps.grow_to(bin + 1, SizeHeap.new())
+  @heap_count += 1
+
+  var slot = @links[bin].after
+  while slot != bin {
+    next = @links[slot].after
+    entry = Entry { size: size_of(id_at(slot)), slot }
+    @heaps[bin].push(entry, (moved, at) => { @links[moved].before = at })
+    slot = next
   }
 
-  while 2 * at + 1 < heap.size {
-    var child = 2 * at + 1
-    if child + 1 < heap.size { child += Int(heap[child + 1].size > heap[child].size) }
-    if heap[child].size <= entry.size { break }
-    heap[at] = heap[child]
-    places[heap[at].id].at = u32(at)
-    at = child
+  @update_head(bin)
+}
+
+fn SizeIndex.move_among_heaps(edit self, id: u32, from: Extent, to: Extent) {
+  hint.no_inline()
+  slot = slot_of(id)
+  if from > 0 {
+    bin = bin_of(from)
+    stays = to > 0 and bin_of(to) == bin
+    if @is_heap(bin) {
+      place = @links[slot].before
+      if stays {
+        @heaps[bin].put(place, Entry { size: to, slot }, (moved, at) => {
+          @links[moved].before = at
+        })
+      } else {
+        @heaps[bin].remove(place, (moved, at) => { @links[moved].before = at })
+      }
+
+      @update_head(bin)
+    } else if not stays {
+      @unlink(slot, bin)
+    }
+
+    if stays { return }
   }
 
-  heap[at] = entry
-  places[entry.id] = Place { bin: place.bin, at: u32(at) }
+  if to <= 0 { return }
+  new_bin = bin_of(to)
+  if not @is_heap(new_bin) { return @append(slot, new_bin) }
+  @heaps[new_bin].push(Entry { size: to, slot }, (moved, at) => { @links[moved].before = at })
+  @update_head(new_bin)
+}
+
+// Points a head at its heap's ends, or makes the bin a ring again if the heap is empty.
+inline fn SizeIndex.update_head(edit self, bin: Bin) {
+  entries = @heaps[bin].entries[..]
+  if entries.is_empty() {
+    @links[bin] = Link { before: Slot(bin), after: Slot(bin) }
+    @used_bins[bin >> 6] &= ~(u64(1) << (bin & 63))
+    @heap_count -= 1
+  } else {
+    @links[bin] = Link { before: entries[entries.size - 1].slot, after: entries[0].slot }
+  }
 }
