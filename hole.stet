@@ -2,7 +2,7 @@
 
 import ./conflicts { KindSet }
 
-pub type PowerOfTwo = Int where it > 0 and it.is_power_of_two()
+pub type PowerOfTwo = Int where 0 < it <= 1 << 62 and it.is_power_of_two()
 
 // The free bytes between two blocks. Only its first and last pages can be shared with a block, so
 // two sets say all that its neighbors forbid.
@@ -18,9 +18,17 @@ pub data Hole {
 pub fn Hole.size(self) -> Size { @end - @start }
 
 // The offsets from `start` up to `end`. It's empty if they're equal or crossed.
-pub data Span { start: Int, end: Int }
+pub data Span { start: Bound, end: Size }
+
+// Rounding an offset up can take it far beyond any region.
+type Bound = Int where 0 <= it <= 1 << 62
 
 pub fn Span.size(self) -> Size { max(@end - @start, 0) }
+
+// The part from the first aligned offset on.
+pub inline fn Span.aligned(self, alignment: PowerOfTwo) -> Span {
+  Span { start: align_up(@start, alignment), end: @end }
+}
 
 // The part of the hole that's open to all of these kinds, from its first aligned offset on. A block
 // fits exactly when it's no larger than this span, which is what lets an index compare sizes alone.
@@ -30,14 +38,19 @@ pub inline fn Hole.usable_span(
   page_size: PowerOfTwo,
   alignment: PowerOfTwo = 1,
 ) -> Span {
-  step = if (@barred_low & kinds) != 0 { max(page_size, alignment) } else { alignment }
+  @open_span(kinds, page_size).aligned(alignment)
+}
+
+// The part of the hole that's open to all of these kinds.
+pub inline fn Hole.open_span(self, kinds: KindSet, page_size: PowerOfTwo) -> Span {
+  start = if (@barred_low & kinds) != 0 { align_up(@start, page_size) } else { @start }
   end = if (@barred_high & kinds) != 0 { align_down(@end, page_size) } else { @end }
-  Span { start: align_up(@start, step), end }
+  Span { start, end }
 }
 
 // How many of the hole's bytes are closed to at least one of these kinds.
 pub inline fn Hole.barred_bytes(self, kinds: KindSet, page_size: PowerOfTwo) -> Size {
-  @size() - @usable_span(kinds, page_size).size()
+  @size() - @open_span(kinds, page_size).size()
 }
 
 // Whether a block of these kinds can go at one end or the other without skipping to a new page.
@@ -57,13 +70,13 @@ pub fn Span.highest_offset(self, size: Size, alignment: PowerOfTwo) -> Size {
 // These mask, since a division by a number that isn't a constant is far slower.
 inline fn align_down(offset: Int, step: PowerOfTwo) -> Int {
   require offset >= 0
-  claim result % step == 0 and result <= offset < result + step
+  tested claim result % step == 0 and result <= offset < result + step
 
   offset & ~(step - 1)
 }
 
-inline fn align_up(offset: Size, step: PowerOfTwo) -> Int {
-  claim result % step == 0 and result - step < offset <= result
+inline fn align_up(offset: Bound, step: PowerOfTwo) -> Int {
+  tested claim result % step == 0 and result - step < offset <= result
 
   align_down(offset + (step - 1), step)
 }
@@ -98,8 +111,8 @@ pub proof fn both_ends_are_legal(
 
   require 0 < size <= span.size()
 
-  claim hole.allows(kinds, page_size, alignment, span.start, size)
-  claim hole.allows(kinds, page_size, alignment, span.highest_offset(size, alignment), size)
+  tested claim hole.allows(kinds, page_size, alignment, span.start, size)
+  tested claim hole.allows(kinds, page_size, alignment, span.highest_offset(size, alignment), size)
 }
 
 // If a block is legal anywhere in a hole, then it's no larger than the usable span.
@@ -112,5 +125,5 @@ pub proof fn no_position_is_missed(
   size: Size,
 ) {
   require size > 0, hole.allows(kinds, page_size, alignment, offset, size)
-  claim size <= hole.usable_span(kinds, page_size, alignment).size()
+  tested claim size <= hole.usable_span(kinds, page_size, alignment).size()
 }

@@ -4,8 +4,8 @@
 // But every view has to be kept up to date, so one is only made when a request needs it.
 
 import hint
-import ./conflicts { Kind, KindSet, only }
-import ./hole { Hole, PowerOfTwo }
+import ./conflicts { Conflicts, Kind, KindSet, max_kinds, only }
+import ./hole { Hole, PowerOfTwo, Span }
 import ./layout { Cut, Id, Layout }
 import ./size_index { Extent, Parts, SizeIndex }
 
@@ -13,134 +13,194 @@ import ./size_index { Extent, Parts, SizeIndex }
 // more than this left a full region holding less.
 const max_candidates = 4
 
-type View {
+type View { alignment: PowerOfTwo, spans: SizeIndex }
+
+// Kinds that have the same conflicts have the same spans, so they share their views.
+type Family {
+  // Has just one of the kinds.
   kinds: KindSet,
-  // Kinds that have the same conflicts have the same spans, so they share their views.
-  conflicts: KindSet,
-  alignment: PowerOfTwo,
-  spans: SizeIndex,
+  // The sum of the views' alignments, and so a bit for each view.
+  alignments: u64 = 0,
+  // In the order of their alignments.
+  views: List<Box<View>> = [],
 }
 
-// Every view has room for the ids below `id_count`.
-pub type HoleIndex { page_size: PowerOfTwo, id_count: Size = 0, views: List<View> = [] }
+pub type HoleIndex {
+  page_size: PowerOfTwo,
+  families: List<Family>,
+  family_of: [u8; max_kinds],
+  // Every view has room for the ids below this.
+  id_count: Size = 0,
+}
 
-pub fn HoleIndex.new(page_size: PowerOfTwo) -> HoleIndex { HoleIndex { page_size } }
+pub fn HoleIndex.new(page_size: PowerOfTwo, table: Conflicts) -> HoleIndex {
+  var families = List<Family>(), family_of = [u8(0); max_kinds]
+  for kind in 0..table.kind_count {
+    barred = table.barred_by(kind)
+    at = families.find_where(family => table.barred_by(family.kinds.trailing_zeros()) == barred)
+    family_of[kind] = u8(at else families.size)
+    if at is none { families.push(Family { kinds: only(kind) }) }
+  }
+
+  HoleIndex { page_size, families, family_of }
+}
 
 // Records that a hole has new bars. One that's gone is passed as an empty hole.
-pub fn HoleIndex.update(edit self, id: Id, before: Hole, after: Hole) {
-  for edit view in @views {
-    view.spans.move(id, view.extent(before, @page_size), view.extent(after, @page_size))
+pub inline fn HoleIndex.update(edit self, id: Id, before: Hole, after: Hole) {
+  for edit family in @families {
+    from = before.open_span(family.kinds, @page_size)
+    to = after.open_span(family.kinds, @page_size)
+    if from == to { continue }
+    for edit view in family.views { view.spans.move(id, view.extent(from), view.extent(to)) }
   }
 }
 
 // Records that a block has cut a hole in two.
 pub inline fn HoleIndex.split(edit self, cut: Cut) {
-  if cut.high_id >= @id_count {
-    hint.cold_path()
-    @make_room(Int(cut.high_id) + 1)
-  }
+  @make_room(Int(cut.high_id) + 1)
+  for edit family in @families { family.split(cut, @page_size) }
+}
 
-  for edit view in @views {
-    view.spans.split(cut.low_id, cut.high_id, view.parts(cut, @page_size))
-  }
+// The same, for a hole that's private to this kind's family.
+pub inline fn HoleIndex.split_private(edit self, cut: Cut, kind: Kind) {
+  @make_room(Int(cut.high_id) + 1)
+  @families[@family_of[kind]].split(cut, @page_size)
 }
 
 // Records that a cut has been undone.
 pub inline fn HoleIndex.merge(edit self, cut: Cut) {
+  for edit family in @families { family.merge(cut, @page_size) }
+}
+
+pub inline fn HoleIndex.merge_private(edit self, cut: Cut, kind: Kind) {
+  @families[@family_of[kind]].merge(cut, @page_size)
+}
+
+inline fn Family.split(edit self, cut: Cut, page_size: PowerOfTwo) {
+  @each_view_of(cut, page_size, (edit spans, parts) => spans.split(cut.low_id, cut.high_id, parts))
+}
+
+inline fn Family.merge(edit self, cut: Cut, page_size: PowerOfTwo) {
+  @each_view_of(cut, page_size, (edit spans, parts) => spans.merge(cut.low_id, cut.high_id, parts))
+}
+
+// Visits each view in which the whole hole has a span, with the extents of the cut's holes there.
+inline fn Family.each_view_of(
+  edit self,
+  cut: Cut,
+  page_size: PowerOfTwo,
+  visit: fn(edit SizeIndex, Parts),
+) {
+  whole = cut.whole.open_span(@kinds, page_size)
+  if whole.end <= whole.start { return }
+
+  low = cut.low.open_span(@kinds, page_size)
+  high = cut.high.open_span(@kinds, page_size)
   for edit view in @views {
-    view.spans.merge(cut.low_id, cut.high_id, view.parts(cut, @page_size))
+    extent = view.extent(whole)
+    if extent <= 0 { return }
+    parts = Parts { whole: extent, low: view.extent(low), high: view.extent(high) }
+    visit(edit view.spans, parts)
   }
 }
 
-fn HoleIndex.make_room(edit self, id_count: Size) {
+inline fn View.extent(self, open: Span) -> Extent { open.end - open.aligned(@alignment).start }
+
+inline fn HoleIndex.make_room(edit self, id_count: Size) {
+  if id_count <= @id_count { return }
+
+  hint.cold_path()
   @id_count = id_count
-  for edit view in @views { view.spans.grow_to(id_count) }
-}
-
-inline fn View.extent(self, gap: Hole, page_size: PowerOfTwo) -> Extent {
-  span = gap.usable_span(@kinds, page_size, @alignment)
-  span.end - span.start
-}
-
-inline fn View.parts(self, cut: Cut, page_size: PowerOfTwo) -> Parts {
-  Parts {
-    whole: @extent(cut.whole, page_size),
-    low: @extent(cut.low, page_size),
-    high: @extent(cut.high, page_size),
+  for edit family in @families {
+    for edit view in family.views { view.spans.grow_to(id_count) }
   }
 }
 
 // Returns a hole that has a legal position for the block, if any does. It prefers a small one,
 // and among the smallest few, one with an end where the block needs no padding.
-pub fn HoleIndex.find(
+pub inline fn HoleIndex.find(
   edit self,
   region: Layout,
   kind: Kind,
   size: Size,
   alignment: PowerOfTwo,
 ) -> Id? {
-  if @closest_view(region.conflicts.barred_by(kind), alignment) is some(at) {
-    answer = @views[at].search(region, size, alignment)
-    if answer is not :unsure { return answer.hole() }
+  edit family = @families[@family_of[kind]]
+  closer_views = family.count_views_up_to(alignment)
+  if closer_views > 0 {
+    edit view = family.views[closer_views - 1]
+    if view.search(region, family.kinds, size, alignment) is some(id) { return id }
+
+    // A view for a smaller alignment may overstate a span, but never understates one.
+    hint.cold_path()
+    if view.alignment == alignment or not view.has_span(region, family.kinds, size) { return none }
   }
 
-  // A view for this very alignment is never unsure, so each kind and alignment gets here only once.
+  @find_in_new_view(region, kind, size, alignment)
+}
+
+// A view for this very alignment has the last word, so each kind and alignment gets here only once.
+fn HoleIndex.find_in_new_view(
+  edit self,
+  region: Layout,
+  kind: Kind,
+  size: Size,
+  alignment: PowerOfTwo,
+) -> Id? {
+  hint.no_inline()
   @make_room(region.id_count())
-  @views.push(View.new(region, kind, alignment))
-  @views[@views.size - 1].search(region, size, alignment).hole()
+  edit family = @families[@family_of[kind]]
+  at = family.count_views_up_to(alignment)
+  family.views.insert(at, Box.of(View.new(region, family.kinds, alignment)))
+  family.alignments += u64(alignment)
+  family.views[at].search(region, family.kinds, size, alignment)
 }
 
-// Of the views for kinds with these conflicts, the one with the largest alignment up to this one.
-inline fn HoleIndex.closest_view(self, barred: KindSet, alignment: PowerOfTwo) -> Int? {
-  var closest: Int? = none, closest_alignment = 0
-  for at, view in @views {
-    if view.conflicts == barred and closest_alignment < view.alignment <= alignment {
-      closest = at
-      closest_alignment = view.alignment
-    }
-  }
-
-  closest
+inline fn Family.count_views_up_to(self, alignment: PowerOfTwo) -> Int {
+  (@alignments & u64(alignment | (alignment - 1))).count_ones()
 }
 
-type Answer = found(Id) | nothing_fits | unsure
-
-fn Answer.hole(self) -> Id? {
-  if self is :found(id) { id } else { none }
-}
-
-// A view for a smaller alignment may overstate a span, but never understates one. So each hole that
-// it offers has to be checked, and if it offers none, then nothing fits.
-fn View.search(edit self, region: Layout, size: Size, alignment: PowerOfTwo) -> Answer {
-  var answer = Answer.nothing_fits, candidates = 0
-  (kinds, own_alignment, page_size) = (@kinds, @alignment, region.page_size)
+inline fn View.search(
+  edit self,
+  region: Layout,
+  kinds: KindSet,
+  size: Size,
+  alignment: PowerOfTwo,
+) -> Id? {
+  var best: Id? = none, candidates = 0
+  own_alignment = @alignment
   @spans.search(
     size,
-    id => region.hole(id).usable_span(kinds, page_size, own_alignment).size(),
+    id => span_size(region, id, kinds, own_alignment),
     id => {
       gap = region.hole(id)
-      if gap.usable_span(kinds, page_size, alignment).size() < size {
-        is_misaligned = gap.usable_span(kinds, page_size, own_alignment).size() >= size
-        if candidates == 0 and is_misaligned { answer = :unsure }
-        return false
-      }
+      span = gap.usable_span(kinds, region.page_size, alignment)
+      if span.end - span.start < size { return false }
 
-      has_open_end = gap.has_open_end(kinds, page_size)
-      if has_open_end or candidates == 0 { answer = :found(id) }
+      has_open_end = gap.has_open_end(kinds, region.page_size)
+      if has_open_end or candidates == 0 { best = id }
       candidates += 1
       has_open_end or candidates == max_candidates
     },
   )
 
-  answer
+  best
 }
 
-fn View.new(region: Layout, kind: Kind, alignment: PowerOfTwo) -> View {
-  kinds = only(kind)
+// Whether any span is this large, after a search for the same size.
+inline fn View.has_span(self, region: Layout, kinds: KindSet, size: Size) -> Bool {
+  @spans.has_at_least(size, id => span_size(region, id, kinds, @alignment))
+}
+
+inline fn span_size(region: Layout, id: Id, kinds: KindSet, alignment: PowerOfTwo) -> Size {
+  region.hole(id).usable_span(kinds, region.page_size, alignment).size()
+}
+
+fn View.new(region: Layout, kinds: KindSet, alignment: PowerOfTwo) -> View {
   var spans = SizeIndex.new(region.id_count())
   region.each_hole((id, gap) => {
     spans.move(id, 0, gap.usable_span(kinds, region.page_size, alignment).size())
   })
 
-  View { kinds, conflicts: region.conflicts.barred_by(kind), alignment, spans }
+  View { alignment, spans }
 }

@@ -1,4 +1,6 @@
-import ./conflicts { Conflicts }
+fn HoleIndex.alignments(self) -> List<Int> {
+  @families.flat_map(family => family.views.map(view => Int(view.alignment)))
+}
 
 // Kinds 0 and 1 both conflict with kind 2. There are holes of 40 bytes at the given offsets, which
 // must be in order, and blocks of kind 0 everywhere else.
@@ -14,24 +16,24 @@ fn layout_with_holes(starts: [Int]) -> Layout {
 
 test "kinds with the same conflicts share a view, which also serves larger alignments" {
   region = layout_with_holes([64])
-  var index = HoleIndex.new(16)
+  var index = HoleIndex.new(16, region.conflicts)
   expect index.find(region, 0, 40, 1) == 1
   expect index.find(region, 1, 40, 64) == 1
   expect index.find(region, 1, 41, 64) is none
-  expect index.views.size == 1
+  expect index.alignments() == [1]
 
   expect index.find(region, 2, 32, 1) == 1 and index.find(region, 2, 33, 1) is none
-  expect index.views.size == 2
+  expect index.alignments() == [1, 1]
 }
 
 test "the one aligned hole is found among others of its size, by a view that's made once" {
   region = layout_with_holes([65, 129, 256, 321, 385])
-  var index = HoleIndex.new(16)
+  var index = HoleIndex.new(16, region.conflicts)
   expect index.find(region, 0, 40, 1) is not none
   for _ in 0..3 {
     expect index.find(region, 0, 40, 64) == 3
     expect index.find(region, 0, 40, 512) is none
   }
 
-  expect index.views.map(view => Int(view.alignment)) == [1, 64, 512]
+  expect index.alignments() == [1, 64, 512]
 }

@@ -69,13 +69,18 @@ pub type Layout {
   // Has an item for each node if the table mixes. If not, a hole's neighbors speak for their pages.
   bars: List<Bars>,
   barred_by: [KindSet; 128],
+  // The kinds that may share a page with themselves, if the table doesn't mix.
+  private_kinds: KindSet,
   first_vacant: Id = wall,
   last_serial: Int = no_serial,
 }
 
 pub fn Layout.new(size: Size, page_size: PowerOfTwo, conflicts: Conflicts) -> Layout {
-  var barred_by = [KindSet(0); 128]
-  for kind in 0..conflicts.kind_count { barred_by[kind] = conflicts.barred_by(kind) }
+  var barred_by = [KindSet(0); 128], private_kinds = KindSet(0)
+  for kind in 0..conflicts.kind_count {
+    barred_by[kind] = conflicts.barred_by(kind)
+    if not conflicts.mixes() { private_kinds |= only(kind) & ~barred_by[kind] }
+  }
 
   (low, high) = (Edge.new(0, no_kind), Edge.new(size, no_kind))
   Layout {
@@ -85,6 +90,7 @@ pub fn Layout.new(size: Size, page_size: PowerOfTwo, conflicts: Conflicts) -> La
     nodes: [Node { low, high, serial: no_serial, below: wall, above: wall }],
     bars: List.filled(Int(conflicts.mixes()), Bars {}),
     barred_by,
+    private_kinds,
   }
 }
 
@@ -176,6 +182,54 @@ pub inline fn Layout.remove(edit self, block: Block, on_change: fn(Id, Hole, Hol
   }
 
   cut
+}
+
+// Most holes are private to one kind's family: they lie between two blocks of that kind and have no
+// whole page. No other family can use one, and neither it nor its parts have any padding.
+pub inline fn Layout.is_private(self, id: Id, kind: Kind) -> Bool {
+  @is_private_between(@nodes[id].low, @nodes[id].high, kind)
+}
+
+// Whether the hole that this block would leave is private.
+pub inline fn Layout.is_private_around(self, block: Block) -> Bool {
+  node = @nodes[block.id]
+  @is_private_between(@nodes[node.below].low, node.high, block.kind)
+}
+
+// It takes no branches, since which part fails is hard to predict.
+inline fn Layout.is_private_between(self, low: Edge, high: Edge, kind: Kind) -> Bool {
+  strangers = (low.side() ^ kind) | (high.side() ^ kind) | Int((~@private_kinds >> kind) & 1)
+  next_page_end = ((low.offset() - 1) | (@page_size - 1)) + @page_size
+  (strangers == 0) & (high.offset() <= next_page_end)
+}
+
+// A private hole, as its own family sees it.
+pub inline fn Layout.private_hole(self, id: Id) -> Hole {
+  unbarred(@nodes[id].low.offset(), @nodes[id].high.offset())
+}
+
+inline fn unbarred(start: Size, end: Size) -> Hole { Hole { ..no_hole, start, end } }
+
+// As `insert`, for a private hole.
+pub inline fn Layout.insert_private(
+  edit self,
+  below: Id,
+  kind: Kind,
+  offset: Size,
+  size: Size,
+) -> (Block, Cut) {
+  whole = @private_hole(below)
+  block = @link(below, kind, offset, size)
+  (low, high) = (unbarred(whole.start, offset), unbarred(offset + size, whole.end))
+  (block, Cut { low_id: below, high_id: block.id, whole, low, high })
+}
+
+// As `remove`, for a block that leaves a private hole.
+pub inline fn Layout.remove_private(edit self, block: Block) -> Cut {
+  below = @nodes[block.id].below
+  (low, high) = (@private_hole(below), @private_hole(block.id))
+  @unlink(block)
+  Cut { low_id: below, high_id: block.id, whole: unbarred(low.start, high.end), low, high }
 }
 
 // How much more padding the two holes have than the whole one, given the whole one's neighbors.

@@ -7,7 +7,7 @@ import ./conflicts { only }
 import ./hole { PowerOfTwo }
 import ./hole_index { HoleIndex }
 import ./layout { Layout }
-import ./placement { choose_offset }
+import ./placement { Neighbors, choose_offset }
 
 pub type Block = layout.Block
 pub type Conflicts = conflicts.Conflicts
@@ -51,7 +51,7 @@ pub unique type Allocator { layout: Layout, holes: HoleIndex }
 pub fn Allocator.new(size: Int, page_size: Int, table: Conflicts) -> Allocator fails RegionError {
   region_size = Size.of(size) else fail :bad_region_size(size)
   page = PowerOfTwo.of(page_size) else fail :bad_page_size(page_size)
-  Allocator { layout: Layout.new(region_size, page, table), holes: HoleIndex.new(page) }
+  Allocator { layout: Layout.new(region_size, page, table), holes: HoleIndex.new(page, table) }
 }
 
 // Places a block at a multiple of `alignment`, in pages that hold no kind that it conflicts with.
@@ -63,6 +63,15 @@ pub fn Allocator.allocate(edit self, kind: Int, size: Int, alignment: Int = 1) -
   if size > @layout.free_bytes { fail :no_room }
 
   id = @holes.find(@layout, kind, size, step) else fail :no_room
+  if @layout.is_private(id, kind) {
+    alike = Neighbors { low: only(kind), high: only(kind) }
+    offset =
+      choose_offset(@layout.private_hole(id), alike, only(kind), @layout.page_size, size, step)
+    (block, cut) = @layout.insert_private(id, kind, offset, size)
+    @holes.split_private(cut, kind)
+    return block
+  }
+
   chosen = @layout.hole(id)
   offset = choose_offset(chosen, @layout.neighbors(id), only(kind), @layout.page_size, size, step)
   (block, cut) = @layout.insert(id, kind, offset, size, (changed, before, after) => {
@@ -76,6 +85,10 @@ pub fn Allocator.allocate(edit self, kind: Int, size: Int, alignment: Int = 1) -
 // Frees a block, along with any padding that only it required.
 pub fn Allocator.free(edit self, block: Block) fails NotAllocated {
   if not @layout.has(block) { fail NotAllocated {} }
+  if @layout.is_private_around(block) {
+    return @holes.merge_private(@layout.remove_private(block), block.kind)
+  }
+
   cut = @layout.remove(block, (changed, before, after) => @holes.update(changed, before, after))
   @holes.merge(cut)
 }

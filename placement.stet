@@ -17,9 +17,9 @@ pub inline fn choose_offset(
   alignment: PowerOfTwo,
 ) -> Size {
   require 0 < size <= gap.usable_span(kinds, page_size, alignment).size()
-  claim gap.allows(kinds, page_size, alignment, result, size)
+  tested claim gap.allows(kinds, page_size, alignment, result, size)
 
-  open = gap.usable_span(kinds, page_size)
+  open = gap.open_span(kinds, page_size)
   low_cost = (open.start - gap.start, strangeness(neighbors.low, kinds))
   high_cost = (gap.end - open.end, strangeness(neighbors.high, kinds))
 

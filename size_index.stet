@@ -13,7 +13,7 @@ import ./size_heap { Entry, SizeHeap }
 // An id whose size is 0 or less isn't filed.
 pub type Extent = Int where it <= 1 << 56
 
-type Filed = Int where 0 < it <= 1 << 56
+pub type Filed = Int where 0 < it <= 1 << 56
 
 const bins_per_doubling = 16
 const bin_count = 58 * bins_per_doubling
@@ -66,7 +66,6 @@ pub inline fn SizeIndex.move(edit self, id: u32, from: Extent, to: Extent) {
 
 // Moves `low_id` from `whole` to `low`, and then files `high_id`. Neither part exceeds the whole.
 pub inline fn SizeIndex.split(edit self, low_id: u32, high_id: u32, sizes: Parts) {
-  if sizes.whole <= 0 { return }
   if @heap_count == 0 {
     @move_in_rings(low_id, sizes.whole, sizes.low)
     @move_in_rings(high_id, 0, sizes.high)
@@ -79,7 +78,6 @@ pub inline fn SizeIndex.split(edit self, low_id: u32, high_id: u32, sizes: Parts
 
 // Takes `high_id` out, and then moves `low_id` from `low` to `whole`.
 pub inline fn SizeIndex.merge(edit self, low_id: u32, high_id: u32, sizes: Parts) {
-  if sizes.whole <= 0 { return }
   if @heap_count == 0 {
     @move_in_rings(high_id, sizes.high, 0)
     @move_in_rings(low_id, sizes.low, sizes.whole)
@@ -90,7 +88,7 @@ pub inline fn SizeIndex.merge(edit self, low_id: u32, high_id: u32, sizes: Parts
   }
 }
 
-pub data Parts { whole: Extent, low: Extent, high: Extent }
+pub data Parts { whole: Filed, low: Extent, high: Extent }
 
 // Offers `accepts` the last and first ids of each bin, from this size's own bin up, until it takes
 // one. Those of the first bin may be too small, but one that isn't is offered if there is any.
@@ -120,6 +118,15 @@ pub inline fn SizeIndex.search(
     if head.after != head.before and accepts(id_at(head.after)) { return }
     bin += 1
   }
+}
+
+// Whether any id is this large. It's only exact after a search for the same size.
+pub inline fn SizeIndex.has_at_least(self, size: Size, size_of: fn(u32) -> Size) -> Bool {
+  bin = @next_used_bin(bin_of(size)) else return false
+  head = @links[bin]
+  size_of(id_at(head.after)) >= size
+    or size_of(id_at(head.before)) >= size
+    or @next_used_bin(bin + 1) is not none
 }
 
 // The lowest bin, from this one up, that has an entry.
