@@ -25,6 +25,13 @@ type Bound = Int where 0 <= it <= 1 << 62
 
 pub fn Span.size(self) -> Size { max(@end - @start, 0) }
 
+// The size of that part, or 0 or less if there's none.
+pub inline fn Span.extent(self, alignment: PowerOfTwo) -> Int {
+  tested claim max(result, 0) == @aligned(alignment).size()
+
+  @end - align_up(@start, alignment)
+}
+
 // The part from the first aligned offset on.
 pub inline fn Span.aligned(self, alignment: PowerOfTwo) -> Span {
   Span { start: align_up(@start, alignment), end: @end }
@@ -78,7 +85,7 @@ inline fn align_down(offset: Int, step: PowerOfTwo) -> Int {
 inline fn align_up(offset: Bound, step: PowerOfTwo) -> Int {
   tested claim result % step == 0 and result - step < offset <= result
 
-  align_down(offset + (step - 1), step)
+  (offset + (step - 1)) & ~(step - 1)
 }
 
 // Whether a block may lie at this offset, worked out from the first and last pages that it touches.

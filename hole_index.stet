@@ -104,7 +104,7 @@ inline fn Family.each_view_of(
   }
 }
 
-inline fn View.extent(self, open: Span) -> Extent { open.end - open.aligned(@alignment).start }
+inline fn View.extent(self, open: Span) -> Extent { open.extent(@alignment) }
 
 inline fn HoleIndex.make_room(edit self, id_count: Size) {
   if id_count <= @id_count { return }
@@ -173,9 +173,15 @@ inline fn View.search(
     size,
     id => span_size(region, id, kinds, own_alignment),
     id => {
+      // Most holes that fail are too small even without their bars, which take longer to look up.
+      if region.bounds(id).extent(alignment) < size { return false }
       gap = region.hole(id)
-      span = gap.usable_span(kinds, region.page_size, alignment)
-      if span.end - span.start < size { return false }
+      if ((gap.barred_low | gap.barred_high) & kinds) == 0 {
+        best = id
+        return true
+      }
+
+      if gap.open_span(kinds, region.page_size).extent(alignment) < size { return false }
 
       has_open_end = gap.has_open_end(kinds, region.page_size)
       if has_open_end or candidates == 0 { best = id }

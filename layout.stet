@@ -6,10 +6,11 @@
 
 import hint
 import ./conflicts { Conflicts, Kind, KindSet, max_kinds, only }
-import ./hole { Hole, PowerOfTwo }
+import ./hole { Hole, PowerOfTwo, Span }
 import ./placement { Neighbors }
+import ./size_index
 
-pub type Id = u32
+pub type Id = size_index.Id
 
 // The node that closes the ring. It ends at 0 and starts at the region's size, so it's both the
 // floor of the lowest hole and the ceiling of the highest. It has no kind and bars nothing.
@@ -112,6 +113,11 @@ pub inline fn Layout.hole(self, id: Id) -> Hole {
     barred_low: bars.low,
     barred_high: bars.high,
   }
+}
+
+// The same hole, without its bars.
+pub inline fn Layout.bounds(self, id: Id) -> Span {
+  Span { start: @nodes[id].low.offset(), end: @nodes[id].high.offset() }
 }
 
 // The kinds on each side of the hole above a node.

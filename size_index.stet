@@ -24,12 +24,16 @@ type Bin = Int where 0 <= it < bin_count
 // A slot is a position in the list of links. Each bin's head comes first, and then each id.
 type Slot = u32
 
+pub type Id = u32 where it <= u32.max_value() - bin_count
+
 // A head's `before` and `after` are its bin's last and first entries, even if the bin is a heap. An
 // id in a heap has no neighbors, and its `before` is its position there.
 type Link { before: Slot = 0, after: Slot = 0 }
 
+type Links = List<Link> where it.size >= bin_count
+
 pub type SizeIndex {
-  links: List<Link>,
+  links: Links,
   // How many of `heaps` have entries.
   heap_count: Int = 0,
   // Has a bit for each bin that isn't empty.
@@ -44,9 +48,9 @@ inline fn bin_of(size: Filed) -> Bin {
   (63 - zeros) * bins_per_doubling + Int((u64(size) <<% zeros) >> 59)
 }
 
-inline fn slot_of(id: u32) -> Slot { id + bin_count }
+inline fn slot_of(id: Id) -> Slot { id + bin_count }
 
-inline fn id_at(slot: Slot) -> u32 { slot - bin_count }
+inline fn id_at(slot: Slot) -> Id { slot - bin_count }
 
 // Makes an empty index with room for the ids below `id_count`.
 pub fn SizeIndex.new(id_count: Size) -> SizeIndex {
@@ -60,12 +64,12 @@ pub fn SizeIndex.grow_to(edit self, id_count: Size) {
 
 // Files an id that had one size under another. If that's in another bin, the old bin's last entry
 // takes its place, and it becomes the new bin's last.
-pub inline fn SizeIndex.move(edit self, id: u32, from: Extent, to: Extent) {
+pub inline fn SizeIndex.move(edit self, id: Id, from: Extent, to: Extent) {
   if @heap_count == 0 { @move_in_rings(id, from, to) } else { @move_among_heaps(id, from, to) }
 }
 
 // Moves `low_id` from `whole` to `low`, and then files `high_id`. Neither part exceeds the whole.
-pub inline fn SizeIndex.split(edit self, low_id: u32, high_id: u32, sizes: Parts) {
+pub inline fn SizeIndex.split(edit self, low_id: Id, high_id: Id, sizes: Parts) {
   if @heap_count == 0 {
     @move_in_rings(low_id, sizes.whole, sizes.low)
     @move_in_rings(high_id, 0, sizes.high)
@@ -77,7 +81,7 @@ pub inline fn SizeIndex.split(edit self, low_id: u32, high_id: u32, sizes: Parts
 }
 
 // Takes `high_id` out, and then moves `low_id` from `low` to `whole`.
-pub inline fn SizeIndex.merge(edit self, low_id: u32, high_id: u32, sizes: Parts) {
+pub inline fn SizeIndex.merge(edit self, low_id: Id, high_id: Id, sizes: Parts) {
   if @heap_count == 0 {
     @move_in_rings(high_id, sizes.high, 0)
     @move_in_rings(low_id, sizes.low, sizes.whole)
@@ -95,8 +99,8 @@ pub data Parts { whole: Filed, low: Extent, high: Extent }
 pub inline fn SizeIndex.search(
   edit self,
   size: Size,
-  size_of: fn(u32) -> Size,
-  accepts: fn(u32) -> Bool,
+  size_of: fn(Id) -> Size,
+  accepts: fn(Id) -> Bool,
 ) {
   var bin = bin_of(size)
 
@@ -121,7 +125,7 @@ pub inline fn SizeIndex.search(
 }
 
 // Whether any id is this large. It's only exact after a search for the same size.
-pub inline fn SizeIndex.has_at_least(self, size: Size, size_of: fn(u32) -> Size) -> Bool {
+pub inline fn SizeIndex.has_at_least(self, size: Size, size_of: fn(Id) -> Size) -> Bool {
   bin = @next_used_bin(bin_of(size)) else return false
   head = @links[bin]
   size_of(id_at(head.after)) >= size
@@ -141,13 +145,17 @@ inline fn SizeIndex.next_used_bin(self, from: Int) -> Bin? {
   none
 }
 
-inline fn SizeIndex.move_in_rings(edit self, id: u32, from: Extent, to: Extent) {
-  if from > 0 {
-    if to > 0 and bin_of(to) == bin_of(from) { return }
+inline fn SizeIndex.move_in_rings(edit self, id: Id, from: Extent, to: Extent) {
+  if from <= 0 {
+    if to > 0 { @append(slot_of(id), bin_of(to)) }
+  } else if to <= 0 {
     @unlink(slot_of(id), bin_of(from))
+  } else {
+    (old_bin, new_bin) = (bin_of(from), bin_of(to))
+    if old_bin == new_bin { return }
+    @unlink(slot_of(id), old_bin)
+    @append(slot_of(id), new_bin)
   }
-
-  if to > 0 { @append(slot_of(id), bin_of(to)) }
 }
 
 inline fn SizeIndex.append(edit self, slot: Slot, bin: Bin) {
@@ -176,7 +184,7 @@ inline fn SizeIndex.is_heap(self, bin: Bin) -> Bool {
   bin < @heaps.size and not @heaps[bin].entries.is_empty()
 }
 
-fn SizeIndex.make_heap(edit self, bin: Bin, size_of: fn(u32) -> Size) {
+fn SizeIndex.make_heap(edit self, bin: Bin, size_of: fn(Id) -> Size) {
   @heaps.grow_to(bin + 1, SizeHeap.new())
   @heap_count += 1
 
@@ -191,7 +199,7 @@ fn SizeIndex.make_heap(edit self, bin: Bin, size_of: fn(u32) -> Size) {
   @update_head(bin)
 }
 
-fn SizeIndex.move_among_heaps(edit self, id: u32, from: Extent, to: Extent) {
+fn SizeIndex.move_among_heaps(edit self, id: Id, from: Extent, to: Extent) {
   hint.no_inline()
   slot = slot_of(id)
   if from > 0 {
