@@ -141,6 +141,20 @@ fn most_kinds() {
   Console.print("1,000 blocks of 64 kinds: {nanoseconds_each(start, calls)} ns a call")
 }
 
+// Makes an allocator, and uses it for three blocks.
+fn tiny_uses() {
+  var total = 0
+  uses = 100_000
+  start = Clock.monotonic()
+  for size in 1..=uses {
+    var memory = video_memory(1 << 20)
+    for kind in 0..3 { total += memory.allocate(kind, size, 16).offset }
+  }
+
+  if total == 0 { panic("three blocks have one offset") }
+  Console.print("a new allocator with three blocks: {nanoseconds_each(start, uses)} ns in all")
+}
+
 fn main() {
   churn("1,000 blocks", 1000, 1 << 24)
   churn("100,000 blocks", 100_000, 1 << 31)
@@ -149,4 +163,5 @@ fn main() {
   misaligned_holes()
   crowded_page()
   most_kinds()
+  tiny_uses()
 }

@@ -107,6 +107,16 @@ test "a long run in a crowded region agrees with the model" (seed: u32) {
   trial.finish()
 }
 
+// Random pairs seldom make such a table, and its holes are handled by code of their own.
+test "a long run with kinds that never mix agrees with the model" (seed: u32) {
+  set_time_limit(120s)
+  var rng = random.new(seed)
+  pairs = [(0, 2), (1, 2), (0, 3), (1, 3), (2, 3), (3, 3)].first_items(5 + rng.below(2))
+  var trial = Trial.new(200 + rng.below(300), 4 << rng.below(5), pairs)
+  for _ in 0..500 { trial.step(random_step(edit rng)) }
+  trial.finish()
+}
+
 // The first request at an alignment is a case of its own, since no index has allowed for it yet.
 test "a new alignment finds the rare hole that fits among many that don't" (seed: u32) {
   var rng = random.new(seed), trial = Trial.new(300, 16, [(0, 1)])

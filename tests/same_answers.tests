@@ -117,6 +117,21 @@ test "a full region of similar holes gives the plain version's answers" (seed: u
   trial.finish(edit rng)
 }
 
+// Here a free often unbars other holes in its page, and the order of those changes breaks ties.
+test "small pages of mixed kinds give the plain version's answers" (seed: u32) {
+  set_time_limit(120s)
+  var rng = random.new(seed), trial = Trial.new(400, 8, Conflicts.new(3, [(0, 1)]))
+  for _ in 0..3000 {
+    if trial.live.size >= 120 {
+      for _ in 0..rng.below(100) { trial.free_any(edit rng) }
+    }
+
+    trial.allocate(min(rng.below(5), 2), 1 + rng.below(3), 1 << rng.below(3))
+  }
+
+  trial.finish(edit rng)
+}
+
 test "a video app's requests give the plain version's answers" {
   set_time_limit(120s)
   var rng = random.new(each(1, 2))
