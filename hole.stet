@@ -25,16 +25,16 @@ type Bound = Int where 0 <= it <= 1 << 62
 
 pub fn Span.size(self) -> Size { max(@end - @start, 0) }
 
-// The size of that part, or 0 or less if there's none.
-pub inline fn Span.extent(self, alignment: PowerOfTwo) -> Int {
-  tested claim max(result, 0) == @aligned(alignment).size()
-
-  @end - align_up(@start, alignment)
-}
-
 // The part from the first aligned offset on.
 pub inline fn Span.aligned(self, alignment: PowerOfTwo) -> Span {
   Span { start: align_up(@start, alignment), end: @end }
+}
+
+// The size of that part, or 0 or less if there's none.
+pub inline fn Span.extent(self, alignment: PowerOfTwo) -> Int {
+  claim max(result, 0) == @aligned(alignment).size()
+
+  @end - align_up(@start, alignment)
 }
 
 // The part of the hole that's open to all of these kinds, from its first aligned offset on. A block
@@ -77,13 +77,13 @@ pub fn Span.highest_offset(self, size: Size, alignment: PowerOfTwo) -> Size {
 // These mask, since a division by a number that isn't a constant is far slower.
 inline fn align_down(offset: Int, step: PowerOfTwo) -> Int {
   require offset >= 0
-  tested claim result % step == 0 and result <= offset < result + step
+  claim result % step == 0 and result <= offset < result + step
 
   offset & ~(step - 1)
 }
 
 inline fn align_up(offset: Bound, step: PowerOfTwo) -> Int {
-  tested claim result % step == 0 and result - step < offset <= result
+  claim result % step == 0 and result - step < offset <= result
 
   (offset + (step - 1)) & ~(step - 1)
 }
@@ -118,8 +118,8 @@ pub proof fn both_ends_are_legal(
 
   require 0 < size <= span.size()
 
-  tested claim hole.allows(kinds, page_size, alignment, span.start, size)
-  tested claim hole.allows(kinds, page_size, alignment, span.highest_offset(size, alignment), size)
+  claim hole.allows(kinds, page_size, alignment, span.start, size)
+  claim hole.allows(kinds, page_size, alignment, span.highest_offset(size, alignment), size)
 }
 
 // If a block is legal anywhere in a hole, then it's no larger than the usable span.
@@ -132,5 +132,5 @@ pub proof fn no_position_is_missed(
   size: Size,
 ) {
   require size > 0, hole.allows(kinds, page_size, alignment, offset, size)
-  tested claim size <= hole.usable_span(kinds, page_size, alignment).size()
+  claim size <= hole.usable_span(kinds, page_size, alignment).size()
 }

@@ -69,19 +69,15 @@ pub type Layout {
   nodes: List<Node>,
   // Has an item for each node if the table mixes. If not, a hole's neighbors speak for their pages.
   bars: List<Bars>,
+  // The table's rows, with an empty one for every other Side.
   barred_by: [KindSet; 128],
-  // The kinds that may share a page with themselves, if the table doesn't mix.
-  private_kinds: KindSet,
   first_vacant: Id = wall,
   last_serial: Int = no_serial,
 }
 
 pub fn Layout.new(size: Size, page_size: PowerOfTwo, conflicts: Conflicts) -> Layout {
-  var barred_by = [KindSet(0); 128], private_kinds = KindSet(0)
-  for kind in 0..conflicts.kind_count {
-    barred_by[kind] = conflicts.barred_by(kind)
-    if not conflicts.mixes() { private_kinds |= only(kind) & ~barred_by[kind] }
-  }
+  var barred_by = [KindSet(0); 128]
+  for kind in 0..conflicts.kind_count { barred_by[kind] = conflicts.barred_by(kind) }
 
   (low, high) = (Edge.new(0, no_kind), Edge.new(size, no_kind))
   Layout {
@@ -91,7 +87,6 @@ pub fn Layout.new(size: Size, page_size: PowerOfTwo, conflicts: Conflicts) -> La
     nodes: [Node { low, high, serial: no_serial, below: wall, above: wall }],
     bars: List.filled(Int(conflicts.mixes()), Bars {}),
     barred_by,
-    private_kinds,
   }
 }
 
@@ -190,8 +185,9 @@ pub inline fn Layout.remove(edit self, block: Block, on_change: fn(Id, Hole, Hol
   cut
 }
 
-// Most holes are private to one kind's family: they lie between two blocks of that kind and have no
-// whole page. No other family can use one, and neither it nor its parts have any padding.
+// If the table doesn't mix, most holes are private to one kind's family: they lie between two
+// blocks of that kind and have no whole page. No other family can use one, and neither it nor its
+// parts have any padding. The kind has to fit in the hole, which rules out one that bars itself.
 pub inline fn Layout.is_private(self, id: Id, kind: Kind) -> Bool {
   @is_private_between(@nodes[id].low, @nodes[id].high, kind)
 }
@@ -204,7 +200,7 @@ pub inline fn Layout.is_private_around(self, block: Block) -> Bool {
 
 // It takes no branches, since which part fails is hard to predict.
 inline fn Layout.is_private_between(self, low: Edge, high: Edge, kind: Kind) -> Bool {
-  strangers = (low.side() ^ kind) | (high.side() ^ kind) | Int((~@private_kinds >> kind) & 1)
+  strangers = (low.side() ^ kind) | (high.side() ^ kind) | Int(@conflicts.mixes())
   next_page_end = ((low.offset() - 1) | (@page_size - 1)) + @page_size
   (strangers == 0) & (high.offset() <= next_page_end)
 }

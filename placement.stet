@@ -17,7 +17,7 @@ pub inline fn choose_offset(
   alignment: PowerOfTwo,
 ) -> Size {
   require 0 < size <= gap.usable_span(kinds, page_size, alignment).size()
-  tested claim gap.allows(kinds, page_size, alignment, result, size)
+  claim gap.allows(kinds, page_size, alignment, result, size)
 
   open = gap.open_span(kinds, page_size)
   low_cost = (open.start - gap.start, strangeness(neighbors.low, kinds))
