@@ -3,7 +3,6 @@
 // A span depends on the kind and the alignment, so there can be a view of the holes for each pair.
 // But every view has to be kept up to date, so one is only made when a request needs it.
 
-import hint
 import ./conflicts { Conflicts, Kind, KindSet, max_kinds, only }
 import ./hole { Hole, PowerOfTwo, Span }
 import ./layout { Cut, Id, Layout }
@@ -109,7 +108,6 @@ inline fn View.extent(self, open: Span) -> Extent { open.extent(@alignment) }
 inline fn HoleIndex.make_room(edit self, id_count: Size) {
   if id_count <= @id_count { return }
 
-  hint.cold_path()
   @id_count = id_count
   for edit family in @families {
     for edit view in family.views { view.spans.grow_to(id_count) }
@@ -132,7 +130,6 @@ pub inline fn HoleIndex.find(
     if view.search(region, family.kinds, size, alignment) is some(id) { return id }
 
     // A view for a smaller alignment may overstate a span, but never understates one.
-    hint.cold_path()
     if view.alignment == alignment or not view.has_span(region, family.kinds, size) { return none }
   }
 
@@ -147,7 +144,6 @@ fn HoleIndex.find_in_new_view(
   size: Size,
   alignment: PowerOfTwo,
 ) -> Id? {
-  hint.no_inline()
   @make_room(region.id_count())
   edit family = @families[@family_of[kind]]
   at = family.count_views_up_to(alignment)

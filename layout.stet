@@ -4,7 +4,6 @@
 // block, is named by that node's id, and may be empty. The node holds both of the hole's edges, so
 // looking at a hole reads 32 bytes in one place. Memory depends only on the number of blocks.
 
-import hint
 import ./conflicts { Conflicts, Kind, KindSet, max_kinds, only }
 import ./hole { Hole, PowerOfTwo, Span }
 import ./placement { Neighbors }
@@ -247,10 +246,7 @@ inline fn Cut.added_padding(
 }
 
 inline fn Layout.link(edit self, below: Id, kind: Kind, offset: Size, size: Size) -> Block {
-  if @first_vacant == wall {
-    hint.cold_path()
-    @add_vacant_node()
-  }
+  if @first_vacant == wall { @add_vacant_node() }
 
   id = @first_vacant
   @first_vacant = @nodes[id].below

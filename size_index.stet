@@ -7,7 +7,6 @@
 //
 // A ring stores no sizes, so the caller says what size an id has been filed under.
 
-import hint
 import ./size_heap { Entry, SizeHeap }
 
 // An id whose size is 0 or less isn't filed.
@@ -74,7 +73,6 @@ pub inline fn SizeIndex.split(edit self, low_id: Id, high_id: Id, sizes: Parts) 
     @move_in_rings(low_id, sizes.whole, sizes.low)
     @move_in_rings(high_id, 0, sizes.high)
   } else {
-    hint.cold_path()
     @move_among_heaps(low_id, sizes.whole, sizes.low)
     @move_among_heaps(high_id, 0, sizes.high)
   }
@@ -86,7 +84,6 @@ pub inline fn SizeIndex.merge(edit self, low_id: Id, high_id: Id, sizes: Parts) 
     @move_in_rings(high_id, sizes.high, 0)
     @move_in_rings(low_id, sizes.low, sizes.whole)
   } else {
-    hint.cold_path()
     @move_among_heaps(high_id, sizes.high, 0)
     @move_among_heaps(low_id, sizes.low, sizes.whole)
   }
@@ -106,7 +103,6 @@ pub inline fn SizeIndex.search(
 
   // Every entry of a later bin is large enough. With no such bin, only the largest here can say.
   if (@used_bins[bin >> 6] >> (bin & 63)) == 1 {
-    hint.cold_path()
     is_unsettled = not @is_heap(bin)
       and @next_used_bin(bin + 1) is none
       and size_of(id_at(@links[bin].before)) < size
@@ -200,7 +196,6 @@ fn SizeIndex.make_heap(edit self, bin: Bin, size_of: fn(Id) -> Size) {
 }
 
 fn SizeIndex.move_among_heaps(edit self, id: Id, from: Extent, to: Extent) {
-  hint.no_inline()
   slot = slot_of(id)
   if from > 0 {
     bin = bin_of(from)
