@@ -4,6 +4,7 @@
 - **Which bytes are "lost to separation"?** The rest of a page stays open to the kinds that may share it, so few bytes are lost to everyone. Here, padding is the free bytes that a block on either side of their hole is barred from. What one kind can still use is reported separately.
 - **How many kinds can there be?** The spec names three. A table may have up to 64, so that a set of kinds is one machine word.
 - **Can a page size or an alignment be any number?** Here both must be powers of two, as they are on graphics devices.
+- **Are the exact offsets part of the contract?** The spec only asks for legal ones with little padding. But they decide the padding and which requests are refused, so they're treated as answers, and making the allocator faster mustn't change them. That fixes the order of the index's bins, which is where most of the time goes.
 
 ## Rules that must always hold
 1. Two of my blocks whose kinds conflict never touch the same page, even with other blocks between them.
@@ -19,4 +20,4 @@
 - Bytes that are skipped for alignment stay free, and count as padding only if they're also barred.
 - A block from another allocator is refused, unless this one has a twin of it: a block of the same offset, size and kind, from the same point in the same history. Then the twin is freed.
 - The same calls always give the same offsets.
-- At most 2^32 - 1 blocks can be alive at once, which takes over 256 GiB of bookkeeping. One more panics.
+- At most 2^32 - 929 blocks can be alive at once, which takes over 150 GiB of bookkeeping. One more panics.

@@ -39,27 +39,33 @@ fn main() {
 `stet build demo/main.stet -o tmp/demo && tmp/demo` draws a video app's memory as it fills.
 
 ## How it works
-- Each block records which kinds it, and the blocks behind it in the same page, bar from the holes beside it (layout.stet). That gives each hole a usable span for each kind (hole.stet).
-- Holes are indexed by those spans. A request takes one of the smallest that fit, and prefers one that needs no padding (hole_index.stet, size_index.stet).
+- Each hole knows its neighbors, and the kinds that they and the blocks behind them in the same page bar from it (layout.stet). That gives it a usable span for each kind (hole.stet).
+- Holes are indexed by those spans. A request takes one of the smallest that fit, and prefers one that needs no padding (hole_index.stet, size_index.stet, size_heap.stet).
 - The block goes at the end of the hole that skips fewer bytes, or else beside its own kind (placement.stet). That keeps padding small, but not always the least possible.
+- If only kinds with the same conflicts may share a page, most holes are of use to those kinds alone. A call that changes such a hole skips the other kinds' indexes and the padding.
 
 ## Speed
-`stet build bench/main.stet -o tmp/bench && tmp/bench` measures these. The first three mix four kinds in pages of 4 KiB, and allocate and free at random.
+`stet build bench/session.stet -o tmp/session && tmp/session` runs a video app's session of 100,000 frames in a region of 1 GiB, with about 25,000 blocks alive. Its 49 million calls take about 3 seconds, or 0.06 µs each, and the whole program peaks at 3.9 MB.
+
+`stet build bench/main.stet -o tmp/bench && tmp/bench` measures these other loads. The first three mix four kinds in pages of 4 KiB, and allocate and free at random.
 
 | Load | A call takes | Padding, as a share of the bytes in use |
 |-|-|-|
-| 1,000 blocks | 0.13 µs | 2.7% |
+| 1,000 blocks | 0.1 µs | 2.7% |
 | 1,000,000 blocks | 0.5 µs | 0.7% |
-| A region that's kept as full as it gets, which is 90% | 0.1 µs | 2.1% |
+| A region that's kept as full as it gets, which is 90% | 0.08 µs | 2.1% |
 | Refusals among 500,000 misaligned holes | 0.01 µs | |
-| 64 kinds with different conflicts, at 12 alignments | 7 µs | |
-| Every call changes what's barred from a page of 2,048 holes | 50 µs | |
+| 64 kinds with different conflicts, at 12 alignments | 3 µs | |
+| Every call changes what's barred from a page of 2,048 holes | 40 µs | |
+| A new allocator and three blocks | 0.8 µs in all | |
 
 A call takes longer the more kinds and alignments are in use. One that changes what's barred from a page visits that page's blocks. An index is built when it's first needed, so at most one request for each kind and alignment visits every block.
+
+A block takes 32 bytes of bookkeeping, and 8 more for each index. It takes another 16 if kinds with different conflicts may share a page.
 
 ## What's proved and what's tested
 These are proved of the arithmetic for one hole, given its bounds and the kinds that are barred at each end:
 - If a block has a legal position anywhere in the hole, it's no larger than the hole's usable span.
 - If it's no larger than that span, the offset that's chosen is aligned, is inside the hole, and keeps the block off the barred pages.
 
-Keeping track of the holes and of what's barred from them, finding a hole, freeing, and the byte counts are only tested. So the rules in NOTES.md are tested as a whole, and not proved. The tests compare each step of random runs with a byte-by-byte model, under random tables of conflicts. A script also checks a million blocks for overlaps and shared pages. Overflow and indexes are checked at run time where the compiler doesn't rule them out.
+Keeping track of the holes and of what's barred from them, finding a hole, telling which kinds can use it, freeing, and the byte counts are only tested. So the rules in NOTES.md are tested as a whole, and not proved. The tests compare each step of random runs with a byte-by-byte model, under random tables of conflicts. They also compare every answer, including each offset, with the untuned allocator in tests/plain. Scripts check a million blocks for overlaps and shared pages, and a whole session against the untuned allocator's digest. Overflow and indexes are checked at run time where the compiler doesn't rule them out.
