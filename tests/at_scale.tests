@@ -1,0 +1,149 @@
+// Runs the allocator against the model that works on ranges, at the scales that the model of bytes
+// can't reach: up to 64 kinds, regions of 2^56 bytes, any page size and thousands of blocks.
+
+import pagefence { Allocator, Block, Conflicts }
+import random
+import ./model { Model, Placed }
+import ./range_model { RangeModel }
+
+type Trial { memory: Allocator, model: RangeModel, live: List<Block> = [] }
+
+fn Trial.new(size: Int, page_size: Int, kind_count: Int, pairs: [(Int, Int)]) -> Trial {
+  memory = Allocator.new(size, page_size, Conflicts.new(kind_count, pairs))
+  Trial { memory, model: RangeModel.new(size, page_size, pairs) }
+}
+
+fn Trial.allocate(edit self, kind: Int, size: Int, alignment: Int) {
+  block = @memory.allocate(kind, size, alignment) catch :no_room {
+    expect size > @model.largest_fit(kind, alignment)
+    return
+  }
+
+  expect block.kind == kind and block.size == size
+  placed = Placed { kind, offset: block.offset, size }
+  expect @model.is_legal(placed, alignment)
+  @model.add(placed)
+  @live.push(block)
+}
+
+fn Trial.free(edit self, at: Int) {
+  block = @live.swap_remove(at)
+  @memory.free(block)
+  @model.remove(block.offset)
+}
+
+// Random sizes almost never come within a byte of a large hole's, so this asks for one byte more
+// than fits anywhere, and then for exactly what does. It frees that again.
+fn Trial.probe(edit self, kind: Int, alignment: Int) {
+  largest = @model.largest_fit(kind, alignment)
+  expect @memory.allocate(kind, largest + 1, alignment) fails :no_room
+  if largest == 0 { return }
+  @allocate(kind, largest, alignment)
+  @free(@live.size - 1)
+}
+
+fn Trial.compare_counts(self, kind: Int) {
+  expect @memory.free_bytes() == @model.free_bytes()
+  expect @memory.padding() == @model.padding()
+  expect @memory.padding_for(kind) == @model.padding_for(kind)
+}
+
+// A size from 2^low up to 2^high, with each doubling as likely as the next.
+fn spread_size(edit rng: random.Rng, low: Int, high: Int) -> Int {
+  floor = 1 << (low + rng.below(high - low))
+  floor + rng.below(floor)
+}
+
+// A third of the tables are random, and a third sort the kinds into families that never share a
+// page. The rest differ from those by one pair, which is the least that it takes to mix.
+fn any_pairs(edit rng: random.Rng, kind_count: Int) -> List<(Int, Int)> {
+  shape = rng.below(3)
+  families = List.filled_by(kind_count, _ => rng.below(4))
+  var pairs = List<(Int, Int)>()
+  for a in 0..kind_count {
+    for b in 0..=a {
+      is_apart = families[a] != families[b] or families[a] == 3
+      if (if shape == 0 { rng.below(4) == 0 } else { is_apart }) { pairs.push((a, b)) }
+    }
+  }
+
+  if shape == 2 and not pairs.is_empty() { pairs.swap_remove(rng.below(pairs.size)) }
+  pairs
+}
+
+test "any table and any scale agree with the model of ranges" (seed: u32) {
+  set_time_limit(120s)
+  var rng = random.new(seed)
+
+  // The sizes are near 2^scale, and the region holds from a few of them to a hundred.
+  scale = if rng.below(3) == 0 { rng.below(12) } else { rng.below(52) }
+  region_size = min(spread_size(edit rng, scale + 4, scale + 9), 1 << 56)
+  page_size = 1 << if rng.below(8) == 0 { rng.below(63) } else { scale + rng.below(7) }
+  kind_count = if rng.below(3) == 0 { 64 } else { 1 + rng.below(8) }
+  var trial = Trial.new(region_size, page_size, kind_count, any_pairs(edit rng, kind_count))
+  kinds = List.filled_by(2 << rng.below(5), _ => rng.below(kind_count))
+
+  for step in 0..400 {
+    kind = kinds[rng.below(kinds.size)]
+    alignment = 1 << if rng.below(30) == 0 { rng.below(63) } else { rng.below(scale + 4) }
+
+    // The region fills and drains in turn.
+    if not trial.live.is_empty() and rng.below(10) < (if step / 100 == 2 { 7 } else { 3 }) {
+      trial.free(rng.below(trial.live.size))
+    } else if rng.below(4) == 0 {
+      trial.probe(kind, alignment)
+    } else {
+      // Some blocks end on a page boundary, or a byte from one.
+      pages = min(page_size, region_size) * (1 + rng.below(2)) + rng.below(3) - 1
+      size = if rng.below(8) == 0 { max(pages, 1) } else { spread_size(edit rng, scale, scale + 3) }
+      trial.allocate(kind, size, alignment)
+    }
+
+    trial.compare_counts(kind)
+  }
+}
+
+// Each probe depends on which of hundreds of similar holes is the largest.
+test "a full region of thousands of blocks agrees with the model of ranges" {
+  set_time_limit(120s)
+  pairs = each([(0, 1), (0, 2), (1, 2)], [(0, 1), (1, 1), (1, 2)])
+  scale = each(10, 44)
+  var rng = random.new(scale), trial = Trial.new(3000 << scale, 4 << scale, 3, pairs)
+  for turn in 0..3000 {
+    kind = if turn % 16 == 0 { rng.below(3) } else { 0 }
+    trial.allocate(kind, (1 << scale) + rng.below(1 << (scale - 4)), 1)
+  }
+
+  for at, block in reverse trial.live.sorted_by(block => block.offset) {
+    if at % 2 == 0 {
+      trial.free(trial.live.find(block) else panic("the block is alive"))
+    }
+  }
+
+  for turn in 0..1000 {
+    kind = if turn % 4 == 0 { rng.below(3) } else { 0 }
+    alignment = 1 << (rng.below(4) * scale / 3)
+    largest = trial.model.largest_fit(kind, alignment)
+    expect trial.memory.allocate(kind, largest + 1, alignment) fails :no_room
+    if largest > 0 { trial.allocate(kind, largest, alignment) }
+    if turn % 50 == 0 { trial.compare_counts(kind) }
+  }
+}
+
+test "the model of ranges agrees with the model of bytes" (seed: u32) {
+  var rng = random.new(seed)
+  (size, page_size, pairs) = (rng.below(200), 1 << rng.below(8), any_pairs(edit rng, 4))
+  var ranges = RangeModel.new(size, page_size, pairs), bytes = Model { size, page_size, pairs }
+  for _ in 0..80 {
+    block = Placed { kind: rng.below(4), offset: rng.below(size + 1), size: 1 + rng.below(9) }
+    alignment = 1 << rng.below(3)
+    expect ranges.largest_fit(block.kind, alignment) == bytes.largest_fit(block.kind, alignment)
+    expect ranges.padding_for(block.kind) == bytes.padding_for(block.kind)
+    expect ranges.padding() == bytes.padding()
+    expect ranges.is_legal(block, alignment) == bytes.is_legal(block, alignment)
+    if bytes.is_legal(block, alignment) {
+      ranges.add(block)
+      bytes.blocks.push(block)
+    }
+  }
+}
