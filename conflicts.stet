@@ -21,14 +21,42 @@ TableError is Shown {
 
 pub type Conflicts { pub readonly kind_count: Int, is_mixing: Bool, rows: [KindSet; max_kinds] }
   where 1 <= kind_count <= max_kinds
+  claim every a in 0..max_kinds {
+    every b in 0..max_kinds { has_bit(@rows[a], b) == has_bit(@rows[b], a) }
+  }
+  // If the table doesn't mix, two kinds that may share a page have the same conflicts.
+  claim every a in 0..@kind_count {
+    every b in 0..@kind_count { @is_mixing or has_bit(@rows[a], b) or @rows[a] == @rows[b] }
+  }
+
+// Whether two kinds must be kept out of each other's pages.
+pub spec fn Conflicts.separates(self, a: Kind, b: Kind) -> Bool { has_bit(@rows[a], b) }
 
 // The kinds are numbered from 0. Each pair conflicts in both orders, and a kind that's paired with
 // itself gets pages of its own for every block.
 pub fn Conflicts.new(kind_count: Int, pairs: [(Int, Int)]) -> Conflicts fails TableError {
+  claim succeeds
+    == (1 <= kind_count <= max_kinds
+      and every pair in pairs { 0 <= pair.0 < kind_count and 0 <= pair.1 < kind_count })
+  claim if succeeds { result.kind_count == kind_count }
+  claim if succeeds {
+    every a in 0..max_kinds {
+      every b in 0..max_kinds {
+        result.separates(a, b) == (pairs.has((a, b)) or pairs.has((b, a)))
+      }
+    }
+  }
+
   if not 1 <= kind_count <= max_kinds { fail :bad_kind_count(kind_count) }
 
   var rows = [KindSet(0); max_kinds]
-  for (a, b) in pairs {
+  for at, (a, b) in pairs {
+    invariant every x in 0..max_kinds {
+      every y in 0..max_kinds {
+        has_bit(rows[x], y) == (pairs[..at].has((x, y)) or pairs[..at].has((y, x)))
+      }
+    }
+
     if not 0 <= a < kind_count { fail :unknown_kind(a) }
     if not 0 <= b < kind_count { fail :unknown_kind(b) }
     rows[a] |= only(b)
@@ -37,7 +65,15 @@ pub fn Conflicts.new(kind_count: Int, pairs: [(Int, Int)]) -> Conflicts fails Ta
 
   var is_mixing = false
   for a in 0..kind_count {
+    invariant every x in 0..a {
+      every y in 0..x { is_mixing or has_bit(rows[x], y) or rows[x] == rows[y] }
+    }
+
+    spec was_mixing = is_mixing
     for b in 0..a {
+      invariant is_mixing or not was_mixing
+      invariant every y in 0..b { is_mixing or has_bit(rows[a], y) or rows[a] == rows[y] }
+
       if (rows[a] & only(b)) == 0 and rows[a] != rows[b] { is_mixing = true }
     }
   }

@@ -45,13 +45,10 @@ fn Range.size(self) -> Int { max(@end - @start, 0) }
 
 pub fn RangeModel.is_legal(self, block: Placed, alignment: Int) -> Bool {
   end = block.offset + block.size
-  0 <= block.offset
-    and end <= @size
-    and block.offset % alignment == 0
-    and @blocks.all(other => {
-      closed = @closed_by(other, block.kind)
-      end <= closed.start or closed.end <= block.offset
-    })
+  0 <= block.offset and end <= @size and block.offset % alignment == 0 and @blocks.all(other => {
+    closed = @closed_by(other, block.kind)
+    end <= closed.start or closed.end <= block.offset
+  })
 }
 
 // The size of the largest block that has a legal position.
@@ -69,7 +66,10 @@ pub fn RangeModel.padding_for(self, kind: Int) -> Int {
 // Counts the free bytes that are closed to the kind of a block on either side of their hole.
 pub fn RangeModel.padding(self) -> Int {
   var open_to = Map<Int, List<Range>>(), total = @free_bytes()
-  for block in @blocks { _ = open_to.get_or_insert_by(block.kind, () => @open_ranges(block.kind)) }
+  for block in @blocks {
+    _ = open_to.get_or_insert_by(block.kind, () => @open_ranges(block.kind))
+  }
+
   for hole in 0..=@blocks.size {
     var open = Range { start: 0, end: @size }
     for neighbor in @blocks[max(hole - 1, 0)..min(hole + 1, @blocks.size)] {
