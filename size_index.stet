@@ -7,7 +7,7 @@
 //
 // A ring stores no sizes, so the caller says what size an id has been filed under.
 
-import ./size_heap { Entry, SizeHeap }
+import ./size_heap { Entry, Link, SizeHeap }
 
 // An id whose size is 0 or less isn't filed.
 pub type Extent = Int where it <= 1 << 56
@@ -27,8 +27,6 @@ pub type Id = u32 where it <= u32.max_value() - bin_count
 
 // A head's `before` and `after` are its bin's last and first entries, even if the bin is a heap. An
 // id in a heap has no neighbors, and its `before` is its position there.
-type Link { before: Slot = 0, after: Slot = 0 }
-
 type Links = List<Link> where it.size >= bin_count
 
 pub type SizeIndex {
@@ -188,7 +186,7 @@ fn SizeIndex.make_heap(edit self, bin: Bin, size_of: fn(Id) -> Size) {
   while slot != bin {
     next = @links[slot].after
     entry = Entry { size: size_of(id_at(slot)), slot }
-    @heaps[bin].push(entry, (moved, at) => { @links[moved].before = at })
+    @heaps[bin].push(entry, edit @links)
     slot = next
   }
 
@@ -203,11 +201,9 @@ fn SizeIndex.move_among_heaps(edit self, id: Id, from: Extent, to: Extent) {
     if @is_heap(bin) {
       place = @links[slot].before
       if stays {
-        @heaps[bin].put(place, Entry { size: to, slot }, (moved, at) => {
-          @links[moved].before = at
-        })
+        @heaps[bin].resize(place, to, edit @links)
       } else {
-        @heaps[bin].remove(place, (moved, at) => { @links[moved].before = at })
+        @heaps[bin].remove(place, edit @links)
       }
 
       @update_head(bin)
@@ -221,7 +217,7 @@ fn SizeIndex.move_among_heaps(edit self, id: Id, from: Extent, to: Extent) {
   if to <= 0 { return }
   new_bin = bin_of(to)
   if not @is_heap(new_bin) { return @append(slot, new_bin) }
-  @heaps[new_bin].push(Entry { size: to, slot }, (moved, at) => { @links[moved].before = at })
+  @heaps[new_bin].push(Entry { size: to, slot }, edit @links)
   @update_head(new_bin)
 }
 
