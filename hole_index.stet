@@ -6,7 +6,7 @@
 import ./conflicts { Conflicts, Kind, KindSet, max_kinds, only }
 import ./hole { Hole, PowerOfTwo, Span }
 import ./layout { Cut, Id, Layout }
-import ./size_index { Extent, Parts, SizeIndex }
+import ./size_index { Extent, Fit, Parts, SizeIndex }
 
 // How many holes that fit are looked at, in search of one that needs no padding. In the benchmark,
 // more than this left a full region holding less.
@@ -163,30 +163,24 @@ inline fn View.search(
   size: Size,
   alignment: PowerOfTwo,
 ) -> Id? {
-  var best: Id? = none, candidates = 0
   own_alignment = @alignment
   @spans.search(
     size,
+    max_candidates,
     id => span_size(region, id, kinds, own_alignment),
-    id => {
-      // Most holes that fail are too small even without their bars, which take longer to look up.
-      if region.bounds(id).extent(alignment) < size { return false }
-      gap = region.hole(id)
-      if ((gap.barred_low | gap.barred_high) & kinds) == 0 {
-        best = id
-        return true
-      }
-
-      if gap.open_span(kinds, region.page_size).extent(alignment) < size { return false }
-
-      has_open_end = gap.has_open_end(kinds, region.page_size)
-      if has_open_end or candidates == 0 { best = id }
-      candidates += 1
-      has_open_end or candidates == max_candidates
-    },
+    id => fit_in(region, id, kinds, size, alignment),
   )
+}
 
-  best
+// A hole is good if the block needs no padding at one of its ends.
+inline fn fit_in(region: Layout, id: Id, kinds: KindSet, size: Size, alignment: PowerOfTwo) -> Fit {
+  // Most holes that fail are too small even without their bars, which take longer to look up.
+  if region.bounds(id).extent(alignment) < size { return :unfit }
+  gap = region.hole(id)
+  if ((gap.barred_low | gap.barred_high) & kinds) == 0 { return :good }
+
+  if gap.open_span(kinds, region.page_size).extent(alignment) < size { return :unfit }
+  if gap.has_open_end(kinds, region.page_size) { :good } else { :fair }
 }
 
 // Whether any span is this large, after a search for the same size.

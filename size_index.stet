@@ -7,7 +7,9 @@
 //
 // A ring stores no sizes, so the caller says what size an id has been filed under.
 
-import ./size_heap { Entry, Link, SizeHeap }
+part proofs/size_index
+
+import ./size_heap { Entry, Link, SizeHeap, first_is_largest }
 
 // An id whose size is 0 or less isn't filed.
 pub type Extent = Int where it <= 1 << 56
@@ -37,6 +39,33 @@ pub type SizeIndex {
   used_bins: [u64; bitmap_words] = [0; bitmap_words],
   // The heap of each bin, up to the highest that has had one.
   heaps: List<SizeHeap> = [],
+  // Where each slot is filed.
+  spots: ProofOnly<List<Spot>>,
+}
+
+// Whether the rings, the heaps and the bitmap all agree with the sizes that were filed.
+pub spec fn SizeIndex.is_valid(self) -> Bool {
+  opaque
+
+  @has_valid_spots() and @has_valid_rings() and @has_valid_heaps() and @has_valid_bitmap()
+}
+
+// There's room for the ids below this.
+pub spec fn SizeIndex.id_count(self) -> Int { @links.size - bin_count }
+
+// The size that an id is filed under, or 0 if it isn't filed.
+pub spec fn SizeIndex.filed_size(self, id: Id) -> Int {
+  if id + bin_count < @spots.size { @spots[id + bin_count].size } else { 0 }
+}
+
+pub spec fn SizeIndex.has(self, id: Id, size: Int) -> Bool {
+  id < @id_count() and @filed_size(id) == max(size, 0)
+}
+
+pub spec fn SizeIndex.differs_only_at(self, before: SizeIndex, a: Id, b: Id) -> Bool {
+  @id_count() == before.id_count() and every id: Id {
+    id == a or id == b or @filed_size(id) == before.filed_size(id)
+  }
 }
 
 // It's made of the position of the size's top bit, and its top five bits.
@@ -51,22 +80,43 @@ inline fn id_at(slot: Slot) -> Id { slot - bin_count }
 
 // Makes an empty index with room for the ids below `id_count`.
 pub fn SizeIndex.new(id_count: Size) -> SizeIndex {
+  claim result.is_valid() and result.id_count() == id_count
+  claim every id: Id { result.filed_size(id) == 0 }
+
   links = List.filled_by(bin_count + id_count, at => Link { before: Slot(at), after: Slot(at) })
-  SizeIndex { links }
+  SizeIndex {
+    links,
+    spots: proof_only(range_list(0, bin_count + id_count).map(at => first_spot(at))),
+  }
 }
 
 pub fn SizeIndex.grow_to(edit self, id_count: Size) {
+  proved require @is_valid()
+  claim @is_valid() and @id_count() == max((old self).id_count(), id_count)
+  claim every id: Id { @filed_size(id) == (old self).filed_size(id) }
+
   @links.grow_to(bin_count + id_count, Link {})
+  @spots = proof_only(@spots + range_list(@spots.size, @links.size).map(_ => unfiled()))
 }
 
 // Files an id that had one size under another. If that's in another bin, the old bin's last entry
 // takes its place, and it becomes the new bin's last.
 pub inline fn SizeIndex.move(edit self, id: Id, from: Extent, to: Extent) {
+  proved require @is_valid() and @has(id, from)
+  claim @is_valid() and @has(id, to) and @differs_only_at(old self, id, id)
+
   if @heap_count == 0 { @move_in_rings(id, from, to) } else { @move_among_heaps(id, from, to) }
 }
 
 // Moves `low_id` from `whole` to `low`, and then files `high_id`. Neither part exceeds the whole.
 pub inline fn SizeIndex.split(edit self, low_id: Id, high_id: Id, sizes: Parts) {
+  proved require @is_valid()
+    and low_id != high_id
+    and @has(low_id, sizes.whole)
+    and @has(high_id, 0)
+  claim @is_valid() and @has(low_id, sizes.low) and @has(high_id, sizes.high)
+  claim @differs_only_at(old self, low_id, high_id)
+
   if @heap_count == 0 {
     @move_in_rings(low_id, sizes.whole, sizes.low)
     @move_in_rings(high_id, 0, sizes.high)
@@ -78,6 +128,11 @@ pub inline fn SizeIndex.split(edit self, low_id: Id, high_id: Id, sizes: Parts) 
 
 // Takes `high_id` out, and then moves `low_id` from `low` to `whole`.
 pub inline fn SizeIndex.merge(edit self, low_id: Id, high_id: Id, sizes: Parts) {
+  proved require @is_valid() and low_id != high_id
+  proved require @has(low_id, sizes.low) and @has(high_id, sizes.high)
+  claim @is_valid() and @has(low_id, sizes.whole) and @has(high_id, 0)
+  claim @differs_only_at(old self, low_id, high_id)
+
   if @heap_count == 0 {
     @move_in_rings(high_id, sizes.high, 0)
     @move_in_rings(low_id, sizes.low, sizes.whole)
@@ -89,38 +144,120 @@ pub inline fn SizeIndex.merge(edit self, low_id: Id, high_id: Id, sizes: Parts) 
 
 pub data Parts { whole: Filed, low: Extent, high: Extent }
 
-// Offers `accepts` the last and first ids of each bin, from this size's own bin up, until it takes
-// one. Those of the first bin may be too small, but one that isn't is offered if there is any.
+// How well an id suits a search.
+pub type Fit = unfit | fair | good
+
+// Asks `fit_of` about the last and first ids of each bin, from this size's own bin up, and returns
+// the first good one. If the bins run out, or `max_fair` ids are only fair, it returns the first of
+// those. The ids of the first bin may be too small, but one that isn't is tried if there is any.
 pub inline fn SizeIndex.search(
   edit self,
-  size: Size,
+  size: Filed,
+  max_fair: Int,
   size_of: fn(Id) -> Size,
-  accepts: fn(Id) -> Bool,
-) {
-  var bin = bin_of(size)
+  fit_of: fn(Id) -> Fit,
+) -> Id? {
+  proved require @is_valid()
+    and every id: Id { @filed_size(id) == 0 or size_of(id) == @filed_size(id) }
+  claim @is_valid() and @id_count() == (old self).id_count() and @is_settled(size)
+  claim every id: Id { @filed_size(id) == (old self).filed_size(id) }
+  claim if result is some(id) { @filed_size(id) > 0 and fit_of(id) != :unfit }
+  claim if result is none and (every id: Id { @filed_size(id) < size or fit_of(id) != :unfit }) {
+    @are_all_below(size)
+  }
 
-  // Every entry of a later bin is large enough. With no such bin, only the largest here can say.
+  @settle(size, size_of)
+  @choose(size, max_fair, fit_of)
+}
+
+pub spec fn SizeIndex.are_all_below(self, size: Int) -> Bool {
+  every id: Id { @filed_size(id) < size }
+}
+
+// Whether the ends of the bins show if any id is this large.
+pub spec fn SizeIndex.is_settled(self, size: Filed) -> Bool {
+  opaque
+
+  bin = bin_for(size)
+  @has_heap(bin)
+    or not @is_used(bin)
+    or (any later in bin + 1..bin_count { @is_used(later) })
+    or (@spots.get(@links[bin].before) is some(last) and last.size >= size)
+}
+
+// Every entry of a later bin is large enough. With no such bin, only the largest here can say.
+inline fn SizeIndex.settle(edit self, size: Filed, size_of: fn(Id) -> Size) {
+  proved require @is_valid()
+    and every id: Id { @filed_size(id) == 0 or size_of(id) == @filed_size(id) }
+  claim @is_valid() and @id_count() == (old self).id_count() and @is_settled(size)
+  claim every id: Id { @filed_size(id) == (old self).filed_size(id) }
+
+  bin = bin_of(size)
+  proof later_bit(@used_bins[bin >> 6], bin & 63)
+  prove if @is_used(bin) and (@used_bins[bin >> 6] >> (bin & 63)) != 1 {
+    later = bin + 1 + (@used_bins[bin >> 6] >> (bin & 63) >> 1).trailing_zeros()
+    @is_used(later) and later < bin_count
+  }
+
   if (@used_bins[bin >> 6] >> (bin & 63)) == 1 {
     is_unsettled = not @is_heap(bin)
       and @next_used_bin(bin + 1) is none
       and size_of(id_at(@links[bin].before)) < size
     if is_unsettled { @make_heap(bin, size_of) }
   }
+}
 
+// The best id so far, and how many have been only fair.
+type Choice { best: Id? = none, fair_count: Int = 0 }
+
+// Returns true if the search is over.
+inline fn Choice.consider(edit self, id: Id, fit: Fit, max_fair: Int) -> Bool {
+  if fit is :unfit { return false }
+  if fit is :good or @fair_count == 0 { @best = id }
+  @fair_count += 1
+  fit is :good or @fair_count == max_fair
+}
+
+inline fn SizeIndex.choose(self, size: Filed, max_fair: Int, fit_of: fn(Id) -> Fit) -> Id? {
+  proved require @is_valid() and @is_settled(size)
+  claim if result is some(id) { @filed_size(id) > 0 and fit_of(id) != :unfit }
+  claim if result is none and (every id: Id { @filed_size(id) < size or fit_of(id) != :unfit }) {
+    @are_all_below(size)
+  }
+
+  var bin = bin_of(size), choice = Choice {}
   loop {
-    bin = @next_used_bin(bin) else return
+    invariant bin_for(size) <= bin and (choice.best is none) == (choice.fair_count == 0)
+    invariant choice.fair_count >= 0
+    invariant if choice.best is some(id) { @filed_size(id) > 0 and fit_of(id) != :unfit }
+    invariant if choice.best is none
+        and (every id: Id { @filed_size(id) < size or fit_of(id) != :unfit }) {
+      @are_ends_below(size, bin)
+    }
+
+    bin = @next_used_bin(bin) else {
+      proof if @are_ends_below(size, bin_count) { ends_speak_for_all(self, size) }
+      return choice.best
+    }
 
     // The last entry is the cheapest to remove, and the first is the largest if this is a heap.
-    head = @links[bin]
-    if accepts(id_at(head.before)) { return }
-    if head.after != head.before and accepts(id_at(head.after)) { return }
+    proof ends_are_filed(self, bin)
+    (last, first) = (id_at(@links[bin].before), id_at(@links[bin].after))
+    if choice.consider(last, fit_of(last), max_fair) { return choice.best }
+    if first != last and choice.consider(first, fit_of(first), max_fair) { return choice.best }
     bin += 1
   }
 }
 
-// Whether any id is this large. It's only exact after a search for the same size.
-pub inline fn SizeIndex.has_at_least(self, size: Size, size_of: fn(Id) -> Size) -> Bool {
+// Whether any id is this large, after a search for the same size.
+pub inline fn SizeIndex.has_at_least(self, size: Filed, size_of: fn(Id) -> Size) -> Bool {
+  proved require @is_valid() and @is_settled(size)
+  proved require every id: Id { @filed_size(id) == 0 or size_of(id) == @filed_size(id) }
+  claim result or @are_all_below(size)
+
+  proof if @are_ends_below(size, bin_count) { ends_speak_for_all(self, size) }
   bin = @next_used_bin(bin_of(size)) else return false
+  proof ends_are_filed(self, bin)
   head = @links[bin]
   size_of(id_at(head.after)) >= size
     or size_of(id_at(head.before)) >= size
@@ -129,6 +266,10 @@ pub inline fn SizeIndex.has_at_least(self, size: Size, size_of: fn(Id) -> Size) 
 
 // The lowest bin, from this one up, that has an entry.
 inline fn SizeIndex.next_used_bin(self, from: Int) -> Bin? {
+  proved require 0 <= from <= bin_count
+  claim if result is some(bin) { from <= bin and @is_used(bin) }
+  claim every bin in from..(result else bitmap_words * 64) { not @is_used(bin) }
+
   bits = @used_bins[from >> 6] >> (from & 63)
   if bits != 0 { return from + bits.trailing_zeros() }
 
@@ -140,29 +281,50 @@ inline fn SizeIndex.next_used_bin(self, from: Int) -> Bin? {
 }
 
 inline fn SizeIndex.move_in_rings(edit self, id: Id, from: Extent, to: Extent) {
+  proved require @is_valid() and @has(id, from) and @heap_count == 0
+  claim @is_valid() and @has(id, to) and @differs_only_at(old self, id, id) and @heap_count == 0
+
   if from <= 0 {
-    if to > 0 { @append(slot_of(id), bin_of(to)) }
+    if to > 0 { @append(slot_of(id), bin_of(to), proof_only(to)) }
   } else if to <= 0 {
     @unlink(slot_of(id), bin_of(from))
   } else {
     (old_bin, new_bin) = (bin_of(from), bin_of(to))
-    if old_bin == new_bin { return }
+    if old_bin == new_bin { return @stay_in_ring(slot_of(id), proof_only(to)) }
     @unlink(slot_of(id), old_bin)
-    @append(slot_of(id), new_bin)
+    @append(slot_of(id), new_bin, proof_only(to))
   }
 }
 
-inline fn SizeIndex.append(edit self, slot: Slot, bin: Bin) {
+// A ring stores no sizes, so only the proof has anything to do.
+inline fn SizeIndex.stay_in_ring(edit self, slot: Slot, size: ProofOnly<Filed>) {
+  proved require @is_valid() and bin_count <= slot < @spots.size
+  proved require @spots[slot].bin == bin_for(size) and not @has_heap(bin_for(size))
+  claim @is_valid() and @has_refiled(old self, slot, size) and @has_same_heaps(old self)
+
+  @spots = proof_only(@spots.with_item_at(slot, Spot { ..@spots[slot], size }))
+}
+
+inline fn SizeIndex.append(edit self, slot: Slot, bin: Bin, size: ProofOnly<Filed>) {
+  proved require @is_valid() and bin_count <= slot < @spots.size and @spots[slot].size == 0
+  proved require bin == bin_for(size) and not @has_heap(bin)
+  claim @is_valid() and @has_refiled(old self, slot, size) and @has_same_heaps(old self)
+
   last = @links[bin].before
   @links[slot] = Link { before: last, after: Slot(bin) }
   @links[last].after = slot
   @links[bin].before = slot
   @used_bins[bin >> 6] |= u64(1) << (bin & 63)
+  @spots = proof_only(@spots.with_item_at(slot, Spot { size, bin, rank: @spots[last].rank + 1 }))
 }
 
 // Puts the bin's last entry in this one's place. In this order, the steps also work when the two
 // are neighbors or the same, so there's no branch to mispredict.
 inline fn SizeIndex.unlink(edit self, slot: Slot, bin: Bin) {
+  proved require @is_valid() and bin_count <= slot < @spots.size
+  proved require @spots[slot].bin == bin and not @has_heap(bin)
+  claim @is_valid() and @has_refiled(old self, slot, 0) and @has_same_heaps(old self)
+
   place = @links[slot]
   last = @links[bin].before
   @links[place.before].after = last
@@ -172,6 +334,8 @@ inline fn SizeIndex.unlink(edit self, slot: Slot, bin: Bin) {
   @links[new_last].after = Slot(bin)
   @links[bin].before = new_last
   @used_bins[bin >> 6] ^= u64(new_last == bin) << (bin & 63)
+  @spots = proof_only(@spots.with_item_at(last, Spot { ..@spots[last], rank: @spots[slot].rank }))
+  @spots = proof_only(@spots.with_item_at(slot, unfiled()))
 }
 
 inline fn SizeIndex.is_heap(self, bin: Bin) -> Bool {
@@ -179,11 +343,18 @@ inline fn SizeIndex.is_heap(self, bin: Bin) -> Bool {
 }
 
 fn SizeIndex.make_heap(edit self, bin: Bin, size_of: fn(Id) -> Size) {
+  proved require @is_valid() and @is_used(bin) and not @has_heap(bin)
+  proved require every id: Id { @filed_size(id) == 0 or size_of(id) == @filed_size(id) }
+  claim @is_valid() and @has_heap(bin) and @spots == old @spots and @links.size == old @links.size
+
   @heaps.grow_to(bin + 1, SizeHeap.new())
   @heap_count += 1
 
+  spec ring = self
   var slot = @links[bin].after
   while slot != bin {
+    invariant ring.is_in_bin(slot, bin) and @has_moved_to_heap(ring, bin, slot)
+
     next = @links[slot].after
     entry = Entry { size: size_of(id_at(slot)), slot }
     @heaps[bin].push(entry, edit @links)
@@ -194,31 +365,56 @@ fn SizeIndex.make_heap(edit self, bin: Bin, size_of: fn(Id) -> Size) {
 }
 
 fn SizeIndex.move_among_heaps(edit self, id: Id, from: Extent, to: Extent) {
+  proved require @is_valid() and @has(id, from)
+  claim @is_valid() and @has(id, to) and @differs_only_at(old self, id, id)
+
   slot = slot_of(id)
   if from > 0 {
     bin = bin_of(from)
-    stays = to > 0 and bin_of(to) == bin
-    if @is_heap(bin) {
-      place = @links[slot].before
-      if stays {
-        @heaps[bin].resize(place, to, edit @links)
-      } else {
-        @heaps[bin].remove(place, edit @links)
-      }
-
-      @update_head(bin)
-    } else if not stays {
-      @unlink(slot, bin)
+    if to > 0 and bin_of(to) == bin {
+      if @is_heap(bin) { return @stay_in_heap(slot, bin, to) }
+      return @stay_in_ring(slot, proof_only(to))
     }
 
-    if stays { return }
+    if @is_heap(bin) { @leave_heap(slot, bin) } else { @unlink(slot, bin) }
   }
 
   if to <= 0 { return }
   new_bin = bin_of(to)
-  if not @is_heap(new_bin) { return @append(slot, new_bin) }
-  @heaps[new_bin].push(Entry { size: to, slot }, edit @links)
-  @update_head(new_bin)
+  if @is_heap(new_bin) {
+    @join_heap(slot, new_bin, to)
+  } else {
+    @append(slot, new_bin, proof_only(to))
+  }
+}
+
+inline fn SizeIndex.stay_in_heap(edit self, slot: Slot, bin: Bin, size: Filed) {
+  proved require @is_valid() and slot >= bin_count and @is_in_bin(slot, bin)
+  proved require bin == bin_for(size) and @has_heap(bin)
+  claim @is_valid() and @has_refiled(old self, slot, size)
+
+  @heaps[bin].resize(@links[slot].before, size, edit @links)
+  @update_head(bin)
+  @spots = proof_only(@spots.with_item_at(slot, Spot { size, bin, rank: 0 }))
+}
+
+inline fn SizeIndex.leave_heap(edit self, slot: Slot, bin: Bin) {
+  proved require @is_valid() and slot >= bin_count and @is_in_bin(slot, bin) and @has_heap(bin)
+  claim @is_valid() and @has_refiled(old self, slot, 0)
+
+  @heaps[bin].remove(@links[slot].before, edit @links)
+  @update_head(bin)
+  @spots = proof_only(@spots.with_item_at(slot, unfiled()))
+}
+
+inline fn SizeIndex.join_heap(edit self, slot: Slot, bin: Bin, size: Filed) {
+  proved require @is_valid() and bin_count <= slot < @spots.size and @spots[slot].size == 0
+  proved require bin == bin_for(size) and @has_heap(bin)
+  claim @is_valid() and @has_refiled(old self, slot, size)
+
+  @heaps[bin].push(Entry { size, slot }, edit @links)
+  @update_head(bin)
+  @spots = proof_only(@spots.with_item_at(slot, Spot { size, bin, rank: 0 }))
 }
 
 // Points a head at its heap's ends, or makes the bin a ring again if the heap is empty.

@@ -15,17 +15,12 @@ fn Filing.set(edit self, id: Int, size: Size) {
 }
 
 fn Filing.find(edit self, size: Size, accepts: fn(u32) -> Bool) -> u32? {
-  var found: u32? = none
   @index.search(
     size,
+    1,
     id => @sizes[id],
-    id => {
-      if @sizes[id] >= size and accepts(id) { found = id }
-      found is not none
-    },
+    id => if @sizes[id] >= size and accepts(id) { :good } else { :unfit },
   )
-
-  found
 }
 
 fn Filing.find_any(edit self, size: Size) -> u32? { @find(size, _ => true) }
