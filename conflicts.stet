@@ -30,7 +30,9 @@ pub type Conflicts { pub readonly kind_count: Int, is_mixing: Bool, rows: [KindS
   }
 
 // Whether two kinds must be kept out of each other's pages.
-pub spec fn Conflicts.separates(self, a: Kind, b: Kind) -> Bool { has_bit(@rows[a], b) }
+pub spec fn Conflicts.separates(self, a: Int, b: Int) -> Bool {
+  0 <= a < max_kinds and has_bit(@rows[a], b)
+}
 
 // The kinds are numbered from 0. Each pair conflicts in both orders, and a kind that's paired with
 // itself gets pages of its own for every block.

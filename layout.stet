@@ -4,9 +4,12 @@
 // block, is named by that node's id, and may be empty. The node holds both of the hole's edges, so
 // looking at a hole reads 32 bytes in one place. Memory depends only on the number of blocks.
 
+part proofs/layout
+
 import ./conflicts { Conflicts, Kind, KindSet, max_kinds, only }
 import ./hole { Hole, PowerOfTwo, Span }
 import ./placement { Neighbors }
+import ./rules { Place, page_of, page_by_mask, same_page_by_xor }
 import ./size_index
 
 pub type Id = size_index.Id
@@ -29,8 +32,11 @@ pub type Block {
   id: Id,
   serial: Int,
 }
+  claim @serial > no_serial
 
 Block is Equal
+
+internal spec fn Block.place(self) -> Place { Place { kind: @kind, offset: @offset, size: @size } }
 
 // Where a hole meets a block: an offset, with the block's kind or `no_kind` in its low 7 bits.
 type Edge { bits: u64 } where (bits >> 7) <= (1 << 56)
@@ -61,6 +67,7 @@ type Bars { low: KindSet = 0, high: KindSet = 0 }
 pub data Cut { low_id: Id, high_id: Id, whole: Hole, low: Hole, high: Hole }
 
 pub type Layout {
+  pub readonly size: ProofOnly<Size>,
   pub readonly page_size: PowerOfTwo,
   pub readonly conflicts: Conflicts,
   pub readonly free_bytes: Size,
@@ -74,12 +81,67 @@ pub type Layout {
   last_serial: Int = no_serial,
 }
 
+// Whether the nodes form one ring in address order, with conflicting blocks in separate pages.
+pub spec fn Layout.is_valid(self) -> Bool {
+  opaque
+
+  @has_valid_table() and @has_valid_ring() and @is_separated() and @has_valid_bars(nobody, nobody)
+}
+
+// Whether this id is that of a hole.
+pub spec fn Layout.is_live(self, id: Int) -> Bool {
+  0 <= id < @nodes.size and (id == wall or @nodes[id].serial != no_serial)
+}
+
+// Whether a block was placed here and hasn't been freed.
+pub spec fn Layout.holds(self, block: Block) -> Bool {
+  block.id < @nodes.size
+    and @nodes[block.id].serial == block.serial
+    and @place_of(block.id) == block.place()
+}
+
+// Whether this block is from the layout's past. No block that's placed later is equal to it.
+pub spec fn Layout.has_issued(self, block: Block) -> Bool { block.serial <= @last_serial }
+
+// Whether a new block may go here: inside the region, and clashing with none of its blocks.
+pub spec fn Layout.is_legal(self, place: Place) -> Bool {
+  0 <= place.offset < place.end() <= @size and every id in 1..@nodes.size {
+    not @is_live(id) or not @place_of(id).clashes(place, @conflicts, @page_size)
+  }
+}
+
+// Whether a block has come between two layouts, and nothing else has happened.
+pub spec fn Layout.has_gained(self, before: Layout, block: Block) -> Bool {
+  @has_same_region(before)
+    and @free_bytes == before.free_bytes - block.size
+    and not before.has_issued(block)
+    and @last_serial == block.serial
+    and every other: Block { @holds(other) == (before.holds(other) or other == block) }
+}
+
+// The same, for a block that has gone.
+pub spec fn Layout.has_lost(self, before: Layout, block: Block) -> Bool {
+  @has_same_region(before)
+    and @free_bytes == before.free_bytes + block.size
+    and @last_serial == before.last_serial
+    and every other: Block { @holds(other) == (before.holds(other) and other != block) }
+}
+
+pub spec fn Layout.has_same_region(self, other: Layout) -> Bool {
+  @size == other.size and @page_size == other.page_size and @conflicts == other.conflicts
+}
+
 pub fn Layout.new(size: Size, page_size: PowerOfTwo, conflicts: Conflicts) -> Layout {
+  claim result.is_valid() and every block: Block { not result.holds(block) }
+  claim result.size == size and result.page_size == page_size and result.conflicts == conflicts
+  claim result.free_bytes == size
+
   var barred_by = [KindSet(0); 128]
   for kind in 0..conflicts.kind_count { barred_by[kind] = conflicts.barred_by(kind) }
 
   (low, high) = (Edge.new(0, no_kind), Edge.new(size, no_kind))
   Layout {
+    size: proof_only(size),
     page_size,
     conflicts,
     free_bytes: size,
@@ -128,6 +190,9 @@ pub fn Layout.each_hole(self, visit: fn(Id, Hole)) {
 
 // Whether a block is here and hasn't been freed.
 pub inline fn Layout.has(self, block: Block) -> Bool {
+  proved require @is_valid()
+  claim result == @holds(block)
+
   node = @nodes.get(block.id) else return false
   node.serial == block.serial
     and @nodes[node.below].high == Edge.new(block.offset, block.kind)
@@ -144,6 +209,14 @@ pub inline fn Layout.insert(
   size: Size,
   on_change: fn(Id, Hole, Hole),
 ) -> (Block, Cut) {
+  spec place = Place { kind, offset, size }
+
+  proved require @is_valid()
+    and @conflicts.has(kind)
+    and @is_inside(below, place)
+    and @is_legal(place)
+  claim @is_valid() and @has_gained(old self, result.0) and result.0.place() == place
+
   whole = @hole(below)
   neighbors = @neighbors(below)
   block = @link(below, kind, offset, size)
@@ -163,6 +236,9 @@ pub inline fn Layout.insert(
 // for `insert`. If it's told of any hole, it's first told that the high one is gone, and the cut
 // then leaves that one out. The order decides which of several equal holes is filled next.
 pub inline fn Layout.remove(edit self, block: Block, on_change: fn(Id, Hole, Hole)) -> Cut {
+  proved require @is_valid() and @holds(block)
+  claim @is_valid() and @has_lost(old self, block)
+
   below = @nodes[block.id].below
   above = @nodes[block.id].above
   low = @hole(below)
@@ -174,6 +250,7 @@ pub inline fn Layout.remove(edit self, block: Block, on_change: fn(Id, Hole, Hol
   @padding -= cut.added_padding(@neighbors(below), only(block.kind), @page_size)
   if @conflicts.mixes() {
     @bars[below].high = high.barred_high
+    proof unlinking_keeps_other_bars(old self, self, block)
     if @are_bars_stale(below, above) {
       on_change(block.id, high, no_hole)
       cut.high = no_hole
@@ -199,6 +276,16 @@ pub inline fn Layout.is_private_around(self, block: Block) -> Bool {
 
 // It takes no branches, since which part fails is hard to predict.
 inline fn Layout.is_private_between(self, low: Edge, high: Edge, kind: Kind) -> Bool {
+  claim if result {
+    low.side() == kind and high.side() == kind and not @conflicts.mixes()
+  }
+
+  claim if result {
+    page_of(high.offset(), @page_size) <= page_of(low.offset() - 1, @page_size) + 1
+  }
+
+  proof page_by_mask(low.offset() - 1, @page_size)
+  proof page_by_mask(high.offset(), @page_size)
   strangers = (low.side() ^ kind) | (high.side() ^ kind) | Int(@conflicts.mixes())
   next_page_end = ((low.offset() - 1) | (@page_size - 1)) + @page_size
   (strangers == 0) & (high.offset() <= next_page_end)
@@ -219,6 +306,15 @@ pub inline fn Layout.insert_private(
   offset: Size,
   size: Size,
 ) -> (Block, Cut) {
+  spec place = Place { kind, offset, size }
+
+  proved require @is_valid()
+    and @conflicts.has(kind)
+    and @is_inside(below, place)
+    and @is_legal(place)
+  proved require @is_private(below, kind)
+  claim @is_valid() and @has_gained(old self, result.0) and result.0.place() == place
+
   whole = @private_hole(below)
   block = @link(below, kind, offset, size)
   (low, high) = (unbarred(whole.start, offset), unbarred(offset + size, whole.end))
@@ -227,6 +323,9 @@ pub inline fn Layout.insert_private(
 
 // As `remove`, for a block that leaves a private hole.
 pub inline fn Layout.remove_private(edit self, block: Block) -> Cut {
+  proved require @is_valid() and @holds(block) and @is_private_around(block)
+  claim @is_valid() and @has_lost(old self, block)
+
   below = @nodes[block.id].below
   (low, high) = (@private_hole(below), @private_hole(block.id))
   @unlink(block)
@@ -246,7 +345,16 @@ inline fn Cut.added_padding(
 }
 
 inline fn Layout.link(edit self, below: Id, kind: Kind, offset: Size, size: Size) -> Block {
+  spec place = Place { kind, offset, size }
+
+  proved require @has_valid_ring() and @is_separated() and @conflicts.has(kind)
+  proved require @is_inside(below, place) and @is_legal(place)
+  claim @has_valid_ring() and @is_separated()
+  claim @has_linked(old self, below, result) and result.place() == place
+  claim @has_gained(old self, result)
+
   if @first_vacant == wall { @add_vacant_node() }
+  prove @has_valid_vacancies() and @is_vacant(@first_vacant)
 
   id = @first_vacant
   @first_vacant = @nodes[id].below
@@ -259,10 +367,18 @@ inline fn Layout.link(edit self, below: Id, kind: Kind, offset: Size, size: Size
   @nodes[below].high = Edge.new(offset, kind)
   @nodes[below].above = id
   @nodes[above].below = id
-  Block { offset, size, kind, id, serial: @last_serial }
+  block = Block { offset, size, kind, id, serial: @last_serial }
+  prove @has_linked(old self, below, block)
+  prove @has_valid_vacancies()
+  proof linking_keeps_the_ring(old self, self, below, block)
+  block
 }
 
 inline fn Layout.unlink(edit self, block: Block) {
+  proved require @has_valid_ring() and @is_separated() and @holds(block)
+  claim @has_valid_ring() and @is_separated()
+  claim @has_unlinked(old self, block) and @has_lost(old self, block)
+
   node = @nodes[block.id]
   @nodes[node.below].high = node.high
   @nodes[node.below].above = node.above
@@ -297,14 +413,23 @@ inline fn Layout.are_high_bars_stale(self, id: Id) -> Bool {
 // Brings those holes' bars up to date. Each walk stops at the first hole that's unaffected, as the
 // one beyond the wall always is.
 fn Layout.spread_bars(edit self, below: Id, above: Id, on_change: fn(Id, Hole, Hole)) {
+  proved require @has_valid_ring() and @conflicts.mixes() and @is_live(below) and @is_live(above)
+  proved require @has_valid_bars(above, @nodes[below].below)
+  claim @has_valid_bars(nobody, nobody) and @differs_only_in_bars(old self)
+
   var id = above
   while @are_low_bars_stale(id) {
+    invariant @differs_only_in_bars(old self) and @is_live(id)
+    invariant @has_valid_bars(id, @nodes[below].below)
+
     @set_bars(id, Bars { ..@bars[id], low: @work_out_low_bars(id) }, on_change)
     id = @nodes[id].above
   }
 
   id = @nodes[below].below
   while @are_high_bars_stale(id) {
+    invariant @differs_only_in_bars(old self) and @is_live(id) and @has_valid_bars(nobody, id)
+
     @set_bars(id, Bars { ..@bars[id], high: @work_out_high_bars(id) }, on_change)
     id = @nodes[id].below
   }
@@ -333,6 +458,10 @@ inline fn Layout.work_out_high_bars(self, id: Id) -> KindSet {
 
 // What's barred at one edge of a hole, given what's barred at the same edge of the hole behind it.
 inline fn Layout.bars_at(self, edge: Edge, edge_behind: Edge, bars_behind: KindSet) -> KindSet {
+  claim result == passed_on(@barred_by, @page_size, edge, edge_behind, bars_behind)
+
+  proof page_by_mask(edge.offset(), @page_size)
+  proof same_page_by_xor(edge.offset(), edge_behind.offset(), @page_size)
   is_on_page_boundary = (edge.offset() & (@page_size - 1)) == 0
   if is_on_page_boundary or edge.side() == no_kind { return 0 }
 
