@@ -4,7 +4,7 @@
 // block, is named by that node's id, and may be empty. The node holds both of the hole's edges, so
 // looking at a hole reads 32 bytes in one place. Memory depends only on the number of blocks.
 
-part proofs/layout
+part proofs/layout, proofs/holes
 
 import ./conflicts { Conflicts, Kind, KindSet, max_kinds, only }
 import ./hole { Hole, PowerOfTwo, Span }
@@ -93,6 +93,25 @@ pub spec fn Layout.is_live(self, id: Int) -> Bool {
   0 <= id < @nodes.size and (id == wall or @nodes[id].serial != no_serial)
 }
 
+// The hole that has this id, or else an empty one.
+pub spec fn Layout.hole_at(self, id: Int) -> Hole {
+  if not @is_live(id) { return no_hole }
+
+  node = @nodes[id]
+  bars = if @conflicts.mixes() and id < @bars.size {
+    @bars[id]
+  } else {
+    Bars { low: @barred_by[node.low.side()], high: @barred_by[node.high.side()] }
+  }
+
+  Hole {
+    start: node.low.offset(),
+    end: node.high.offset(),
+    barred_low: bars.low,
+    barred_high: bars.high,
+  }
+}
+
 // Whether a block was placed here and hasn't been freed.
 pub spec fn Layout.holds(self, block: Block) -> Bool {
   block.id < @nodes.size
@@ -156,6 +175,8 @@ pub fn Layout.id_count(self) -> Size { @nodes.size }
 
 // The hole above a node.
 pub inline fn Layout.hole(self, id: Id) -> Hole {
+  claim if @is_live(id) { result == @hole_at(id) }
+
   node = @nodes[id]
   bars = if @conflicts.mixes() {
     @bars[id]
