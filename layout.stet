@@ -4,7 +4,7 @@
 // block, is named by that node's id, and may be empty. The node holds both of the hole's edges, so
 // looking at a hole reads 32 bytes in one place. Memory depends only on the number of blocks.
 
-part proofs/layout, proofs/holes
+part proofs/layout, proofs/holes, proofs/counts
 
 import ./conflicts { Conflicts, Kind, KindSet, max_kinds, only }
 import ./hole { Hole, PowerOfTwo, Span }
@@ -88,6 +88,11 @@ pub spec fn Layout.is_valid(self) -> Bool {
   @has_valid_table() and @has_valid_ring() and @is_separated() and @has_valid_bars(nobody, nobody)
 }
 
+// Whether the two running counts are the totals over all the holes.
+pub spec fn Layout.has_exact_counts(self) -> Bool {
+  @free_bytes == @free_below(@nodes.size) and @padding == @padding_below(@nodes.size)
+}
+
 // Whether this id is that of a hole.
 pub spec fn Layout.is_live(self, id: Int) -> Bool {
   0 <= id < @nodes.size and (id == wall or @nodes[id].serial != no_serial)
@@ -153,7 +158,7 @@ pub spec fn Layout.has_same_region(self, other: Layout) -> Bool {
 pub fn Layout.new(size: Size, page_size: PowerOfTwo, conflicts: Conflicts) -> Layout {
   claim result.is_valid() and every block: Block { not result.holds(block) }
   claim result.size == size and result.page_size == page_size and result.conflicts == conflicts
-  claim result.free_bytes == size
+  claim result.free_bytes == size and result.has_exact_counts()
 
   var barred_by = [KindSet(0); 128]
   for kind in 0..conflicts.kind_count { barred_by[kind] = conflicts.barred_by(kind) }
@@ -237,13 +242,21 @@ pub inline fn Layout.insert(
     and @is_inside(below, place)
     and @is_legal(place)
   claim @is_valid() and @has_gained(old self, result.0) and result.0.place() == place
+  claim if (old self).has_exact_counts() { @has_exact_counts() }
 
   whole = @hole(below)
   neighbors = @neighbors(below)
   block = @link(below, kind, offset, size)
   if @conflicts.mixes() {
+    spec linked = self
     @bars[block.id] = Bars { low: @work_out_low_bars(block.id), high: whole.barred_high }
     @bars[below].high = @work_out_high_bars(below)
+    proof linking_keeps_other_bars(old self, linked, self, below, block)
+  }
+
+  prove @has_same_holes(old self, below, block.id)
+  proof totals_follow(old self, self, below, block.id)
+  if @conflicts.mixes() {
     above = @nodes[block.id].above
     if @are_bars_stale(below, above) { @spread_bars(below, above, on_change) }
   }
@@ -259,6 +272,7 @@ pub inline fn Layout.insert(
 pub inline fn Layout.remove(edit self, block: Block, on_change: fn(Id, Hole, Hole)) -> Cut {
   proved require @is_valid() and @holds(block)
   claim @is_valid() and @has_lost(old self, block)
+  claim if (old self).has_exact_counts() { @has_exact_counts() }
 
   below = @nodes[block.id].below
   above = @nodes[block.id].above
@@ -272,11 +286,14 @@ pub inline fn Layout.remove(edit self, block: Block, on_change: fn(Id, Hole, Hol
   if @conflicts.mixes() {
     @bars[below].high = high.barred_high
     proof unlinking_keeps_other_bars(old self, self, block)
-    if @are_bars_stale(below, above) {
-      on_change(block.id, high, no_hole)
-      cut.high = no_hole
-      @spread_bars(below, above, on_change)
-    }
+  }
+
+  prove @has_same_holes(old self, below, block.id) and @hole_at(below) == whole
+  proof totals_follow(old self, self, below, block.id)
+  if @conflicts.mixes() and @are_bars_stale(below, above) {
+    on_change(block.id, high, no_hole)
+    cut.high = no_hole
+    @spread_bars(below, above, on_change)
   }
 
   cut
@@ -333,11 +350,20 @@ pub inline fn Layout.insert_private(
     and @conflicts.has(kind)
     and @is_inside(below, place)
     and @is_legal(place)
-  proved require @is_private(below, kind)
+  proved require @is_private(below, kind) and not @conflicts.separates(kind, kind)
   claim @is_valid() and @has_gained(old self, result.0) and result.0.place() == place
+  claim if (old self).has_exact_counts() { @has_exact_counts() }
 
   whole = @private_hole(below)
   block = @link(below, kind, offset, size)
+  prove @has_same_holes(old self, below, block.id)
+  proof totals_follow(old self, self, below, block.id)
+  proof {
+    no_padding_among_own_kind(old self, below, kind)
+    no_padding_among_own_kind(self, below, kind)
+    no_padding_among_own_kind(self, block.id, kind)
+  }
+
   (low, high) = (unbarred(whole.start, offset), unbarred(offset + size, whole.end))
   (block, Cut { low_id: below, high_id: block.id, whole, low, high })
 }
@@ -346,10 +372,21 @@ pub inline fn Layout.insert_private(
 pub inline fn Layout.remove_private(edit self, block: Block) -> Cut {
   proved require @is_valid() and @holds(block) and @is_private_around(block)
   claim @is_valid() and @has_lost(old self, block)
+  claim not @conflicts.separates(block.kind, block.kind)
+  claim if (old self).has_exact_counts() { @has_exact_counts() }
 
   below = @nodes[block.id].below
   (low, high) = (@private_hole(below), @private_hole(block.id))
+  prove not @conflicts.separates(block.kind, block.kind)
   @unlink(block)
+  prove @has_same_holes(old self, below, block.id)
+  proof totals_follow(old self, self, below, block.id)
+  proof {
+    no_padding_among_own_kind(old self, below, block.kind)
+    no_padding_among_own_kind(old self, block.id, block.kind)
+    no_padding_among_own_kind(self, below, block.kind)
+  }
+
   Cut { low_id: below, high_id: block.id, whole: unbarred(low.start, high.end), low, high }
 }
 
@@ -436,11 +473,13 @@ inline fn Layout.are_high_bars_stale(self, id: Id) -> Bool {
 fn Layout.spread_bars(edit self, below: Id, above: Id, on_change: fn(Id, Hole, Hole)) {
   proved require @has_valid_ring() and @conflicts.mixes() and @is_live(below) and @is_live(above)
   proved require @has_valid_bars(above, @nodes[below].below)
-  claim @has_valid_bars(nobody, nobody) and @differs_only_in_bars(old self)
+  claim @has_valid_bars(nobody, nobody) and @has_spread(old self, below, above)
 
   var id = above
   while @are_low_bars_stale(id) {
-    invariant @differs_only_in_bars(old self) and @is_live(id)
+    invariant @has_spread(old self, below, above) and @is_live(id)
+    invariant id == wall
+      or (above != wall and @nodes[above].low.offset() <= @nodes[id].low.offset())
     invariant @has_valid_bars(id, @nodes[below].below)
 
     @set_bars(id, Bars { ..@bars[id], low: @work_out_low_bars(id) }, on_change)
@@ -449,7 +488,8 @@ fn Layout.spread_bars(edit self, below: Id, above: Id, on_change: fn(Id, Hole, H
 
   id = @nodes[below].below
   while @are_high_bars_stale(id) {
-    invariant @differs_only_in_bars(old self) and @is_live(id) and @has_valid_bars(nobody, id)
+    invariant @has_spread(old self, below, above) and @is_live(id) and @has_valid_bars(nobody, id)
+    invariant @nodes[id].above == wall or @nodes[id].low.offset() < @nodes[below].low.offset()
 
     @set_bars(id, Bars { ..@bars[id], high: @work_out_high_bars(id) }, on_change)
     id = @nodes[id].below
@@ -457,13 +497,19 @@ fn Layout.spread_bars(edit self, below: Id, above: Id, on_change: fn(Id, Hole, H
 }
 
 inline fn Layout.set_bars(edit self, id: Id, bars: Bars, on_change: fn(Id, Hole, Hole)) {
+  proved require @has_valid_ring() and @conflicts.mixes() and @is_live(id)
+  claim @differs_only_in_bars(old self) and @bars == (old @bars).with_item_at(id, bars)
+  claim @has_kept_counts(old self)
+
   before = @hole(id)
   @bars[id] = bars
+  proof totals_follow(old self, self, id, id)
   if before.size() == 0 { return }
 
   after = Hole { ..before, barred_low: bars.low, barred_high: bars.high }
   kinds = @neighbors(id).low | @neighbors(id).high
   @padding += after.barred_bytes(kinds, @page_size) - before.barred_bytes(kinds, @page_size)
+  proof totals_follow(old self, self, id, id)
   on_change(id, before, after)
 }
 

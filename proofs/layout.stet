@@ -152,6 +152,22 @@ spec fn Layout.differs_only_in_bars(self, before: Layout) -> Bool {
     and identical(self, Layout { ..before, bars: @bars, padding: @padding })
 }
 
+// Whether a hole is that of `below`, or lies between that one and the block of `above`.
+spec fn Layout.is_between(self, id: Int, below: Int, above: Int) -> Bool {
+  @is_live(id)
+    and @is_live(below)
+    and @is_live(above)
+    and @nodes[below].low.offset() <= @nodes[id].low.offset()
+    and (above == wall or @nodes[id].low.offset() < @nodes[above].low.offset())
+}
+
+// Whether only the bars of the holes beyond two nodes have changed, and the padding with them.
+spec fn Layout.has_spread(self, before: Layout, below: Int, above: Int) -> Bool {
+  @differs_only_in_bars(before)
+    and @has_kept_counts(before)
+    and every id, bars in @bars { bars == before.bars[id] or not @is_between(id, below, above) }
+}
+
 // Whether a block has been linked in above `below`, and no bars have changed.
 spec fn Layout.has_linked(self, before: Layout, below: Id, block: Block) -> Bool {
   before.is_live(below)
@@ -236,6 +252,31 @@ proof fn linking_keeps_the_ring(before: Layout, after: Layout, below: Id, block:
       page_of(node.low.offset() - 1, before.page_size) < page_of(block.offset, before.page_size)
     }
   }
+}
+
+proof fn linking_keeps_other_bars(
+  before: Layout,
+  linked: Layout,
+  after: Layout,
+  below: Id,
+  block: Block,
+) {
+  spec (low, high) = (after.nodes[below], after.nodes[block.id])
+
+  require before.has_valid_ring(), before.has_valid_bars(nobody, nobody), before.conflicts.mixes()
+  require linked.has_valid_ring(),
+    linked.has_linked(before, below, block),
+    linked.has_same_region(before)
+  require after.differs_only_in_bars(linked)
+  require every id, bars in before.bars { id == below or id == block.id or after.bars[id] == bars }
+  require after.bars[below].low == before.bars[below].low,
+    after.bars[block.id].high == before.bars[below].high
+  require after.bars[block.id].low
+    == passed_on(after.barred_by, after.page_size, high.low, low.low, after.bars[below].low)
+  require after.bars[below].high
+    == passed_on(after.barred_by, after.page_size, low.high, high.high, after.bars[block.id].high)
+
+  claim after.has_valid_bars(high.above, low.below)
 }
 
 proof fn unlinking_keeps_other_bars(before: Layout, after: Layout, block: Block) {
