@@ -1,6 +1,9 @@
 // The arithmetic of one hole: which of its bytes a kind may use, and where a block can go in them.
 
-import ./conflicts { KindSet }
+part proofs/hole
+
+import ./conflicts { Kind, KindSet, max_kinds, only }
+import ./rules { page_by_mask, page_of }
 
 pub type PowerOfTwo = Int where 0 < it <= 1 << 62 and it.is_power_of_two()
 
@@ -46,6 +49,15 @@ pub inline fn Hole.usable_span(
   alignment: PowerOfTwo = 1,
 ) -> Span {
   @open_span(kinds, page_size).aligned(alignment)
+}
+
+// The size of the usable span.
+pub spec fn Hole.room(self, kinds: KindSet, page_size: PowerOfTwo, alignment: PowerOfTwo) -> Int {
+  opaque
+
+  claim 0 <= result <= max(@end - @start, 0)
+
+  @usable_span(kinds, page_size, alignment).size()
 }
 
 // The part of the hole that's open to all of these kinds.

@@ -3,114 +3,292 @@
 // A span depends on the kind and the alignment, so there can be a view of the holes for each pair.
 // But every view has to be kept up to date, so one is only made when a request needs it.
 
+part proofs/hole_index
+
 import ./conflicts { Conflicts, Kind, KindSet, max_kinds, only }
-import ./hole { Hole, PowerOfTwo, Span }
-import ./layout { Cut, Id, Layout }
-import ./size_index { Extent, Fit, Parts, SizeIndex }
+import ./hole {
+  Hole, PowerOfTwo, Span, barred_sliver_has_no_room, larger_alignment_leaves_less,
+  part_has_less_room,
+}
+import ./layout { Cut, Id, Layout, like_kinds_have_like_room, no_hole }
+import ./size_index { Extent, Filed, Fit, Parts, SizeIndex }
 
 // How many holes that fit are looked at, in search of one that needs no padding. In the benchmark,
 // more than this left a full region holding less.
 const max_candidates = 4
 
 type View { alignment: PowerOfTwo, spans: SizeIndex }
+  claim @spans.is_valid()
 
 // Kinds that have the same conflicts have the same spans, so they share their views.
 type Family {
   // Has just one of the kinds.
   kinds: KindSet,
+  kind: ProofOnly<Kind>,
   // The sum of the views' alignments, and so a bit for each view.
   alignments: u64 = 0,
   // In the order of their alignments.
   views: List<Box<View>> = [],
 }
+  claim @kinds == only(@kind) and @lists_its_views()
 
 pub type HoleIndex {
   page_size: PowerOfTwo,
   families: List<Family>,
   family_of: [u8; max_kinds],
   // Every view has room for the ids below this.
-  id_count: Size = 0,
+  id_count: Size = 1,
+  pub readonly table: ProofOnly<Conflicts>,
+  // What it has been told of each hole.
+  pub readonly holes: ProofOnly<List<Hole>>,
+}
+  claim @holes.size == @id_count and @has_valid_families()
+  claim every family in @families { family.agrees(@holes, @page_size) }
+
+// Whether it has been told of this hole. All empty holes are alike to it.
+pub spec fn HoleIndex.knows(self, id: Int, gap: Hole) -> Bool {
+  told = told_of(@holes, id)
+  told == gap or (told.end <= told.start and gap.end <= gap.start)
 }
 
-pub fn HoleIndex.new(page_size: PowerOfTwo, table: Conflicts) -> HoleIndex {
+// Whether it has been told of every hole of a layout, and of no others.
+pub spec fn HoleIndex.is_up_to_date(self, region: Layout) -> Bool {
+  @page_size == region.page_size
+    and @table == region.conflicts
+    and @holes.size == region.id_count()
+    and every id in 0..@holes.size { @knows(id, region.hole_at(id)) }
+}
+
+// Whether it has room for as many ids as it had, or else `id_count`, and knows of the same holes
+// apart from two.
+pub spec fn HoleIndex.differs_only_at(self, before: HoleIndex, a: Int, b: Int) -> Bool {
+  @page_size == before.page_size
+    and @table == before.table
+    and @holes.size == max(before.holes.size, b + 1)
+    and every id, gap in @holes { id == a or id == b or gap == told_of(before.holes, id) }
+}
+
+// `only_hole` is the one that a new region has.
+pub fn HoleIndex.new(
+  page_size: PowerOfTwo,
+  table: Conflicts,
+  only_hole: ProofOnly<Hole>,
+) -> HoleIndex {
+  claim result.page_size == page_size and result.table == table and result.holes == [only_hole]
+
   var families = List<Family>(), family_of = [u8(0); max_kinds]
   for kind in 0..table.kind_count {
+    invariant families.size <= kind and are_families(families, family_of, table, kind)
+    invariant every family in families { family.views.is_empty() }
+
     barred = table.barred_by(kind)
     at = families.find_where(family => table.barred_by(family.kinds.trailing_zeros()) == barred)
     family_of[kind] = u8(at else families.size)
-    if at is none { families.push(Family { kinds: only(kind) }) }
+    if at is none {
+      families.push(Family { kinds: only(kind), kind: proof_only(kind) })
+    }
   }
 
-  HoleIndex { page_size, families, family_of }
+  HoleIndex {
+    page_size,
+    families,
+    family_of,
+    table: proof_only(table),
+    holes: proof_only([only_hole]),
+  }
 }
 
 // Records that a hole has new bars. One that's gone is passed as an empty hole.
 pub inline fn HoleIndex.update(edit self, id: Id, before: Hole, after: Hole) {
-  for edit family in @families {
-    from = before.open_span(family.kinds, @page_size)
-    to = after.open_span(family.kinds, @page_size)
-    if from == to { continue }
-    for edit view in family.views { view.spans.move(id, view.extent(from), view.extent(to)) }
+  proved require id < @holes.size and @knows(id, before)
+  claim @differs_only_at(old self, id, id) and @holes[id] == after
+
+  spec holes = @holes.with_item_at(id, after)
+  for at, edit family in @families {
+    invariant have_caught_up(@families, old self, holes, at)
+
+    family.update(id, before, after, @page_size, @holes)
+  }
+
+  @holes = proof_only(holes)
+}
+
+inline fn Family.update(
+  edit self,
+  id: Id,
+  before: Hole,
+  after: Hole,
+  page_size: PowerOfTwo,
+  holes: ProofOnly<List<Hole>>,
+) {
+  spec new_holes = holes.with_item_at(id, after)
+
+  proved require id < holes.size and @agrees(holes, page_size)
+  proved require look_alike(holes[id], before, @kinds, page_size)
+  claim @agrees(new_holes, page_size) and @has_same_views(old self)
+
+  from = before.open_span(@kinds, page_size)
+  to = after.open_span(@kinds, page_size)
+  if from == to { return }
+  for at, edit view in @views {
+    invariant @views_have_caught_up(old self, holes, new_holes, page_size, at)
+
+    view.spans.move(id, view.extent(from), view.extent(to))
   }
 }
 
 // Records that a block has cut a hole in two.
 pub inline fn HoleIndex.split(edit self, cut: Cut) {
-  @make_room(Int(cut.high_id) + 1)
-  for edit family in @families { family.split(cut, @page_size) }
-}
+  proved require cut.is_sound(@page_size) and cut.low_id < @holes.size and @knows_whole(cut)
+  claim @differs_only_at(old self, cut.low_id, cut.high_id) and @knows_parts(cut)
 
-// The same, for a hole that's private to this kind's family.
-pub inline fn HoleIndex.split_private(edit self, cut: Cut, kind: Kind) {
   @make_room(Int(cut.high_id) + 1)
-  @families[@family_of[kind]].split(cut, @page_size)
+  @refile(cut, :split)
 }
 
 // Records that a cut has been undone.
 pub inline fn HoleIndex.merge(edit self, cut: Cut) {
-  for edit family in @families { family.merge(cut, @page_size) }
+  proved require cut.is_sound(@page_size)
+    and max(cut.low_id, cut.high_id) < @holes.size
+    and @knows_parts(cut)
+  claim @differs_only_at(old self, cut.low_id, cut.high_id) and @knows_whole(cut)
+
+  @refile(cut, :merge)
+}
+
+// These two do the same for a hole that's private to this kind's family. Their cuts have no bars.
+pub inline fn HoleIndex.split_private(edit self, cut: Cut, kind: Kind) {
+  spec barred = cut.barred_by(old @table, kind)
+
+  proved require cut.is_private(@table, kind, @page_size)
+    and cut.low_id < @holes.size
+    and @knows_whole(barred)
+  claim @differs_only_at(old self, cut.low_id, cut.high_id) and @knows_parts(barred)
+
+  @make_room(Int(cut.high_id) + 1)
+  @refile_private(cut, :split, kind)
 }
 
 pub inline fn HoleIndex.merge_private(edit self, cut: Cut, kind: Kind) {
-  @families[@family_of[kind]].merge(cut, @page_size)
+  spec barred = cut.barred_by(old @table, kind)
+
+  proved require cut.is_private(@table, kind, @page_size) and @knows_parts(barred)
+  proved require max(cut.low_id, cut.high_id) < @holes.size
+  claim @differs_only_at(old self, cut.low_id, cut.high_id) and @knows_whole(barred)
+
+  @refile_private(cut, :merge, kind)
 }
 
-inline fn Family.split(edit self, cut: Cut, page_size: PowerOfTwo) {
-  @each_view_of(cut, page_size, (edit spans, parts) => spans.split(cut.low_id, cut.high_id, parts))
+type Change = split | merge
+
+inline fn HoleIndex.refile(edit self, cut: Cut, change: Change) {
+  proved require cut.is_sound(@page_size) and @is_ready_for(cut, change)
+  claim @has_made(old self, cut, change)
+
+  spec holes = changed(@holes, cut, change)
+  for at, edit family in @families {
+    invariant have_caught_up(@families, old self, holes, at)
+
+    family.refile(cut, change, @page_size, @holes, proof_only(holes))
+  }
+
+  @holes = proof_only(holes)
 }
 
-inline fn Family.merge(edit self, cut: Cut, page_size: PowerOfTwo) {
-  @each_view_of(cut, page_size, (edit spans, parts) => spans.merge(cut.low_id, cut.high_id, parts))
+inline fn HoleIndex.refile_private(edit self, cut: Cut, change: Change, kind: Kind) {
+  spec barred = cut.barred_by(old @table, kind)
+
+  proved require cut.is_private(@table, kind, @page_size) and @is_ready_for(barred, change)
+  claim @has_made(old self, barred, change)
+
+  spec holes = changed(@holes, barred, change)
+  proof own_family_sees_no_bars(self, cut, change, kind)
+  prove every at, family in @families {
+    at == @family_of[kind] or family.agrees(holes, @page_size)
+  } by {
+    other_families_see_nothing(self, cut, change, kind, at)
+  }
+
+  @families[@family_of[kind]].refile(cut, change, @page_size, @holes, proof_only(holes))
+  @holes = proof_only(holes)
 }
 
-// Visits each view in which the whole hole has a span, with the extents of the cut's holes there.
-inline fn Family.each_view_of(
+// Refiles a cut's holes in each view in which the whole hole has a span.
+inline fn Family.refile(
   edit self,
   cut: Cut,
+  change: Change,
   page_size: PowerOfTwo,
-  visit: fn(edit SizeIndex, Parts),
+  holes: ProofOnly<List<Hole>>,
+  new_holes: ProofOnly<List<Hole>>,
 ) {
+  proved require @agrees(holes, page_size) and cut.is_sound(page_size)
+  proved require looks_like_change(holes, new_holes, cut, change, @kinds, page_size)
+  claim @agrees(new_holes, page_size) and @has_same_views(old self)
+
   whole = cut.whole.open_span(@kinds, page_size)
-  if whole.end <= whole.start { return }
+  if whole.end <= whole.start {
+    proof later_views_are_unchanged(self, holes, new_holes, cut, change, page_size, 0)
+    return
+  }
 
   low = cut.low.open_span(@kinds, page_size)
   high = cut.high.open_span(@kinds, page_size)
-  for edit view in @views {
+  for at, edit view in @views {
+    invariant @views_have_caught_up(old self, holes, new_holes, page_size, at)
+
     extent = view.extent(whole)
-    if extent <= 0 { return }
+    if extent <= 0 {
+      proof later_views_are_unchanged(old self, holes, new_holes, cut, change, page_size, at)
+      return
+    }
+
     parts = Parts { whole: extent, low: view.extent(low), high: view.extent(high) }
-    visit(edit view.spans, parts)
+    prove are_rooms(parts, cut, @kinds, page_size, view.alignment)
+    match change {
+      :split => view.spans.split(cut.low_id, cut.high_id, parts)
+      :merge => view.spans.merge(cut.low_id, cut.high_id, parts)
+    }
+
+    prove view.agrees(new_holes, @kinds, page_size)
   }
 }
 
 inline fn View.extent(self, open: Span) -> Extent { open.extent(@alignment) }
 
 inline fn HoleIndex.make_room(edit self, id_count: Size) {
+  claim @page_size == old @page_size and @table == old @table
+  claim @holes.size == max(old @holes.size, id_count)
+  claim every id, gap in @holes { gap == told_of(old @holes, id) }
+
   if id_count <= @id_count { return }
 
+  spec holes = @holes + range_list(@id_count, id_count).map(_ => no_hole)
   @id_count = id_count
-  for edit family in @families {
-    for edit view in family.views { view.spans.grow_to(id_count) }
+  for at, edit family in @families {
+    invariant have_caught_up(@families, old self, holes, at)
+
+    family.grow_to(id_count, @page_size, @holes, proof_only(holes))
+  }
+
+  @holes = proof_only(holes)
+}
+
+inline fn Family.grow_to(
+  edit self,
+  id_count: Size,
+  page_size: PowerOfTwo,
+  holes: ProofOnly<List<Hole>>,
+  new_holes: ProofOnly<List<Hole>>,
+) {
+  proved require @agrees(holes, page_size) and holes.size <= new_holes.size == id_count
+  proved require every id, gap in new_holes { gap == told_of(holes, id) }
+  claim @agrees(new_holes, page_size) and @has_same_views(old self)
+
+  for at, edit view in @views {
+    invariant @views_have_caught_up(old self, holes, new_holes, page_size, at)
+
+    view.spans.grow_to(id_count)
   }
 }
 
@@ -120,39 +298,119 @@ pub inline fn HoleIndex.find(
   edit self,
   region: Layout,
   kind: Kind,
-  size: Size,
+  size: Filed,
   alignment: PowerOfTwo,
 ) -> Id? {
-  edit family = @families[@family_of[kind]]
-  closer_views = family.count_views_up_to(alignment)
-  if closer_views > 0 {
-    edit view = family.views[closer_views - 1]
-    if view.search(region, family.kinds, size, alignment) is some(id) { return id }
+  proved require region.is_valid() and @is_up_to_date(region) and region.conflicts.has(kind)
+  claim @is_up_to_date(region) and is_answer(result, region, only(kind), size, alignment)
 
-    // A view for a smaller alignment may overstate a span, but never understates one.
-    if view.alignment == alignment or not view.has_span(region, family.kinds, size) { return none }
+  edit family = @families[@family_of[kind]]
+  prove every id: Id {
+    region.room_at(id, only(kind), alignment) == region.room_at(id, family.kinds, alignment)
+  } by {
+    like_kinds_have_like_room(region, id, kind, family.kind, alignment)
   }
 
-  @find_in_new_view(region, kind, size, alignment)
+  family.find(region, size, alignment, @holes)
+}
+
+// Whether this is a hole with room for a block, or else no hole has any.
+pub spec fn is_answer(
+  found: Id?,
+  region: Layout,
+  kinds: KindSet,
+  size: Int,
+  alignment: PowerOfTwo,
+) -> Bool {
+  if found is some(id) {
+    region.is_live(id) and size <= region.room_at(id, kinds, alignment)
+  } else {
+    every id: Id { region.room_at(id, kinds, alignment) < size }
+  }
+}
+
+inline fn Family.find(
+  edit self,
+  region: Layout,
+  size: Filed,
+  alignment: PowerOfTwo,
+  holes: ProofOnly<List<Hole>>,
+) -> Id? {
+  proved require region.is_valid()
+    and are_holes_of(holes, region)
+    and @agrees(holes, region.page_size)
+  claim @agrees(holes, region.page_size) and @kind == old @kind
+  claim is_answer(result, region, @kinds, size, alignment)
+
+  closer_views = @count_views_up_to(alignment)
+  if closer_views > 0 {
+    edit view = @views[closer_views - 1]
+    if view.search(region, @kinds, size, alignment, holes) is some(id) { return id }
+
+    // A view for a smaller alignment may overstate a span, but never understates one.
+    if view.alignment == alignment or not view.has_span(region, @kinds, size, holes) {
+      prove every id: Id { region.room_at(id, @kinds, alignment) < size } by {
+        larger_alignment_leaves_less(
+          region.hole_at(id),
+          @kinds,
+          region.page_size,
+          view.alignment,
+          alignment,
+        )
+      }
+
+      return none
+    }
+  }
+
+  @find_in_new_view(region, size, alignment, holes)
 }
 
 // A view for this very alignment has the last word, so each kind and alignment gets here only once.
-fn HoleIndex.find_in_new_view(
+fn Family.find_in_new_view(
   edit self,
   region: Layout,
-  kind: Kind,
-  size: Size,
+  size: Filed,
   alignment: PowerOfTwo,
+  holes: ProofOnly<List<Hole>>,
 ) -> Id? {
-  @make_room(region.id_count())
-  edit family = @families[@family_of[kind]]
-  at = family.count_views_up_to(alignment)
-  family.views.insert(at, Box.of(View.new(region, family.kinds, alignment)))
-  family.alignments += u64(alignment)
-  family.views[at].search(region, family.kinds, size, alignment)
+  proved require region.is_valid()
+    and are_holes_of(holes, region)
+    and @agrees(holes, region.page_size)
+  proved require every view in @views { view.alignment != alignment }
+  claim @agrees(holes, region.page_size) and @kind == old @kind
+  claim is_answer(result, region, @kinds, size, alignment)
+
+  at = @count_views_up_to(alignment)
+  @add_view(at, View.new(region, @kinds, alignment, holes))
+  @views[at].search(region, @kinds, size, alignment, holes)
+}
+
+inline fn Family.add_view(edit self, at: Int, take view: View) {
+  proved require at == count_up_to(@alignments, view.alignment)
+  proved require every other in @views { other.alignment != view.alignment }
+  claim @kind == old @kind and 0 <= at <= old @views.size
+  claim @views.size == old @views.size + 1
+    and identical(@views[at].spans, view.spans)
+    and @views[at].alignment == view.alignment
+  claim every i, other in old @views {
+    identical(@views[if i < at { i } else { i + 1 }], other)
+  }
+
+  alignment = view.alignment
+  prove (@alignments & u64(alignment)) == 0
+  @alignments |= u64(alignment)
+  @views.insert(at, Box.of(view))
+  prove every limit: PowerOfTwo { @counts_its_views(limit) } by {
+    adding_an_alignment(old @alignments, alignment, limit)
+    prove (old self).counts_its_views(limit) and (old self).counts_its_views(alignment)
+    cases limit < alignment, limit == alignment
+  }
 }
 
 inline fn Family.count_views_up_to(self, alignment: PowerOfTwo) -> Int {
+  claim result == count_up_to(@alignments, alignment)
+
   (@alignments & u64(alignment | (alignment - 1))).count_ones()
 }
 
@@ -160,10 +418,22 @@ inline fn View.search(
   edit self,
   region: Layout,
   kinds: KindSet,
-  size: Size,
+  size: Filed,
   alignment: PowerOfTwo,
+  holes: ProofOnly<List<Hole>>,
 ) -> Id? {
+  proved require region.is_valid()
+    and are_holes_of(holes, region)
+    and @agrees(holes, kinds, region.page_size)
+  claim @agrees(holes, kinds, region.page_size)
+    and @alignment == old @alignment
+    and @spans.is_settled(size)
+  claim if result is not none or @alignment == alignment {
+    is_answer(result, region, kinds, size, alignment)
+  }
+
   own_alignment = @alignment
+  proof view_has_the_rooms(self, region, kinds, holes)
   @spans.search(
     size,
     max_candidates,
@@ -174,6 +444,10 @@ inline fn View.search(
 
 // A hole is good if the block needs no padding at one of its ends.
 inline fn fit_in(region: Layout, id: Id, kinds: KindSet, size: Size, alignment: PowerOfTwo) -> Fit {
+  claim if region.is_live(id) and size > 0 {
+    (result != :unfit) == (size <= region.room_at(id, kinds, alignment))
+  }
+
   // Most holes that fail are too small even without their bars, which take longer to look up.
   if region.bounds(id).extent(alignment) < size { return :unfit }
   gap = region.hole(id)
@@ -184,19 +458,49 @@ inline fn fit_in(region: Layout, id: Id, kinds: KindSet, size: Size, alignment: 
 }
 
 // Whether any span is this large, after a search for the same size.
-inline fn View.has_span(self, region: Layout, kinds: KindSet, size: Size) -> Bool {
+inline fn View.has_span(
+  self,
+  region: Layout,
+  kinds: KindSet,
+  size: Filed,
+  holes: ProofOnly<List<Hole>>,
+) -> Bool {
+  proved require region.is_valid()
+    and are_holes_of(holes, region)
+    and @agrees(holes, kinds, region.page_size)
+  proved require @spans.is_settled(size)
+  claim result or is_answer(none, region, kinds, size, @alignment)
+
+  proof view_has_the_rooms(self, region, kinds, holes)
   @spans.has_at_least(size, id => span_size(region, id, kinds, @alignment))
 }
 
 inline fn span_size(region: Layout, id: Id, kinds: KindSet, alignment: PowerOfTwo) -> Size {
+  claim if region.is_live(id) { result == region.room_at(id, kinds, alignment) }
+
   region.hole(id).usable_span(kinds, region.page_size, alignment).size()
 }
 
-fn View.new(region: Layout, kinds: KindSet, alignment: PowerOfTwo) -> View {
+fn View.new(
+  region: Layout,
+  kinds: KindSet,
+  alignment: PowerOfTwo,
+  holes: ProofOnly<List<Hole>>,
+) -> View {
+  proved require region.is_valid() and are_holes_of(holes, region)
+  claim result.alignment == alignment and result.agrees(holes, kinds, region.page_size)
+
   var spans = SizeIndex.new(region.id_count())
-  region.each_hole((id, gap) => {
-    spans.move(id, 0, gap.usable_span(kinds, region.page_size, alignment).size())
-  })
+  for at in 0..region.id_count() {
+    invariant spans.is_valid() and spans.id_count() == region.id_count()
+    invariant every other: Id {
+      spans.filed_size(other)
+        == if other < at { region.room_at(other, kinds, alignment) } else { 0 }
+    }
+
+    id = Id(at)
+    if region.has_hole(id) { spans.move(id, 0, span_size(region, id, kinds, alignment)) }
+  }
 
   View { alignment, spans }
 }

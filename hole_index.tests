@@ -16,7 +16,7 @@ fn layout_with_holes(starts: [Int]) -> Layout {
 
 test "kinds with the same conflicts share a view, which also serves larger alignments" {
   region = layout_with_holes([64])
-  var index = HoleIndex.new(16, region.conflicts)
+  var index = HoleIndex.new(16, region.conflicts, proof_only(no_hole))
   expect index.find(region, 0, 40, 1) == 1
   expect index.find(region, 1, 40, 64) == 1
   expect index.find(region, 1, 41, 64) is none
@@ -28,7 +28,7 @@ test "kinds with the same conflicts share a view, which also serves larger align
 
 test "the one aligned hole is found among others of its size, by a view that's made once" {
   region = layout_with_holes([65, 129, 256, 321, 385])
-  var index = HoleIndex.new(16, region.conflicts)
+  var index = HoleIndex.new(16, region.conflicts, proof_only(no_hole))
   expect index.find(region, 0, 40, 1) is not none
   for _ in 0..3 {
     expect index.find(region, 0, 40, 64) == 3

@@ -22,7 +22,7 @@ const no_kind = max_kinds
 // The serial number of the wall and of vacant nodes, which no Block has.
 const no_serial = 0
 
-const no_hole = Hole { start: 0, end: 0, barred_low: 0, barred_high: 0 }
+pub const no_hole = Hole { start: 0, end: 0, barred_low: 0, barred_high: 0 }
 
 // A block that was placed. It's also the handle that frees it.
 pub type Block {
@@ -65,6 +65,34 @@ type Bars { low: KindSet = 0, high: KindSet = 0 }
 
 // A hole, and the two that a block cuts it into. The whole hole and the low one have the same id.
 pub data Cut { low_id: Id, high_id: Id, whole: Hole, low: Hole, high: Hole }
+
+pub spec fn Cut.is_sound(self, page_size: Int) -> Bool {
+  @low_id != @high_id and @low.is_part_of(@whole, page_size) and @high.is_part_of(@whole, page_size)
+}
+
+// Whether it's a cut of a hole that's private to this kind's family, with its bars left out.
+pub spec fn Cut.is_private(self, table: Conflicts, kind: Kind, page_size: Int) -> Bool {
+  table.has(kind)
+    and not table.mixes()
+    and not table.separates(kind, kind)
+    and @low_id != @high_id
+    and @whole == unbarred(@low.start, @high.end)
+    and @low == unbarred(@low.start, @low.end)
+    and @high == unbarred(@high.start, @high.end)
+    and @low.start <= @low.end <= @high.start <= @high.end
+    and page_of(@whole.end, page_size) <= page_of(@whole.start - 1, page_size) + 1
+}
+
+// The same cut, with the bars that it has between blocks of this kind.
+pub spec fn Cut.barred_by(self, table: Conflicts, kind: Kind) -> Cut {
+  bars = table.barred_by(kind)
+  Cut {
+    ..self,
+    whole: Hole { ..@whole, barred_low: bars, barred_high: bars },
+    low: Hole { ..@low, barred_low: bars, barred_high: bars },
+    high: Hole { ..@high, barred_low: bars, barred_high: bars },
+  }
+}
 
 pub type Layout {
   pub readonly size: ProofOnly<Size>,
@@ -115,6 +143,10 @@ pub spec fn Layout.hole_at(self, id: Int) -> Hole {
     barred_low: bars.low,
     barred_high: bars.high,
   }
+}
+
+pub spec fn Layout.room_at(self, id: Int, kinds: KindSet, alignment: PowerOfTwo) -> Int {
+  @hole_at(id).room(kinds, @page_size, alignment)
 }
 
 // Whether a block was placed here and hasn't been freed.
@@ -207,11 +239,11 @@ pub inline fn Layout.neighbors(self, id: Id) -> Neighbors {
   Neighbors { low: @nodes[id].low.kinds(), high: @nodes[id].high.kinds() }
 }
 
-// Visits every hole, including the empty ones, in the order of their ids.
-pub fn Layout.each_hole(self, visit: fn(Id, Hole)) {
-  for id, node in @nodes {
-    if id == wall or node.serial != no_serial { visit(Id(id), @hole(Id(id))) }
-  }
+// Whether this id is in use. Its hole may be empty.
+pub inline fn Layout.has_hole(self, id: Id) -> Bool {
+  claim if id < @id_count() { result == @is_live(id) }
+
+  id == wall or @nodes[id].serial != no_serial
 }
 
 // Whether a block is here and hasn't been freed.

@@ -6,7 +6,7 @@ pub module
 import ./conflicts { only }
 import ./hole { PowerOfTwo }
 import ./hole_index { HoleIndex }
-import ./layout { Layout }
+import ./layout { Id, Layout }
 import ./placement { Neighbors, choose_offset }
 
 pub type Block = layout.Block
@@ -51,7 +51,9 @@ pub unique type Allocator { layout: Layout, holes: HoleIndex }
 pub fn Allocator.new(size: Int, page_size: Int, table: Conflicts) -> Allocator fails RegionError {
   region_size = Size.of(size) else fail :bad_region_size(size)
   page = PowerOfTwo.of(page_size) else fail :bad_page_size(page_size)
-  Allocator { layout: Layout.new(region_size, page, table), holes: HoleIndex.new(page, table) }
+  region = Layout.new(region_size, page, table)
+  holes = HoleIndex.new(page, table, proof_only(region.hole_at(0)))
+  Allocator { layout: region, holes }
 }
 
 // Places a block at a multiple of `alignment`, in pages that hold no kind that it conflicts with.
@@ -105,6 +107,12 @@ pub fn Allocator.padding_for(self, kind: Int) -> Size fails Refusal {
   if not @layout.conflicts.has(kind) { fail :unknown_kind(kind) }
 
   var total = 0
-  @layout.each_hole((_, gap) => { total += gap.barred_bytes(only(kind), @layout.page_size) })
+  for at in 0..@layout.id_count() {
+    id = Id(at)
+    if @layout.has_hole(id) {
+      total += @layout.hole(id).barred_bytes(only(kind), @layout.page_size)
+    }
+  }
+
   total
 }

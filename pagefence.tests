@@ -165,11 +165,10 @@ test "the largest and smallest numbers don't overflow" {
 }
 
 test "a steady turnover of blocks reuses their nodes" {
-  var memory = video_memory(256), visited = 0
+  var memory = video_memory(256)
   for _ in 0..100 { memory.free(memory.allocate(buffer, 10)) }
   _ = memory.allocate(buffer, 10)
-  memory.layout.each_hole((id, _) => { visited = max(visited, Int(id)) })
-  expect visited == 1
+  expect memory.layout.id_count() == 2 and memory.layout.has_hole(1)
 }
 
 test "a failure's message names the number that was wrong" {

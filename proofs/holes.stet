@@ -189,6 +189,47 @@ proof fn high_bar_has_a_cause(region: Layout, id: Int, kind: Int) {
   }
 }
 
+// Kinds that have the same conflicts have the same room in every hole.
+internal proof fn like_kinds_have_like_room(
+  region: Layout,
+  id: Id,
+  a: Kind,
+  b: Kind,
+  alignment: PowerOfTwo,
+) {
+  spec gap = region.hole_at(id)
+
+  require region.is_valid(), region.conflicts.barred_by(a) == region.conflicts.barred_by(b)
+
+  claim gap.room(only(a), region.page_size, alignment)
+    == gap.room(only(b), region.page_size, alignment)
+
+  if region.is_live(id) {
+    low_bars_treat_alike(region, id, a, b)
+    high_bars_treat_alike(region, id, a, b)
+    prove ((gap.barred_low & only(a)) == 0) == ((gap.barred_low & only(b)) == 0)
+    prove ((gap.barred_high & only(a)) == 0) == ((gap.barred_high & only(b)) == 0)
+  }
+}
+
+proof fn low_bars_treat_alike(region: Layout, id: Id, a: Kind, b: Kind) {
+  require region.is_valid(), region.is_live(id)
+  require region.conflicts.barred_by(a) == region.conflicts.barred_by(b)
+  decreases region.nodes[id].low.offset()
+  claim has_bit(region.hole_at(id).barred_low, a) == has_bit(region.hole_at(id).barred_low, b)
+
+  if id != wall { low_bars_treat_alike(region, region.nodes[id].below, a, b) }
+}
+
+proof fn high_bars_treat_alike(region: Layout, id: Id, a: Kind, b: Kind) {
+  require region.is_valid(), region.is_live(id)
+  require region.conflicts.barred_by(a) == region.conflicts.barred_by(b)
+  decreases region.size - region.nodes[id].high.offset()
+  claim has_bit(region.hole_at(id).barred_high, a) == has_bit(region.hole_at(id).barred_high, b)
+
+  if region.nodes[id].above != wall { high_bars_treat_alike(region, region.nodes[id].above, a, b) }
+}
+
 // The hole that a legal place is in.
 internal spec fn Layout.hole_around(self, place: Place) -> Id {
   opaque
