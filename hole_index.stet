@@ -33,7 +33,7 @@ type Family {
   claim @kinds == only(@kind) and @lists_its_views()
 
 pub type HoleIndex {
-  page_size: PowerOfTwo,
+  pub readonly page_size: PowerOfTwo,
   families: List<Family>,
   family_of: [u8; max_kinds],
   // Every view has room for the ids below this.
@@ -57,6 +57,33 @@ pub spec fn HoleIndex.is_up_to_date(self, region: Layout) -> Bool {
     and @table == region.conflicts
     and @holes.size == region.id_count()
     and every id in 0..@holes.size { @knows(id, region.hole_at(id)) }
+}
+
+// Whether it's up to date, except that it hasn't been told of a cut.
+pub spec fn HoleIndex.awaits_split(self, region: Layout, cut: Cut) -> Bool {
+  @lags_only_at(region, cut)
+    and @knows_whole(cut)
+    and region.hole_at(cut.low_id) == cut.low
+    and region.hole_at(cut.high_id) == cut.high
+}
+
+// The same, for a cut that has been undone.
+pub spec fn HoleIndex.awaits_merge(self, region: Layout, cut: Cut) -> Bool {
+  @lags_only_at(region, cut)
+    and cut.high_id < @holes.size
+    and @knows_parts(cut)
+    and region.hole_at(cut.low_id) == cut.whole
+    and region.hole_at(cut.high_id) == no_hole
+}
+
+spec fn HoleIndex.lags_only_at(self, region: Layout, cut: Cut) -> Bool {
+  @page_size == region.page_size
+    and @table == region.conflicts
+    and cut.low_id < @holes.size
+    and max(@holes.size, cut.high_id + 1) == region.id_count()
+    and every id in 0..region.id_count() {
+      id == cut.low_id or id == cut.high_id or @knows(id, region.hole_at(id))
+    }
 }
 
 // Whether it has room for as many ids as it had, or else `id_count`, and knows of the same holes

@@ -6,8 +6,9 @@ fn HoleIndex.alignments(self) -> List<Int> {
 // must be in order, and blocks of kind 0 everywhere else.
 fn layout_with_holes(starts: [Int]) -> Layout {
   var region = Layout.new(4096, 16, Conflicts.new(3, [(0, 2), (1, 2)])), offset = 0
+  var unused = HoleIndex.new(16, region.conflicts, proof_only(no_hole))
   for at, end in starts + [4096] {
-    _ = region.insert(Id(at), 0, offset, end - offset, (_, _, _) => {})
+    _ = region.insert(Id(at), 0, offset, end - offset, edit unused)
     offset = end + 40
   }
 

@@ -8,6 +8,7 @@ part proofs/layout, proofs/holes, proofs/counts
 
 import ./conflicts { Conflicts, Kind, KindSet, max_kinds, only }
 import ./hole { Hole, PowerOfTwo, Span }
+import ./hole_index { HoleIndex }
 import ./placement { Neighbors }
 import ./rules { Place, page_of, page_by_mask, same_page_by_xor }
 import ./size_index
@@ -68,6 +69,20 @@ pub data Cut { low_id: Id, high_id: Id, whole: Hole, low: Hole, high: Hole }
 
 pub spec fn Cut.is_sound(self, page_size: Int) -> Bool {
   @low_id != @high_id and @low.is_part_of(@whole, page_size) and @high.is_part_of(@whole, page_size)
+}
+
+// Whether this layout has a cut's two holes where another has the whole one, and they're otherwise
+// the same.
+pub spec fn Layout.is_split(self, joined: Layout, cut: Cut) -> Bool {
+  @nodes.size == max(joined.nodes.size, cut.high_id + 1)
+    and joined.is_live(cut.low_id)
+    and @hole_at(cut.low_id) == cut.low
+    and @hole_at(cut.high_id) == cut.high
+    and joined.hole_at(cut.low_id) == cut.whole
+    and joined.hole_at(cut.high_id) == no_hole
+    and every id in 0..@nodes.size {
+      id == cut.low_id or id == cut.high_id or @hole_at(id) == joined.hole_at(id)
+    }
 }
 
 // Whether it's a cut of a hole that's private to this kind's family, with its bars left out.
@@ -190,7 +205,7 @@ pub spec fn Layout.has_same_region(self, other: Layout) -> Bool {
 pub fn Layout.new(size: Size, page_size: PowerOfTwo, conflicts: Conflicts) -> Layout {
   claim result.is_valid() and every block: Block { not result.holds(block) }
   claim result.size == size and result.page_size == page_size and result.conflicts == conflicts
-  claim result.free_bytes == size and result.has_exact_counts()
+  claim result.free_bytes == size and result.has_exact_counts() and result.id_count() == 1
 
   var barred_by = [KindSet(0); 128]
   for kind in 0..conflicts.kind_count { barred_by[kind] = conflicts.barred_by(kind) }
@@ -257,15 +272,15 @@ pub inline fn Layout.has(self, block: Block) -> Bool {
     and node.low.offset() - block.offset == block.size
 }
 
-// Puts a block in the hole above `below`. The caller has chosen a legal offset. `on_change` is told
-// of each other hole whose bars change, with the hole as it was and as it is.
+// Puts a block in the hole above `below`. The caller has chosen a legal offset. `holes` is told of
+// each other hole whose bars change, and the caller has to tell it of the cut.
 pub inline fn Layout.insert(
   edit self,
   below: Id,
   kind: Kind,
   offset: Size,
   size: Size,
-  on_change: fn(Id, Hole, Hole),
+  edit holes: HoleIndex,
 ) -> (Block, Cut) {
   spec place = Place { kind, offset, size }
 
@@ -273,8 +288,10 @@ pub inline fn Layout.insert(
     and @conflicts.has(kind)
     and @is_inside(below, place)
     and @is_legal(place)
+  proved require holes.is_up_to_date(self)
   claim @is_valid() and @has_gained(old self, result.0) and result.0.place() == place
   claim if (old self).has_exact_counts() { @has_exact_counts() }
+  claim result.1.is_sound(@page_size) and holes.awaits_split(self, result.1)
 
   whole = @hole(below)
   neighbors = @neighbors(below)
@@ -290,20 +307,22 @@ pub inline fn Layout.insert(
   proof totals_follow(old self, self, below, block.id)
   if @conflicts.mixes() {
     above = @nodes[block.id].above
-    if @are_bars_stale(below, above) { @spread_bars(below, above, on_change) }
+    if @are_bars_stale(below, above) { @spread_bars(below, above, edit holes) }
   }
 
   cut = Cut { low_id: below, high_id: block.id, whole, low: @hole(below), high: @hole(block.id) }
+  proof block_cuts_soundly(self, cut)
   @padding += cut.added_padding(neighbors, only(kind), @page_size)
   (block, cut)
 }
 
-// Takes out a block that the layout has, and returns the cut that this undoes. `on_change` is as
-// for `insert`. If it's told of any hole, it's first told that the high one is gone, and the cut
+// Takes out a block that the layout has, and returns the cut that this undoes. `holes` is as for
+// `insert`. If it's told of any hole, it's first told that the high one is gone, and the cut
 // then leaves that one out. The order decides which of several equal holes is filled next.
-pub inline fn Layout.remove(edit self, block: Block, on_change: fn(Id, Hole, Hole)) -> Cut {
-  proved require @is_valid() and @holds(block)
+pub inline fn Layout.remove(edit self, block: Block, edit holes: HoleIndex) -> Cut {
+  proved require @is_valid() and @holds(block) and holes.is_up_to_date(self)
   claim @is_valid() and @has_lost(old self, block)
+  claim result.is_sound(@page_size) and holes.awaits_merge(self, result)
   claim if (old self).has_exact_counts() { @has_exact_counts() }
 
   below = @nodes[block.id].below
@@ -314,6 +333,7 @@ pub inline fn Layout.remove(edit self, block: Block, on_change: fn(Id, Hole, Hol
 
   whole = Hole { ..low, end: high.end, barred_high: high.barred_high }
   var cut = Cut { low_id: below, high_id: block.id, whole, low, high }
+  proof block_cuts_soundly(old self, cut)
   @padding -= cut.added_padding(@neighbors(below), only(block.kind), @page_size)
   if @conflicts.mixes() {
     @bars[below].high = high.barred_high
@@ -323,9 +343,13 @@ pub inline fn Layout.remove(edit self, block: Block, on_change: fn(Id, Hole, Hol
   prove @has_same_holes(old self, below, block.id) and @hole_at(below) == whole
   proof totals_follow(old self, self, below, block.id)
   if @conflicts.mixes() and @are_bars_stale(below, above) {
-    on_change(block.id, high, no_hole)
+    holes.update(block.id, high, no_hole)
     cut.high = no_hole
-    @spread_bars(below, above, on_change)
+    prove every id in 0..@nodes.size { @is_between(id, below, above) == (id == below) }
+    prove holes.awaits_merge(self, cut)
+    @spread_bars(below, above, edit holes)
+    prove @hole_at(below) == whole and holes.knows_parts(cut)
+    prove every id in 0..@nodes.size { @is_live(id) or holes.knows(id, no_hole) }
   }
 
   cut
@@ -383,6 +407,8 @@ pub inline fn Layout.insert_private(
     and @is_inside(below, place)
     and @is_legal(place)
   proved require @is_private(below, kind) and not @conflicts.separates(kind, kind)
+  claim result.1.is_private(@conflicts, kind, @page_size)
+  claim @is_split(old self, result.1.barred_by(@conflicts, kind))
   claim @is_valid() and @has_gained(old self, result.0) and result.0.place() == place
   claim if (old self).has_exact_counts() { @has_exact_counts() }
 
@@ -404,7 +430,8 @@ pub inline fn Layout.insert_private(
 pub inline fn Layout.remove_private(edit self, block: Block) -> Cut {
   proved require @is_valid() and @holds(block) and @is_private_around(block)
   claim @is_valid() and @has_lost(old self, block)
-  claim not @conflicts.separates(block.kind, block.kind)
+  claim result.is_private(@conflicts, block.kind, @page_size)
+  claim (old self).is_split(self, result.barred_by(@conflicts, block.kind))
   claim if (old self).has_exact_counts() { @has_exact_counts() }
 
   below = @nodes[block.id].below
@@ -502,36 +529,45 @@ inline fn Layout.are_high_bars_stale(self, id: Id) -> Bool {
 
 // Brings those holes' bars up to date. Each walk stops at the first hole that's unaffected, as the
 // one beyond the wall always is.
-fn Layout.spread_bars(edit self, below: Id, above: Id, on_change: fn(Id, Hole, Hole)) {
+fn Layout.spread_bars(edit self, below: Id, above: Id, edit holes: HoleIndex) {
   proved require @has_valid_ring() and @conflicts.mixes() and @is_live(below) and @is_live(above)
   proved require @has_valid_bars(above, @nodes[below].below)
+  proved require @is_followed_by(holes, below, above)
   claim @has_valid_bars(nobody, nobody) and @has_spread(old self, below, above)
+  claim @is_followed_by(holes, below, above)
+    and @has_told_only_beyond(holes, old holes, below, above)
 
   var id = above
   while @are_low_bars_stale(id) {
+    invariant @is_followed_by(holes, below, above)
+    invariant @has_told_only_beyond(holes, old holes, below, above)
     invariant @has_spread(old self, below, above) and @is_live(id)
     invariant id == wall
       or (above != wall and @nodes[above].low.offset() <= @nodes[id].low.offset())
     invariant @has_valid_bars(id, @nodes[below].below)
 
-    @set_bars(id, Bars { ..@bars[id], low: @work_out_low_bars(id) }, on_change)
+    @set_bars(id, Bars { ..@bars[id], low: @work_out_low_bars(id) }, edit holes)
     id = @nodes[id].above
   }
 
   id = @nodes[below].below
   while @are_high_bars_stale(id) {
+    invariant @is_followed_by(holes, below, above)
+    invariant @has_told_only_beyond(holes, old holes, below, above)
     invariant @has_spread(old self, below, above) and @is_live(id) and @has_valid_bars(nobody, id)
     invariant @nodes[id].above == wall or @nodes[id].low.offset() < @nodes[below].low.offset()
 
-    @set_bars(id, Bars { ..@bars[id], high: @work_out_high_bars(id) }, on_change)
+    @set_bars(id, Bars { ..@bars[id], high: @work_out_high_bars(id) }, edit holes)
     id = @nodes[id].below
   }
 }
 
-inline fn Layout.set_bars(edit self, id: Id, bars: Bars, on_change: fn(Id, Hole, Hole)) {
+inline fn Layout.set_bars(edit self, id: Id, bars: Bars, edit holes: HoleIndex) {
   proved require @has_valid_ring() and @conflicts.mixes() and @is_live(id)
+  proved require id < holes.holes.size and holes.knows(id, @hole_at(id))
   claim @differs_only_in_bars(old self) and @bars == (old @bars).with_item_at(id, bars)
   claim @has_kept_counts(old self)
+  claim holes.differs_only_at(old holes, id, id) and holes.knows(id, @hole_at(id))
 
   before = @hole(id)
   @bars[id] = bars
@@ -542,7 +578,7 @@ inline fn Layout.set_bars(edit self, id: Id, bars: Bars, on_change: fn(Id, Hole,
   kinds = @neighbors(id).low | @neighbors(id).high
   @padding += after.barred_bytes(kinds, @page_size) - before.barred_bytes(kinds, @page_size)
   proof totals_follow(old self, self, id, id)
-  on_change(id, before, after)
+  holes.update(id, before, after)
 }
 
 inline fn Layout.work_out_low_bars(self, id: Id) -> KindSet {

@@ -76,10 +76,7 @@ pub fn Allocator.allocate(edit self, kind: Int, size: Int, alignment: Int = 1) -
 
   chosen = @layout.hole(id)
   offset = choose_offset(chosen, @layout.neighbors(id), only(kind), @layout.page_size, size, step)
-  (block, cut) = @layout.insert(id, kind, offset, size, (changed, before, after) => {
-    @holes.update(changed, before, after)
-  })
-
+  (block, cut) = @layout.insert(id, kind, offset, size, edit @holes)
   @holes.split(cut)
   block
 }
@@ -91,7 +88,7 @@ pub fn Allocator.free(edit self, block: Block) fails NotAllocated {
     return @holes.merge_private(@layout.remove_private(block), block.kind)
   }
 
-  cut = @layout.remove(block, (changed, before, after) => @holes.update(changed, before, after))
+  cut = @layout.remove(block, edit @holes)
   @holes.merge(cut)
 }
 

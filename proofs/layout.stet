@@ -168,6 +168,30 @@ spec fn Layout.has_spread(self, before: Layout, below: Int, above: Int) -> Bool 
     and every id, bars in @bars { bars == before.bars[id] or not @is_between(id, below, above) }
 }
 
+// Whether an index knows of every hole beyond two nodes.
+spec fn Layout.is_followed_by(self, index: HoleIndex, below: Int, above: Int) -> Bool {
+  every id in 0..@nodes.size {
+    if @is_live(id) and not @is_between(id, below, above) {
+      id < index.holes.size and index.knows(id, @hole_at(id))
+    }
+  }
+}
+
+spec fn Layout.has_told_only_beyond(
+  self,
+  index: HoleIndex,
+  before: HoleIndex,
+  below: Int,
+  above: Int,
+) -> Bool {
+  index.page_size == before.page_size
+    and index.table == before.table
+    and index.holes.size == before.holes.size
+    and every id, gap in index.holes {
+      gap == before.holes[id] or (@is_live(id) and not @is_between(id, below, above))
+    }
+}
+
 // Whether a block has been linked in above `below`, and no bars have changed.
 spec fn Layout.has_linked(self, before: Layout, below: Id, block: Block) -> Bool {
   before.is_live(below)
