@@ -7,7 +7,7 @@
 part proofs/layout, proofs/holes, proofs/counts
 
 import ./conflicts { Conflicts, Kind, KindSet, max_kinds, only }
-import ./hole { Hole, PowerOfTwo, Span }
+import ./hole { Hole, PowerOfTwo, Span, barred_sliver_has_no_room }
 import ./hole_index { HoleIndex }
 import ./placement { Neighbors }
 import ./rules { Place, page_of, page_by_mask, same_page_by_xor }
@@ -37,7 +37,7 @@ pub type Block {
 
 Block is Equal
 
-internal spec fn Block.place(self) -> Place { Place { kind: @kind, offset: @offset, size: @size } }
+pub spec fn Block.place(self) -> Place { Place { kind: @kind, offset: @offset, size: @size } }
 
 // Where a hole meets a block: an offset, with the block's kind or `no_kind` in its low 7 bits.
 type Edge { bits: u64 } where (bits >> 7) <= (1 << 56)

@@ -3,15 +3,22 @@
 
 pub module
 
+part proofs/allocator
+
 import ./conflicts { only }
-import ./hole { PowerOfTwo }
+import ./hole { PowerOfTwo, no_position_is_missed }
 import ./hole_index { HoleIndex }
-import ./layout { Id, Layout }
+import ./layout {
+  Id, Layout, holes_allow_what_is_legal, legal_among_blocks, private_hole_is_unbarred, room_is_free,
+}
 import ./placement { Neighbors, choose_offset }
+import ./rules
 
 pub type Block = layout.Block
 pub type Conflicts = conflicts.Conflicts
 pub type Kind = conflicts.Kind
+pub type Place = rules.Place
+pub type Region = rules.Region
 pub type TableError = conflicts.TableError
 
 pub type RegionError = bad_region_size(Int) | bad_page_size(Int)
@@ -46,9 +53,48 @@ NotAllocated is Shown {
 
 // It's unique because a silent copy would hand out the same bytes twice.
 pub unique type Allocator { layout: Layout, holes: HoleIndex }
+  claim @layout.is_valid() and @layout.has_exact_counts() and @holes.is_up_to_date(@layout)
+  claim every method { @region() == (old self).region() }
+  claim every method {
+    every block: Block { @has_issued(block) or not (old self).has_issued(block) }
+  }
+
+// The claims are written in the next few words, and in those of rules.stet. This one is true of
+// each block that `allocate` has returned and `free` hasn't taken back.
+pub spec fn Allocator.holds(self, block: Block) -> Bool { @layout.holds(block) }
+
+// Whether a block is from this allocator's past, as each that it holds or has freed is.
+pub spec fn Allocator.has_issued(self, block: Block) -> Bool { @layout.has_issued(block) }
+
+// The size, page size and table that it was made with.
+pub spec fn Allocator.region(self) -> Region {
+  Region { size: @layout.size, page_size: @layout.page_size, table: @layout.conflicts }
+}
+
+// Whether a new block may go here.
+pub spec fn Allocator.is_legal(self, place: Place) -> Bool {
+  @region().contains(place) and every block: Block {
+    not @holds(block) or not @region().forbids(block.place(), place)
+  }
+}
+
+// Whether any multiple of the alignment is a legal offset for such a block.
+pub spec fn Allocator.has_room(self, kind: Int, size: Int, alignment: Int) -> Bool {
+  require alignment > 0
+
+  any offset: Size {
+    offset % alignment == 0 and @is_legal(Place { kind, offset, size })
+  }
+}
 
 // Manages the offsets from 0 up to `size`. Offset 0 is the start of a page.
 pub fn Allocator.new(size: Int, page_size: Int, table: Conflicts) -> Allocator fails RegionError {
+  claim succeeds == (0 <= size <= 1 << 56 and PowerOfTwo.of(page_size) is not none)
+  claim if succeeds { result.region() == Region { size, page_size, table } }
+  claim if succeeds {
+    every block: Block { not result.holds(block) }
+  }
+
   region_size = Size.of(size) else fail :bad_region_size(size)
   page = PowerOfTwo.of(page_size) else fail :bad_page_size(page_size)
   region = Layout.new(region_size, page, table)
@@ -59,16 +105,45 @@ pub fn Allocator.new(size: Int, page_size: Int, table: Conflicts) -> Allocator f
 // Places a block at a multiple of `alignment`, in pages that hold no kind that it conflicts with.
 pub fn Allocator.allocate(edit self, kind: Int, size: Int, alignment: Int = 1) -> Block
     fails Refusal {
+  spec before = old self
+  spec is_well_formed =
+    before.region().table.has(kind) and size > 0 and PowerOfTwo.of(alignment) is not none
+
+  // A request is refused only if it's malformed, or has no legal position anywhere in the region.
+  claim is_well_formed == (succeeds or fails :no_room)
+  claim if fails :no_room { not before.has_room(kind, size, alignment) }
+
+  // The block is as it was asked for, in a legal place, and isn't equal to any earlier one.
+  claim if succeeds {
+    result.kind == kind and result.size == size and result.offset % alignment == 0
+  }
+
+  claim if succeeds {
+    before.is_legal(result.place()) and not before.has_issued(result)
+  }
+
+  // The other blocks stay as they are, and a refusal changes no block and no count.
+  claim every block: Block {
+    @holds(block) == (before.holds(block) or (succeeds and block == result))
+  }
+
+  claim if fails {
+    @free_bytes() == before.free_bytes() and @padding() == before.padding()
+  }
+
   if not @layout.conflicts.has(kind) { fail :unknown_kind(kind) }
   if size < 1 { fail :bad_size(size) }
   step = PowerOfTwo.of(alignment) else fail :bad_alignment(alignment)
+  proof room_is_in_a_hole(self, kind, size, step)
   if size > @layout.free_bytes { fail :no_room }
 
   id = @holes.find(@layout, kind, size, step) else fail :no_room
   if @layout.is_private(id, kind) {
+    proof private_hole_is_unbarred(@layout, id, kind, step)
     alike = Neighbors { low: only(kind), high: only(kind) }
     offset =
       choose_offset(@layout.private_hole(id), alike, only(kind), @layout.page_size, size, step)
+    proof allowed_place_is_legal(self, id, kind, offset, size, step)
     (block, cut) = @layout.insert_private(id, kind, offset, size)
     @holes.split_private(cut, kind)
     return block
@@ -76,6 +151,7 @@ pub fn Allocator.allocate(edit self, kind: Int, size: Int, alignment: Int = 1) -
 
   chosen = @layout.hole(id)
   offset = choose_offset(chosen, @layout.neighbors(id), only(kind), @layout.page_size, size, step)
+  proof allowed_place_is_legal(self, id, kind, offset, size, step)
   (block, cut) = @layout.insert(id, kind, offset, size, edit @holes)
   @holes.split(cut)
   block
@@ -83,6 +159,12 @@ pub fn Allocator.allocate(edit self, kind: Int, size: Int, alignment: Int = 1) -
 
 // Frees a block, along with any padding that only it required.
 pub fn Allocator.free(edit self, block: Block) fails NotAllocated {
+  spec before = old self
+
+  claim succeeds == before.holds(block)
+  claim every other: Block { @holds(other) == (before.holds(other) and other != block) }
+  claim if fails { identical(self, before) }
+
   if not @layout.has(block) { fail NotAllocated {} }
   if @layout.is_private_around(block) {
     return @holes.merge_private(@layout.remove_private(block), block.kind)

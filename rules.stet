@@ -29,6 +29,12 @@ pub spec fn Place.clashes(self, other: Place, table: Conflicts, page_size: Int) 
   @overlaps(other) or (table.separates(@kind, other.kind) and @shares_a_page(other, page_size))
 }
 
+pub spec data Region { size: Int, page_size: Int, table: Conflicts }
+
+pub spec fn Region.contains(self, place: Place) -> Bool { 0 <= place.offset < place.end() <= @size }
+
+pub spec fn Region.forbids(self, a: Place, b: Place) -> Bool { a.clashes(b, @table, @page_size) }
+
 pub proof fn pages_rise(a: Int, b: Int, page_size: Int) {
   about page_of(a, page_size), page_of(b, page_size)
   claim a > b or page_of(a, page_size) <= page_of(b, page_size)

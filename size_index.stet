@@ -25,7 +25,9 @@ type Bin = Int where 0 <= it < bin_count
 // A slot is a position in the list of links. Each bin's head comes first, and then each id.
 type Slot = u32
 
-pub type Id = u32 where it <= u32.max_value() - bin_count
+pub const max_id = u32.max_value() - bin_count
+
+pub type Id = u32 where it <= max_id
 
 // A head's `before` and `after` are its bin's last and first entries, even if the bin is a heap. An
 // id in a heap has no neighbors, and its `before` is its position there.

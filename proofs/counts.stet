@@ -82,3 +82,13 @@ proof fn no_padding_among_own_kind(region: Layout, id: Id, kind: Kind) {
   prove region.kinds_beside(id) == only(kind)
   prove (region.conflicts.barred_by(kind) & only(kind)) == 0
 }
+
+// No hole is larger than the count of free bytes.
+internal proof fn room_is_free(region: Layout, id: Id) {
+  require region.is_valid(), region.has_exact_counts(), region.is_live(id)
+  claim region.hole_at(id).end - region.hole_at(id).start <= region.free_bytes
+
+  prove every count in 0..=region.nodes.size {
+    region.free_below(count) >= if id < count { region.free_at(id) } else { 0 }
+  }
+}

@@ -263,6 +263,63 @@ proof fn high_bars_treat_alike(region: Layout, id: Id, a: Kind, b: Kind) {
   if region.nodes[id].above != wall { high_bars_treat_alike(region, region.nodes[id].above, a, b) }
 }
 
+// Each live node but the wall stands for one Block that the layout holds.
+internal proof fn legal_among_blocks(region: Layout, place: Place) {
+  spec is_clear = every block: Block {
+    not region.holds(block) or not block.place().clashes(place, region.conflicts, region.page_size)
+  }
+
+  require region.is_valid()
+
+  claim region.is_legal(place) == (0 <= place.offset < place.end() <= region.size and is_clear)
+
+  prove every id in 1..region.nodes.size {
+    if is_clear and region.is_live(id) {
+      not region.place_of(id).clashes(place, region.conflicts, region.page_size)
+    }
+  } by {
+    prove region.holds(region.block_at(id))
+  }
+}
+
+spec fn Layout.block_at(self, id: Int) -> Block {
+  require @is_valid(), @is_live(id), id != wall
+  claim @holds(result) and result.id == id
+
+  place = @place_of(id)
+  Block {
+    offset: place.offset,
+    size: place.size,
+    kind: place.kind,
+    id: Id(id),
+    serial: @nodes[id].serial,
+  }
+}
+
+// A private hole that has any room for its kind doesn't bar it at all.
+internal proof fn private_hole_is_unbarred(
+  region: Layout,
+  id: Id,
+  kind: Kind,
+  alignment: PowerOfTwo,
+) {
+  spec gap = region.hole_at(id)
+
+  require region.is_valid(),
+    region.is_live(id),
+    region.conflicts.has(kind),
+    region.is_private(id, kind)
+  require region.room_at(id, only(kind), alignment) > 0
+
+  claim not region.conflicts.separates(kind, kind)
+  claim (gap.barred_low & only(kind)) == 0 and (gap.barred_high & only(kind)) == 0
+
+  prove gap.barred_low == gap.barred_high == region.conflicts.barred_by(kind)
+  if (gap.barred_low & only(kind)) != 0 {
+    barred_sliver_has_no_room(gap, only(kind), region.page_size, alignment)
+  }
+}
+
 // The hole that a legal place is in.
 internal spec fn Layout.hole_around(self, place: Place) -> Id {
   opaque

@@ -40,7 +40,7 @@ spec fn Layout.are_linked(self, low: Int, high: Int) -> Bool {
 spec fn Layout.is_vacant(self, id: Int) -> Bool { 0 <= id < @nodes.size and not @is_live(id) }
 
 spec fn Layout.has_valid_ring(self) -> Bool {
-  @nodes.size > 0
+  0 < @nodes.size <= size_index.max_id + 1
     and @bars.size == (if @conflicts.mixes() { @nodes.size } else { 0 })
     and @nodes[wall].serial == no_serial
     and @nodes[wall].low.offset() == 0
