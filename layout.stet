@@ -4,10 +4,10 @@
 // block, is named by that node's id, and may be empty. The node holds both of the hole's edges, so
 // looking at a hole reads 32 bytes in one place. Memory depends only on the number of blocks.
 
-part proofs/layout, proofs/holes, proofs/counts
+part proofs/layout, proofs/holes, proofs/counts, proofs/bytes
 
 import ./conflicts { Conflicts, Kind, KindSet, max_kinds, only }
-import ./hole { Hole, PowerOfTwo, Span, barred_sliver_has_no_room }
+import ./hole { Hole, PowerOfTwo, Span, barred_sliver_has_no_room, open_to_both }
 import ./hole_index { HoleIndex }
 import ./placement { Neighbors }
 import ./rules { Place, page_of, page_by_mask, same_page_by_xor }

@@ -6,10 +6,12 @@ pub module
 part proofs/allocator
 
 import ./conflicts { only }
-import ./hole { PowerOfTwo, no_position_is_missed }
+import ./hole { PowerOfTwo, no_position_is_missed, open_byte_is_allowed }
 import ./hole_index { HoleIndex }
 import ./layout {
-  Id, Layout, holes_allow_what_is_legal, legal_among_blocks, private_hole_is_unbarred, room_is_free,
+  Id, Layout, byte_has_one_hole, hole_lies_between_blocks, padding_is_barred_to_a_neighbor,
+  totals_count_bytes, holes_allow_what_is_legal, legal_among_blocks, private_hole_is_unbarred,
+  room_is_free,
 }
 import ./placement { Neighbors, choose_offset }
 import ./rules
@@ -85,6 +87,29 @@ pub spec fn Allocator.has_room(self, kind: Int, size: Int, alignment: Int) -> Bo
   any offset: Size {
     offset % alignment == 0 and @is_legal(Place { kind, offset, size })
   }
+}
+
+// Whether a byte of the region is in no block.
+pub spec fn Allocator.is_free(self, byte: Int) -> Bool {
+  0 <= byte < @region().size and every block: Block {
+    not @holds(block) or not block.offset <= byte < block.place().end()
+  }
+}
+
+// Whether a byte is free, and yet no block of this kind may have it.
+pub spec fn Allocator.is_barred(self, byte: Int, kind: Int) -> Bool {
+  @is_free(byte) and not @is_legal(Place { kind, offset: byte, size: 1 })
+}
+
+// Whether a byte is barred to the kind of a block that has only free bytes between it and this one.
+pub spec fn Allocator.is_padding(self, byte: Int) -> Bool {
+  any block: Block {
+    @holds(block) and @is_barred(byte, block.kind) and @is_beside(byte, block)
+  }
+}
+
+pub spec fn Allocator.is_beside(self, byte: Int, block: Block) -> Bool {
+  every between in min(block.place().end(), byte)..max(block.offset, byte) { @is_free(between) }
 }
 
 // Manages the offsets from 0 up to `size`. Offset 0 is the start of a page.
@@ -175,23 +200,41 @@ pub fn Allocator.free(edit self, block: Block) fails NotAllocated {
 }
 
 // The bytes that are in no block, including padding.
-pub fn Allocator.free_bytes(self) -> Size { @layout.free_bytes }
+pub fn Allocator.free_bytes(self) -> Size {
+  claim result == range_list(0, @region().size).count(byte => @is_free(byte))
+
+  proof free_bytes_are_counted(self)
+  @layout.free_bytes
+}
 
 // The bytes lost to separation: the free bytes that a block on either side of their hole is barred
 // from. Kinds that may share the page can still be placed there.
-pub fn Allocator.padding(self) -> Size { @layout.padding }
+pub fn Allocator.padding(self) -> Size {
+  claim result == range_list(0, @region().size).count(byte => @is_padding(byte))
+
+  proof padding_is_counted(self)
+  @layout.padding
+}
 
 // The free bytes that this kind is barred from. Unlike `padding`, it looks at every hole.
 pub fn Allocator.padding_for(self, kind: Int) -> Size fails Refusal {
+  claim succeeds == @region().table.has(kind)
+  claim if succeeds {
+    result == range_list(0, @region().size).count(byte => @is_barred(byte, kind))
+  }
+
   if not @layout.conflicts.has(kind) { fail :unknown_kind(kind) }
 
   var total = 0
   for at in 0..@layout.id_count() {
+    invariant total == @layout.barred_below(at, kind)
+
     id = Id(at)
     if @layout.has_hole(id) {
       total += @layout.hole(id).barred_bytes(only(kind), @layout.page_size)
     }
   }
 
+  proof barred_bytes_are_counted(self, kind)
   total
 }

@@ -42,3 +42,127 @@ proof fn room_is_in_a_hole(memory: Allocator, kind: Kind, size: Int, alignment: 
     prove size <= region.room_at(id, only(kind), alignment)
   }
 }
+
+proof fn free_bytes_are_counted(memory: Allocator) {
+  spec (region, bytes) = (memory.layout, range_list(0, memory.layout.size))
+
+  claim region.free_bytes == bytes.count(byte => memory.is_free(byte))
+
+  totals_count_bytes(region, :free)
+  prove every byte in 0..region.size { region.counts(:free, byte) == memory.is_free(byte) } by {
+    free_byte_is_in_a_hole(memory, byte)
+    if region.counts(:free, byte) { hole_has_free_bytes(memory, memory.hole_of(byte)) }
+  }
+}
+
+proof fn barred_bytes_are_counted(memory: Allocator, kind: Kind) {
+  spec (region, bytes) = (memory.layout, range_list(0, memory.layout.size))
+
+  require region.conflicts.has(kind)
+
+  claim region.barred_below(region.id_count(), kind)
+    == bytes.count(byte => memory.is_barred(byte, kind))
+
+  totals_count_bytes(region, :barred(kind))
+  prove every byte in 0..region.size {
+    region.counts(:barred(kind), byte) == memory.is_barred(byte, kind)
+  } by {
+    free_byte_is_in_a_hole(memory, byte)
+    if region.counts(:free, byte) {
+      byte_has_one_hole(region, memory.hole_of(byte), byte)
+      barred_in_its_hole(memory, memory.hole_of(byte), kind, byte)
+    }
+  }
+}
+
+proof fn padding_is_counted(memory: Allocator) {
+  spec (region, bytes) = (memory.layout, range_list(0, memory.layout.size))
+
+  claim region.padding == bytes.count(byte => memory.is_padding(byte))
+
+  totals_count_bytes(region, :padding)
+  prove every byte in 0..region.size {
+    region.counts(:padding, byte) == memory.is_padding(byte)
+  } by {
+    free_byte_is_in_a_hole(memory, byte)
+    if region.counts(:free, byte) {
+      byte_has_one_hole(region, memory.hole_of(byte), byte)
+      padding_in_its_hole(memory, memory.hole_of(byte), byte)
+    }
+  }
+}
+
+spec fn Allocator.hole_of(self, byte: Int) -> Id {
+  opaque
+
+  require @layout.counts(:free, byte)
+  claim @layout.is_in_hole(result, byte)
+
+  Id(range_list(0, @layout.id_count()).find_where(id => @layout.is_in_hole(id, byte)) else 0)
+}
+
+proof fn free_byte_is_in_a_hole(memory: Allocator, byte: Int) {
+  claim if memory.is_free(byte) { memory.layout.counts(:free, byte) }
+
+  if memory.is_free(byte) {
+    // No kind conflicts with one that doesn't exist.
+    place = Place { kind: -1, offset: byte, size: 1 }
+    legal_among_blocks(memory.layout, place)
+    prove memory.layout.counts_in(memory.layout.hole_around(place), :free, byte)
+  }
+}
+
+proof fn hole_has_free_bytes(memory: Allocator, id: Id) {
+  spec gap = memory.layout.hole_at(id)
+
+  require memory.layout.is_live(id)
+
+  claim every byte in gap.start..gap.end { memory.is_free(byte) }
+
+  hole_lies_between_blocks(memory.layout, id)
+}
+
+proof fn barred_in_its_hole(memory: Allocator, id: Id, kind: Kind, byte: Size) {
+  spec region = memory.layout
+
+  require region.is_in_hole(id, byte), region.conflicts.has(kind)
+
+  claim region.counts_in(id, :barred(kind), byte) == memory.is_barred(byte, kind)
+
+  hole_has_free_bytes(memory, id)
+  open_byte_is_allowed(region.hole_at(id), only(kind), region.page_size, byte)
+  holes_allow_what_is_legal(region, id, kind, byte, 1, 1)
+  legal_among_blocks(region, Place { kind, offset: byte, size: 1 })
+}
+
+proof fn padding_in_its_hole(memory: Allocator, id: Id, byte: Size) {
+  spec region = memory.layout
+
+  require region.is_in_hole(id, byte)
+
+  claim region.counts_in(id, :padding, byte) == memory.is_padding(byte)
+
+  padding_is_barred_to_a_neighbor(region, id, byte)
+  prove every block: Block {
+    if memory.holds(block) {
+      region.touches(id, block) == memory.is_beside(byte, block)
+        and region.counts_in(id, :barred(block.kind), byte) == memory.is_barred(byte, block.kind)
+    }
+  } by {
+    hole_lies_between_blocks(region, id)
+    barred_in_its_hole(memory, id, block.kind, byte)
+    beside_its_hole(memory, id, byte, block)
+  }
+}
+
+proof fn beside_its_hole(memory: Allocator, id: Id, byte: Size, block: Block) {
+  spec (region, gap) = (memory.layout, memory.layout.hole_at(id))
+
+  require region.is_in_hole(id, byte), memory.holds(block)
+
+  claim region.touches(id, block) == memory.is_beside(byte, block)
+
+  hole_lies_between_blocks(region, id)
+  hole_has_free_bytes(memory, id)
+  prove not memory.is_free(gap.start - 1) and not memory.is_free(gap.end)
+}

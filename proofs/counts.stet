@@ -25,6 +25,14 @@ spec fn Layout.padding_below(self, count: Int) -> Int {
   if count <= 0 { 0 } else { @padding_below(count - 1) + @padding_at(count - 1) }
 }
 
+internal spec fn Layout.barred_below(self, count: Int, kind: Kind) -> Int {
+  if count <= 0 {
+    0
+  } else {
+    @barred_below(count - 1, kind) + @barred_at(count - 1, only(kind))
+  }
+}
+
 // Whether every hole but two is as it was.
 spec fn Layout.has_same_holes(self, before: Layout, a: Int, b: Int) -> Bool {
   @page_size == before.page_size
