@@ -10,8 +10,8 @@ import ./hole { PowerOfTwo, no_position_is_missed, open_byte_is_allowed }
 import ./hole_index { HoleIndex }
 import ./layout {
   Id, Layout, byte_has_one_hole, hole_lies_between_blocks, padding_is_barred_to_a_neighbor,
-  totals_count_bytes, holes_allow_what_is_legal, legal_among_blocks, private_hole_is_unbarred,
-  room_is_free,
+  totals_count_bytes, holes_allow_what_is_legal, legal_among_blocks, no_blocks_clash,
+  private_hole_is_unbarred, room_is_free,
 }
 import ./placement { Neighbors, choose_offset }
 import ./rules
@@ -112,6 +112,14 @@ pub spec fn Allocator.is_beside(self, byte: Int, block: Block) -> Bool {
   every between in min(block.place().end(), byte)..max(block.offset, byte) { @is_free(between) }
 }
 
+// Whatever calls have been made, any two blocks are inside the region and don't clash.
+pub proof fn blocks_are_kept_apart(memory: Allocator, a: Block, b: Block) {
+  require memory.holds(a), memory.holds(b), a != b
+  claim memory.region().contains(a.place()) and not memory.region().forbids(a.place(), b.place())
+
+  no_blocks_clash(memory.layout, a, b)
+}
+
 // Manages the offsets from 0 up to `size`. Offset 0 is the start of a page.
 pub fn Allocator.new(size: Int, page_size: Int, table: Conflicts) -> Allocator fails RegionError {
   claim succeeds == (0 <= size <= 1 << 56 and PowerOfTwo.of(page_size) is not none)
@@ -187,6 +195,7 @@ pub fn Allocator.free(edit self, block: Block) fails NotAllocated {
   spec before = old self
 
   claim succeeds == before.holds(block)
+  claim if succeeds { @has_issued(block) }
   claim every other: Block { @holds(other) == (before.holds(other) and other != block) }
   claim if fails { identical(self, before) }
 

@@ -40,6 +40,13 @@ pub proof fn pages_rise(a: Int, b: Int, page_size: Int) {
   claim a > b or page_of(a, page_size) <= page_of(b, page_size)
 }
 
+pub proof fn bytes_are_in_their_pages(place: Place, byte: Size, page_size: Int) {
+  require page_size > 0, place.offset <= byte < place.end()
+  claim page_of(place.offset, page_size) <= byte / page_size <= page_of(place.end() - 1, page_size)
+
+  prove page_of(byte, page_size) == byte / page_size
+}
+
 pub proof fn page_by_mask(offset: Int, page_size: PowerOfTwo) {
   spec start = page_of(offset, page_size) * page_size
 

@@ -82,6 +82,15 @@ proof fn unbarred_place_is_legal(region: Layout, id: Id, place: Place) {
   }
 }
 
+internal proof fn no_blocks_clash(region: Layout, a: Block, b: Block) {
+  require region.is_valid(), region.holds(a), region.holds(b), a != b
+  claim 0 < a.size <= region.size - a.offset
+  claim not a.place().clashes(b.place(), region.conflicts, region.page_size)
+
+  block_is_beside(region, region.nodes[a.id].below, b.id)
+  block_is_beside(region, region.nodes[b.id].below, a.id)
+}
+
 // Each block is wholly below or wholly above each hole.
 proof fn block_is_beside(region: Layout, id: Int, other: Int) {
   require region.has_valid_ring(), region.is_live(id), region.is_live(other), other != wall

@@ -1,0 +1,60 @@
+// What a caller can rely on over several calls, proved from the claims in pagefence.stet.
+
+import ./pagefence { Allocator, Block, Place, blocks_are_kept_apart }
+import ./rules { bytes_are_in_their_pages }
+
+// The harm that must never happen, said of single bytes and without the words of rules.stet.
+pub proof fn no_byte_is_corrupted(memory: Allocator, a: Block, b: Block, in_a: Size, in_b: Size) {
+  spec region = memory.region()
+
+  require memory.holds(a), memory.holds(b), a != b, region.page_size > 0
+  require a.offset <= in_a < a.offset + a.size, b.offset <= in_b < b.offset + b.size
+
+  claim in_a != in_b and in_a < region.size
+  claim if region.table.separates(a.kind, b.kind) {
+    in_a / region.page_size != in_b / region.page_size
+  }
+
+  blocks_are_kept_apart(memory, a, b)
+  bytes_are_in_their_pages(a.place(), in_a, region.page_size)
+  bytes_are_in_their_pages(b.place(), in_b, region.page_size)
+}
+
+// If a block is all that stands in the way of a place, then a request for as much succeeds as soon
+// as that block is freed.
+pub fn freed_padding_is_usable_at_once(
+  edit memory: Allocator,
+  freed: Block,
+  kind: Int,
+  offset: Size,
+  size: Size,
+) {
+  spec before = old memory
+  spec place = Place { kind, offset, size }
+  spec is_only_obstacle = before.holds(freed) and every block: Block {
+    block == freed or not before.holds(block) or not before.region().forbids(block.place(), place)
+  }
+
+  claim if is_only_obstacle
+      and before.region().contains(place)
+      and before.region().table.has(kind) {
+    succeeds
+  }
+
+  memory.free(freed)
+  prove if is_only_obstacle and before.region().contains(place) {
+    memory.is_legal(place) and memory.has_room(kind, size, 1)
+  }
+
+  _ = memory.allocate(kind, size)
+}
+
+// A block that was freed never comes back, even if an equal request takes its place.
+pub fn second_free_is_refused(edit memory: Allocator, block: Block) -> Bool {
+  claim if succeeds { result }
+
+  memory.free(block)
+  _ = memory.allocate(block.kind, block.size)
+  memory.free(block) catch _ { return true }
+  false
+}
