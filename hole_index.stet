@@ -461,6 +461,12 @@ inline fn View.search(
 
   own_alignment = @alignment
   proof view_has_the_rooms(self, region, kinds, holes)
+
+  // The search's claims suppose that rating a hole doesn't panic.
+  prove every id: Id {
+    not region.is_live(id) or fit_in(region, id, kinds, size, alignment) returns _
+  }
+
   @spans.search(
     size,
     max_candidates,
