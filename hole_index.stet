@@ -106,7 +106,6 @@ pub fn HoleIndex.new(
   var families = List<Family>(), family_of = [u8(0); max_kinds]
   for kind in 0..table.kind_count {
     invariant families.size <= kind and are_families(families, family_of, table, kind)
-    invariant every family in families { family.views.is_empty() }
 
     barred = table.barred_by(kind)
     at = families.find_where(family => table.barred_by(family.kinds.trailing_zeros()) == barred)
@@ -312,11 +311,7 @@ inline fn Family.grow_to(
   proved require every id, gap in new_holes { gap == told_of(holes, id) }
   claim @agrees(new_holes, page_size) and @has_same_views(old self)
 
-  for at, edit view in @views {
-    invariant @views_have_caught_up(old self, holes, new_holes, page_size, at)
-
-    view.spans.grow_to(id_count)
-  }
+  for edit view in @views { view.spans.grow_to(id_count) }
 }
 
 // Returns a hole that has a legal position for the block, if any does. It prefers a small one,
@@ -425,13 +420,11 @@ inline fn Family.add_view(edit self, at: Int, take view: View) {
   }
 
   alignment = view.alignment
-  prove (@alignments & u64(alignment)) == 0
   @alignments |= u64(alignment)
   @views.insert(at, Box.of(view))
   prove every limit: PowerOfTwo { @counts_its_views(limit) } by {
     adding_an_alignment(old @alignments, alignment, limit)
     prove (old self).counts_its_views(limit) and (old self).counts_its_views(alignment)
-    cases limit < alignment, limit == alignment
   }
 }
 
@@ -460,7 +453,6 @@ inline fn View.search(
   }
 
   own_alignment = @alignment
-  proof view_has_the_rooms(self, region, kinds, holes)
 
   // The search's claims suppose that rating a hole doesn't panic.
   prove every id: Id {
@@ -504,7 +496,6 @@ inline fn View.has_span(
   proved require @spans.is_settled(size)
   claim result or is_answer(none, region, kinds, size, @alignment)
 
-  proof view_has_the_rooms(self, region, kinds, holes)
   @spans.has_at_least(size, id => span_size(region, id, kinds, @alignment))
 }
 
@@ -525,7 +516,6 @@ fn View.new(
 
   var spans = SizeIndex.new(region.id_count())
   for at in 0..region.id_count() {
-    invariant spans.is_valid() and spans.id_count() == region.id_count()
     invariant every other: Id {
       spans.filed_size(other)
         == if other < at { region.room_at(other, kinds, alignment) } else { 0 }

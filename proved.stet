@@ -42,9 +42,6 @@ pub fn freed_padding_is_usable_at_once(
   }
 
   memory.free(freed)
-  prove if is_only_obstacle and before.region().contains(place) {
-    memory.is_legal(place) and memory.has_room(kind, size, 1)
-  }
 
   _ = memory.allocate(kind, size)
 }

@@ -43,8 +43,6 @@ pub proof fn pages_rise(a: Int, b: Int, page_size: Int) {
 pub proof fn bytes_are_in_their_pages(place: Place, byte: Size, page_size: Int) {
   require page_size > 0, place.offset <= byte < place.end()
   claim page_of(place.offset, page_size) <= byte / page_size <= page_of(place.end() - 1, page_size)
-
-  prove page_of(byte, page_size) == byte / page_size
 }
 
 pub proof fn page_by_mask(offset: Int, page_size: PowerOfTwo) {
@@ -65,6 +63,4 @@ pub proof fn same_page_by_xor(a: Size, b: Size, page_size: PowerOfTwo) {
   claim ((a ^ b) < page_size) == (page_of(a, page_size) == page_of(b, page_size))
 
   prove ((a ^ b) < page_size) == ((a & ~(page_size - 1)) == (b & ~(page_size - 1))) by bits
-  prove (a & ~(page_size - 1)) == page_of(a, page_size) * page_size
-  prove (b & ~(page_size - 1)) == page_of(b, page_size) * page_size
 }

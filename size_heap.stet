@@ -147,6 +147,7 @@ fn SizeHeap.put(edit self, place: u32, entry: Entry, edit links: [Link]) {
   edit heap = @entries[..]
   var at = Int(place)
   while at > 0 {
+    // In both loops, `at` is a gap that moves through the heap, and the rest is as it should be.
     invariant 0 <= at < heap.size and is_ordered(heap, at) and is_linked(heap, links, at)
     invariant has_same_others(heap, links, at, old @entries, old links, place, entry.slot)
     invariant size_in(heap, links, at, entry.slot) < 0

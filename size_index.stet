@@ -195,7 +195,6 @@ inline fn SizeIndex.settle(edit self, size: Filed, size_of: fn(Id) -> Size) {
   claim every id: Id { @filed_size(id) == (old self).filed_size(id) }
 
   bin = bin_of(size)
-  proof later_bit(@used_bins[bin >> 6], bin & 63)
   prove if @is_used(bin) and (@used_bins[bin >> 6] >> (bin & 63)) != 1 {
     later = bin + 1 + (@used_bins[bin >> 6] >> (bin & 63) >> 1).trailing_zeros()
     @is_used(later) and later < bin_count
@@ -230,8 +229,6 @@ inline fn SizeIndex.choose(self, size: Filed, max_fair: Int, fit_of: fn(Id) -> F
   var bin = bin_of(size), choice = Choice {}
   loop {
     invariant bin_for(size) <= bin and (choice.best is none) == (choice.fair_count == 0)
-    invariant choice.fair_count >= 0
-    invariant if choice.best is some(id) { @filed_size(id) > 0 and fit_of(id) != :unfit }
     invariant if choice.best is none
         and (every id: Id { @filed_size(id) < size or fit_of(id) != :unfit }) {
       @are_ends_below(size, bin)

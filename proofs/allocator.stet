@@ -18,7 +18,6 @@ proof fn allowed_place_is_legal(
   claim region.is_inside(id, place) and region.is_legal(place) and memory.is_legal(place)
 
   holes_allow_what_is_legal(region, id, kind, offset, size, alignment)
-  legal_among_blocks(region, place)
 }
 
 proof fn room_is_in_a_hole(memory: Allocator, kind: Kind, size: Int, alignment: PowerOfTwo) {
@@ -39,7 +38,6 @@ proof fn room_is_in_a_hole(memory: Allocator, kind: Kind, size: Int, alignment: 
     holes_allow_what_is_legal(region, id, kind, offset, size, alignment)
     no_position_is_missed(region.hole_at(id), only(kind), region.page_size, alignment, offset, size)
     room_is_free(region, id)
-    prove size <= region.room_at(id, only(kind), alignment)
   }
 }
 
@@ -68,10 +66,7 @@ proof fn barred_bytes_are_counted(memory: Allocator, kind: Kind) {
     region.counts(:barred(kind), byte) == memory.is_barred(byte, kind)
   } by {
     free_byte_is_in_a_hole(memory, byte)
-    if region.counts(:free, byte) {
-      byte_has_one_hole(region, memory.hole_of(byte), byte)
-      barred_in_its_hole(memory, memory.hole_of(byte), kind, byte)
-    }
+    if region.counts(:free, byte) { barred_in_its_hole(memory, memory.hole_of(byte), kind, byte) }
   }
 }
 
@@ -85,10 +80,7 @@ proof fn padding_is_counted(memory: Allocator) {
     region.counts(:padding, byte) == memory.is_padding(byte)
   } by {
     free_byte_is_in_a_hole(memory, byte)
-    if region.counts(:free, byte) {
-      byte_has_one_hole(region, memory.hole_of(byte), byte)
-      padding_in_its_hole(memory, memory.hole_of(byte), byte)
-    }
+    if region.counts(:free, byte) { padding_in_its_hole(memory, memory.hole_of(byte), byte) }
   }
 }
 
@@ -149,7 +141,6 @@ proof fn padding_in_its_hole(memory: Allocator, id: Id, byte: Size) {
         and region.counts_in(id, :barred(block.kind), byte) == memory.is_barred(byte, block.kind)
     }
   } by {
-    hole_lies_between_blocks(region, id)
     barred_in_its_hole(memory, id, block.kind, byte)
     beside_its_hole(memory, id, byte, block)
   }
@@ -163,6 +154,5 @@ proof fn beside_its_hole(memory: Allocator, id: Id, byte: Size, block: Block) {
   claim region.touches(id, block) == memory.is_beside(byte, block)
 
   hole_lies_between_blocks(region, id)
-  hole_has_free_bytes(memory, id)
   prove not memory.is_free(gap.start - 1) and not memory.is_free(gap.end)
 }

@@ -61,12 +61,7 @@ proof fn whole_holes_are_counted(region: Layout, tally: Tally, count: Int) {
   claim region.total_below(count, tally) == region.counted_below(count, tally, region.size)
   claim region.counted_below(count, tally, 0) == 0
 
-  if count > 0 {
-    whole_holes_are_counted(region, tally, count - 1)
-    (gap, spared) = (region.hole_at(count - 1), region.spared_span(count - 1, tally))
-    prove gap.start <= gap.end <= region.size
-    prove tally is :free or (gap.start <= spared.start and spared.end <= gap.end)
-  }
+  if count > 0 { whole_holes_are_counted(region, tally, count - 1) }
 }
 
 proof fn bytes_are_counted(region: Layout, tally: Tally, limit: Int) {
@@ -74,9 +69,7 @@ proof fn bytes_are_counted(region: Layout, tally: Tally, limit: Int) {
   claim region.counted_below(region.nodes.size, tally, limit)
     == range_list(0, limit).count(byte => region.counts(tally, byte))
 
-  if limit == 0 {
-    whole_holes_are_counted(region, tally, region.nodes.size)
-  } else {
+  if limit > 0 {
     bytes_are_counted(region, tally, limit - 1)
     byte_is_counted_once(region, tally, limit - 1, region.nodes.size)
   }
@@ -90,8 +83,6 @@ proof fn byte_is_counted_once(region: Layout, tally: Tally, byte: Int, count: In
   if count > 0 {
     byte_is_counted_once(region, tally, byte, count - 1)
     if region.is_in_hole(count - 1, byte) { byte_has_one_hole(region, count - 1, byte) }
-    prove region.counted_at(count - 1, tally, byte + 1) - region.counted_at(count - 1, tally, byte)
-      == Int(region.counts_in(count - 1, tally, byte))
   }
 }
 

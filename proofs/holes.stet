@@ -249,8 +249,6 @@ internal proof fn like_kinds_have_like_room(
   if region.is_live(id) {
     low_bars_treat_alike(region, id, a, b)
     high_bars_treat_alike(region, id, a, b)
-    prove ((gap.barred_low & only(a)) == 0) == ((gap.barred_low & only(b)) == 0)
-    prove ((gap.barred_high & only(a)) == 0) == ((gap.barred_high & only(b)) == 0)
   }
 }
 
@@ -323,7 +321,6 @@ internal proof fn private_hole_is_unbarred(
   claim not region.conflicts.separates(kind, kind)
   claim (gap.barred_low & only(kind)) == 0 and (gap.barred_high & only(kind)) == 0
 
-  prove gap.barred_low == gap.barred_high == region.conflicts.barred_by(kind)
   if (gap.barred_low & only(kind)) != 0 {
     barred_sliver_has_no_room(gap, only(kind), region.page_size, alignment)
   }

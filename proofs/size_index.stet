@@ -184,10 +184,3 @@ proof fn ends_speak_for_all(index: SizeIndex, size: Filed) {
     first_is_largest(index.heaps[bin], index.links[slot].before)
   }
 }
-
-proof fn later_bit(word: u64, at: Int) {
-  require 0 <= at < 64
-  claim if has_bit(word, at) and (word >> at) != 1 {
-    has_bit(word, at + 1 + (word >> at >> 1).trailing_zeros())
-  }
-}
