@@ -22,7 +22,7 @@ type View { alignment: PowerOfTwo, spans: SizeIndex }
 
 // Kinds that have the same conflicts have the same spans, so they share their views.
 type Family {
-  // Has just one of the kinds.
+  // Has just one of the kinds, which is `kind`.
   kinds: KindSet,
   kind: ProofOnly<Kind>,
   // The sum of the views' alignments, and so a bit for each view.
@@ -36,7 +36,7 @@ pub type HoleIndex {
   pub readonly page_size: PowerOfTwo,
   families: List<Family>,
   family_of: [u8; max_kinds],
-  // Every view has room for the ids below this.
+  // Every view has room for the ids below this. A new region has one hole.
   id_count: Size = 1,
   pub readonly table: ProofOnly<Conflicts>,
   // What it has been told of each hole.
@@ -86,8 +86,7 @@ spec fn HoleIndex.lags_only_at(self, region: Layout, cut: Cut) -> Bool {
     }
 }
 
-// Whether it has room for as many ids as it had, or else `id_count`, and knows of the same holes
-// apart from two.
+// Whether it knows of the same holes, apart from two. It may have made room for the second.
 pub spec fn HoleIndex.differs_only_at(self, before: HoleIndex, a: Int, b: Int) -> Bool {
   @page_size == before.page_size
     and @table == before.table

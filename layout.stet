@@ -67,6 +67,7 @@ type Bars { low: KindSet = 0, high: KindSet = 0 }
 // A hole, and the two that a block cuts it into. The whole hole and the low one have the same id.
 pub data Cut { low_id: Id, high_id: Id, whole: Hole, low: Hole, high: Hole }
 
+// Whether the two holes are parts of the whole one, so that neither has more room for any kind.
 pub spec fn Cut.is_sound(self, page_size: Int) -> Bool {
   @low_id != @high_id and @low.is_part_of(@whole, page_size) and @high.is_part_of(@whole, page_size)
 }

@@ -139,8 +139,9 @@ pub fn Allocator.new(size: Int, page_size: Int, table: Conflicts) -> Allocator f
 pub fn Allocator.allocate(edit self, kind: Int, size: Int, alignment: Int = 1) -> Block
     fails Refusal {
   spec before = old self
-  spec is_well_formed =
-    before.region().table.has(kind) and size > 0 and PowerOfTwo.of(alignment) is not none
+  spec is_well_formed = 0 <= kind < before.region().table.kind_count
+    and size > 0
+    and PowerOfTwo.of(alignment) is not none
 
   // A request is refused only if it's malformed, or has no legal position anywhere in the region.
   claim is_well_formed == (succeeds or fails :no_room)
@@ -227,7 +228,7 @@ pub fn Allocator.padding(self) -> Size {
 
 // The free bytes that this kind is barred from. Unlike `padding`, it looks at every hole.
 pub fn Allocator.padding_for(self, kind: Int) -> Size fails Refusal {
-  claim succeeds == @region().table.has(kind)
+  claim succeeds == (0 <= kind < @region().table.kind_count)
   claim if succeeds {
     result == range_list(0, @region().size).count(byte => @is_barred(byte, kind))
   }

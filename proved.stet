@@ -42,7 +42,6 @@ pub fn freed_padding_is_usable_at_once(
   }
 
   memory.free(freed)
-
   _ = memory.allocate(kind, size)
 }
 

@@ -1,6 +1,8 @@
 // A heap with its largest size first, from which any entry can be removed. Each entry has a slot in
 // a list of links, and the heap keeps that link's `before` at the entry's position.
 
+part proofs/size_heap
+
 // A heap that has never been larger than this keeps its memory.
 const small_heap = 256
 
@@ -12,36 +14,6 @@ pub data Link { before: u32 = 0, after: u32 = 0 }
 pub type SizeHeap { pub readonly entries: List<Entry> = [], peak: Size = 0 }
 
 pub fn SizeHeap.new() -> SizeHeap { SizeHeap {} }
-
-// The position of no entry.
-const no_gap = -1
-
-// No entry is larger than its parent. The one at `gap` doesn't count, so its children are compared
-// with its parent.
-spec fn is_ordered(entries: [Entry], gap: Int) -> Bool {
-  every at in 1..entries.size {
-    parent = (at - 1) / 2
-    if parent == gap {
-      gap == 0 or entries[at].size <= entries[(gap - 1) / 2].size
-    } else {
-      at == gap or entries[at].size <= entries[parent].size
-    }
-  }
-}
-
-// Each entry's link has its position, apart from the one at `gap`.
-spec fn is_linked(entries: [Entry], links: [Link], gap: Int) -> Bool {
-  every at, entry in entries {
-    at == gap or (entry.slot < links.size and links[entry.slot].before == at)
-  }
-}
-
-spec fn size_in(entries: [Entry], links: [Link], gap: Int, slot: Int) -> Int {
-  require 0 <= slot < links.size
-
-  at = links[slot].before
-  if at != gap and at < entries.size and entries[at].slot == slot { entries[at].size } else { -1 }
-}
 
 pub spec fn SizeHeap.is_ordered(self) -> Bool { is_ordered(@entries, no_gap) }
 
@@ -67,13 +39,6 @@ pub spec fn SizeHeap.differs_only_at(
       or (@size_at(links, slot) == old_heap.size_at(old_links, slot)
         and (@size_at(links, slot) >= 0 or links[slot] == old_links[slot]))
   }
-}
-
-pub proof fn first_is_largest(heap: SizeHeap, at: Int) {
-  require heap.is_ordered(), 0 <= at < heap.entries.size
-  claim heap.entries[at].size <= heap.entries[0].size
-
-  if at > 0 { first_is_largest(heap, (at - 1) / 2) }
 }
 
 pub inline fn SizeHeap.push(edit self, entry: Entry, edit links: [Link]) {
@@ -112,27 +77,6 @@ pub inline fn SizeHeap.resize(edit self, place: u32, size: Size, edit links: [Li
   claim @size_at(links, (old @entries)[place].slot) == size
 
   @put(place, Entry { size, slot: @entries[place].slot }, edit links)
-}
-
-// Whether the entries outside `gap` are the ones that were outside `old_gap`, and only their links
-// and that of `newcomer` have changed.
-spec fn has_same_others(
-  entries: [Entry],
-  links: [Link],
-  gap: Int,
-  old_entries: [Entry],
-  old_links: [Link],
-  old_gap: Int,
-  newcomer: Int,
-) -> Bool {
-  entries.size == old_entries.size
-    and links.size == old_links.size
-    and every slot in 0..links.size {
-      size = size_in(old_entries, old_links, old_gap, slot)
-      slot == newcomer
-        or (size_in(entries, links, gap, slot) == size
-          and (size >= 0 or links[slot] == old_links[slot]))
-    }
 }
 
 // Overwrites the entry at a place, and moves the new one up or down to where it belongs.

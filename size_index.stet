@@ -60,6 +60,7 @@ pub spec fn SizeIndex.filed_size(self, id: Id) -> Int {
   if id + bin_count < @spots.size { @spots[id + bin_count].size } else { 0 }
 }
 
+// Whether an id is filed under this size, or isn't filed and the size is 0 or less.
 pub spec fn SizeIndex.has(self, id: Id, size: Int) -> Bool {
   id < @id_count() and @filed_size(id) == max(size, 0)
 }
