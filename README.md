@@ -64,8 +64,21 @@ A call takes longer the more kinds and alignments are in use. One that changes w
 A block takes 32 bytes of bookkeeping, and 8 more for each index. It takes another 16 if kinds with different conflicts may share a page.
 
 ## What's proved and what's tested
-These are proved of the arithmetic for one hole, given its bounds and the kinds that are barred at each end:
-- If a block has a legal position anywhere in the hole, it's no larger than the hole's usable span.
-- If it's no larger than that span, the offset that's chosen is aligned, is inside the hole, and keeps the block off the barred pages.
+These are proved of the real calls, for every table, region, page size and order of calls:
+- **Conflicting kinds never share a page,** however many blocks lie between them. Two kinds conflict exactly when you paired them, in either order.
+- **A block is as you asked for it,** in kind, size and alignment. It's inside the region and overlaps no other.
+- **`:no_room` means that there's no legal position** anywhere in the region. The only other refusals are of an unknown kind, a size below 1, or an alignment that isn't a power of two.
+- **Freed bytes and padding can be used at once.** What's legal depends only on the blocks that are alive, and `free` takes away just the one that you give it.
+- **`free` accepts a block exactly while it's alive.** No later block is equal to a freed one, so a second free is refused.
+- **A refused call changes no block and no count.**
+- **The counts are exact.** `free_bytes()`, `padding()` and `padding_for(kind)` each equal a count of the region's bytes, taken one at a time.
 
-Keeping track of the holes and of what's barred from them, finding a hole, telling which kinds can use it, freeing, and the byte counts are only tested. So the rules in NOTES.md are tested as a whole, and not proved. The tests compare each step of random runs with a byte-by-byte model, under random tables of conflicts. They also compare every answer, including each offset, with the untuned allocator in tests/plain. Scripts check a million blocks for overlaps and shared pages, and a whole session against the untuned allocator's digest. Overflow and indexes are checked at run time where the compiler doesn't rule them out.
+The claims are on the calls in pagefence.stet and conflicts.stet, and those about several calls are in proved.stet. They use the words that pagefence.stet and rules.stet define. You needn't read proofs/ or the other modules' claims, which are steps on the way.
+
+The proofs stop here:
+- **They cover the calls that return or fail.** That no call panics or runs forever is only tested. Indexes, overflow and the limit on live blocks are checked at run time, where the compiler doesn't rule them out.
+- **Which legal position is chosen is only tested,** and so is how little padding that leaves. Random runs compare every offset with the untuned allocator in tests/plain, and a script checks a whole session against that one's digest.
+- **Speed and memory are only measured.** A script runs a million blocks within a time limit.
+- **Which error a malformed call gets, and its message, are only tested.** So is refusing another allocator's block, since the proofs are about one allocator. NOTES.md says when such a block passes for one of its own.
+
+The tests also check the proved rules against two models that share no code or design with the allocator. One works on bytes, in small regions. The other works on ranges, with up to 64 kinds, regions of up to 2^56 bytes, any page size and thousands of blocks. It often asks for the largest block that fits, and for one byte more.
