@@ -270,6 +270,9 @@ inline fn SizeIndex.next_used_bin(self, from: Int) -> Bin? {
   claim if result is some(bin) { from <= bin and @is_used(bin) }
   claim every bin in from..(result else bitmap_words * 64) { not @is_used(bin) }
 
+  // Without this step, the search is so long that an importer's own proof can miss it.
+  proof first_mark(@used_bins, from)
+
   bits = @used_bins[from >> 6] >> (from & 63)
   if bits != 0 { return from + bits.trailing_zeros() }
 

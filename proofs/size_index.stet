@@ -35,6 +35,30 @@ spec fn is_marked(words: [u64; bitmap_words], bin: Int) -> Bool {
   0 <= bin < bitmap_words * 64 and has_bit(words[bin / 64], bin % 64)
 }
 
+// The first bin that's marked in one word of the bitmap, from a given bin up.
+proof fn first_mark(words: [u64; bitmap_words], from: Int) {
+  spec bits = words[from / 64] >> (from % 64)
+  spec end = if bits != 0 { from + bits.trailing_zeros() } else { from / 64 * 64 + 64 }
+
+  require 0 <= from < bitmap_words * 64
+
+  claim bits == 0 or is_marked(words, end)
+  claim every bin in from..end { not is_marked(words, bin) } by {
+    first_bit(words[from / 64], from % 64, bin - from / 64 * 64)
+  }
+
+  first_bit(words[from / 64], from % 64, 0)
+}
+
+proof fn first_bit(word: u64, from: Int, at: Int) {
+  spec bits = word >> from
+
+  require 0 <= from < 64
+
+  claim bits == 0 or has_bit(word, from + bits.trailing_zeros())
+  claim if from <= at and has_bit(word, at) { bits != 0 and from + bits.trailing_zeros() <= at }
+}
+
 spec fn SizeIndex.is_used(self, bin: Int) -> Bool { is_marked(@used_bins, bin) }
 
 spec fn SizeIndex.has_valid_spots(self) -> Bool {
