@@ -122,7 +122,7 @@ pub proof fn blocks_are_kept_apart(memory: Allocator, a: Block, b: Block) {
 
 // Manages the offsets from 0 up to `size`. Offset 0 is the start of a page.
 pub fn Allocator.new(size: Int, page_size: Int, table: Conflicts) -> Allocator fails RegionError {
-  claim succeeds == (0 <= size <= 1 << 56 and PowerOfTwo.of(page_size) is not none)
+  claim succeeds == (0 <= size <= 1 << 56 and page_size.is_power_of_two())
   claim if succeeds { result.region() == Region { size, page_size, table } }
   claim if succeeds {
     every block: Block { not result.holds(block) }
@@ -139,9 +139,8 @@ pub fn Allocator.new(size: Int, page_size: Int, table: Conflicts) -> Allocator f
 pub fn Allocator.allocate(edit self, kind: Int, size: Int, alignment: Int = 1) -> Block
     fails Refusal {
   spec before = old self
-  spec is_well_formed = 0 <= kind < before.region().table.kind_count
-    and size > 0
-    and PowerOfTwo.of(alignment) is not none
+  spec is_well_formed =
+    0 <= kind < before.region().table.kind_count and size > 0 and alignment.is_power_of_two()
 
   // A request is refused only if it's malformed, or has no legal position anywhere in the region.
   claim is_well_formed == (succeeds or fails :no_room)
