@@ -72,11 +72,12 @@ These are proved of the real calls, for every table, region, page size and order
 - **`free` accepts a block exactly while it's alive.** No later block is equal to a freed one, so a second free is refused.
 - **A refused call changes no block and no count.**
 - **The counts are exact.** `free_bytes()`, `padding()` and `padding_for(kind)` each equal a count of the region's bytes, taken one at a time.
+- **No call runs forever.**
 
 The claims are on the calls in pagefence.stet and conflicts.stet, and those about several calls are in proved.stet. They use the words that pagefence.stet and rules.stet define. You needn't read proofs/ or the other modules' claims, which are steps on the way. Your own program's `stet prove` or release checks some of them again, which takes about half a minute the first time.
 
 The proofs stop here:
-- **They cover the calls that return or fail.** That no call panics or runs forever is only tested. Indexes, overflow and the limit on live blocks are checked at run time, where the compiler doesn't rule them out.
+- **They cover the calls that return or fail.** That no call panics is only tested. Indexes, overflow and the limit on live blocks are checked at run time, where the compiler doesn't rule them out.
 - **Which legal position is chosen is only tested,** and so is how little padding that leaves. Random runs compare every offset with the untuned allocator in tests/plain, and a script checks a whole session against that one's digest.
 - **Speed and memory are only measured.** A script runs a million blocks within a time limit.
 - **Which error a malformed call gets, and its message, are only tested.** So is refusing another allocator's block, since the proofs are about one allocator. NOTES.md says when such a block passes for one of its own.

@@ -49,6 +49,8 @@ pub fn Conflicts.new(kind_count: Int, pairs: [(Int, Int)]) -> Conflicts fails Ta
     }
   }
 
+  claim terminates
+
   if not 1 <= kind_count <= max_kinds { fail :bad_kind_count(kind_count) }
 
   var rows = [KindSet(0); max_kinds]

@@ -541,6 +541,7 @@ fn Layout.spread_bars(edit self, below: Id, above: Id, edit holes: HoleIndex) {
     invariant id == wall
       or (above != wall and @nodes[above].low.offset() <= @nodes[id].low.offset())
     invariant @has_valid_bars(id, @nodes[below].below)
+    decreases if id == wall { 0 } else { @size + 1 - @nodes[id].low.offset() }
 
     @set_bars(id, Bars { ..@bars[id], low: @work_out_low_bars(id) }, edit holes)
     id = @nodes[id].above
@@ -551,6 +552,7 @@ fn Layout.spread_bars(edit self, below: Id, above: Id, edit holes: HoleIndex) {
     invariant @is_followed_by(holes, below, above)
     invariant @has_spread(old self, below, above) and @is_live(id) and @has_valid_bars(nobody, id)
     invariant @nodes[id].above == wall or @nodes[id].low.offset() < @nodes[below].low.offset()
+    decreases if @nodes[id].above == wall { 0 } else { @nodes[id].low.offset() + 1 }
 
     @set_bars(id, Bars { ..@bars[id], high: @work_out_high_bars(id) }, edit holes)
     id = @nodes[id].below

@@ -128,6 +128,8 @@ pub fn Allocator.new(size: Int, page_size: Int, table: Conflicts) -> Allocator f
     every block: Block { not result.holds(block) }
   }
 
+  claim terminates
+
   region_size = Size.of(size) else fail :bad_region_size(size)
   page = PowerOfTwo.of(page_size) else fail :bad_page_size(page_size)
   region = Layout.new(region_size, page, table)
@@ -164,6 +166,8 @@ pub fn Allocator.allocate(edit self, kind: Int, size: Int, alignment: Int = 1) -
     @free_bytes() == before.free_bytes() and @padding() == before.padding()
   }
 
+  claim terminates
+
   if not @layout.conflicts.has(kind) { fail :unknown_kind(kind) }
   if size < 1 { fail :bad_size(size) }
   step = PowerOfTwo.of(alignment) else fail :bad_alignment(alignment)
@@ -198,6 +202,7 @@ pub fn Allocator.free(edit self, block: Block) fails NotAllocated {
   claim if succeeds { @has_issued(block) }
   claim every other: Block { @holds(other) == (before.holds(other) and other != block) }
   claim if fails { identical(self, before) }
+  claim terminates
 
   if not @layout.has(block) { fail NotAllocated {} }
   if @layout.is_private_around(block) {
@@ -231,6 +236,8 @@ pub fn Allocator.padding_for(self, kind: Int) -> Size fails Refusal {
   claim if succeeds {
     result == range_list(0, @region().size).count(byte => @is_barred(byte, kind))
   }
+
+  claim terminates
 
   if not @layout.conflicts.has(kind) { fail :unknown_kind(kind) }
 

@@ -354,9 +354,11 @@ fn SizeIndex.make_heap(edit self, bin: Bin, size_of: fn(Id) -> Size) {
   @heap_count += 1
 
   spec ring = self
+  spec last_rank = @spots[@links[bin].before].rank
   var slot = @links[bin].after
   while slot != bin {
     invariant ring.is_in_bin(slot, bin) and @has_moved_to_heap(ring, bin, slot)
+    decreases if slot == bin { 0 } else { last_rank + 1 - ring.spots[slot].rank }
 
     next = @links[slot].after
     entry = Entry { size: size_of(id_at(slot)), slot }
