@@ -74,7 +74,7 @@ These are proved of the real calls, for every table, region, page size and order
 - **The counts are exact.** `free_bytes()`, `padding()` and `padding_for(kind)` each equal a count of the region's bytes, taken one at a time.
 - **No call runs forever.**
 
-The claims are on the calls in pagefence.stet and conflicts.stet, and those about several calls are in proved.stet. They use the words that pagefence.stet and rules.stet define. You needn't read proofs/ or the other modules' claims, which are steps on the way. Your own program's `stet prove` or release checks some of them again, which takes about half a minute the first time.
+The claims are on the calls in pagefence.stet and conflicts.stet, and those about several calls are in proved.stet. They use the words that pagefence.stet and rules.stet define. You needn't read proofs/ or the other modules' claims, which are steps on the way. Your own program's `stet prove` or release checks some of them again, which takes about half a minute the first time. A script tries that on the example above.
 
 The proofs stop here:
 - **They cover the calls that return or fail.** That no call panics is only tested. Indexes, overflow and the limit on live blocks are checked at run time, where the compiler doesn't rule them out.
