@@ -103,6 +103,28 @@ test "any table and any scale agree with the model of ranges" (seed: u32) {
   }
 }
 
+// A power of two up to 2^top, or a number next to one.
+fn edge_size(edit rng: random.Rng, top: Int) -> Int {
+  max((1 << rng.below(top + 1)) + rng.below(3) - 1, 1)
+}
+
+// No proof rules out an overflow, so this mixes the smallest and largest numbers in one region.
+test "sizes and alignments of every scale at once agree with the model of ranges" (seed: u32) {
+  var rng = random.new(seed)
+  region_size = if rng.below(2) == 0 { (1 << 56) - rng.below(2) } else { edge_size(edit rng, 55) }
+  var trial = Trial.new(region_size, 1 << rng.below(63), 4, any_pairs(edit rng, 4))
+  for _ in 0..200 {
+    (kind, alignment) = (rng.below(4), 1 << (rng.below(2) * rng.below(63)))
+    match rng.below(4) {
+      0 => if not trial.live.is_empty() { trial.free(rng.below(trial.live.size)) }
+      1 => trial.probe(kind, alignment)
+      else => trial.allocate(kind, edge_size(edit rng, 62), alignment)
+    }
+
+    trial.compare_counts(kind)
+  }
+}
+
 // Each probe depends on which of hundreds of similar holes is the largest.
 test "a full region of thousands of blocks agrees with the model of ranges" {
   set_time_limit(120s)
