@@ -1,6 +1,7 @@
 # Notes
 
 ## Open questions about the spec
+- **Must `free` always refuse another allocator's block?** The spec has one region, so here that's left to the caller. But if two allocators begin with the same request, each accepts the other's block. It frees its own, and hands those bytes out again while they're in use. To rule that out, `Allocator.new` would have to take an id from the caller, or draw one, which needs every importer to grant `Random`.
 - **Which bytes are "lost to separation"?** The rest of a page stays open to the kinds that may share it, so few bytes are lost to everyone. Here, padding is the free bytes that a block on either side of their hole is barred from. What one kind can still use is reported separately.
 - **How many kinds can there be?** The spec names three. A table may have up to 64, so that a set of kinds is one machine word.
 - **Can a page size or an alignment be any number?** Here both must be powers of two, as they are on graphics devices.
@@ -18,6 +19,6 @@
 - A region may be empty, and needn't be a whole number of pages. Offset 0 is the start of a page.
 - A request for no bytes is refused, since it would have no page to keep apart.
 - Bytes that are skipped for alignment stay free, and count as padding only if they're also barred.
-- A block from another allocator is refused, unless this one has a twin of it: a block of the same offset, size and kind, from the same point in the same history. Then the twin is freed.
+- A block from another allocator is refused, unless this one has a twin of it, and then the twin is freed. A twin has the same offset, size, kind and internal id, and was allocated after as many other blocks. The two regions and their histories needn't be alike.
 - The same calls always give the same offsets.
 - At most 2^32 - 929 blocks can be alive at once, which takes over 150 GiB of bookkeeping. One more panics.

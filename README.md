@@ -31,7 +31,7 @@ fn main() {
 | `Conflicts.new(kind_count, pairs)` | Makes a table of up to 64 kinds, numbered from 0. A pair conflicts in both orders, and a kind can be paired with itself. |
 | `Allocator.new(size, page_size, table)` | Manages a region of up to 2^56 bytes. The page size is a power of two. |
 | `allocate(kind, size, alignment = 1)` | Returns a `Block`, with its `offset`, `size` and `kind`. It fails with `:no_room` only if no hole has a legal position. The alignment is a power of two. |
-| `free(block)` | Frees the block and the padding that only it required. A second free fails with `NotAllocated`. |
+| `free(block)` | Frees the block and the padding that only it required. A second free fails with `NotAllocated`. Only give it this allocator's blocks: another's can pass for one of the same offset, size and kind, and free that one. |
 | `padding()` | The bytes lost to separation: free bytes that a block on either side of their hole is barred from. Kinds that may share the page can still fill them. |
 | `padding_for(kind)` | The free bytes that this kind is barred from. It looks at every hole. |
 | `free_bytes()` | The bytes that are in no block, including padding. |
@@ -80,6 +80,7 @@ The proofs stop here:
 - **They cover the calls that return or fail.** That no call panics is only tested. Indexes, overflow and the limit on live blocks are checked at run time, where the compiler doesn't rule them out.
 - **Which legal position is chosen is only tested,** and so is how little padding that leaves. Random runs compare every offset with the untuned allocator in tests/plain, and a script checks a whole session against that one's digest.
 - **Speed and memory are only measured.** A script runs a million blocks within a time limit.
-- **Which error a malformed call gets, and its message, are only tested.** So is refusing another allocator's block, since the proofs are about one allocator. NOTES.md says when such a block passes for one of its own.
+- **Which error a malformed call gets, and its message, are only tested.**
+- **They're about one allocator.** If you free another's block in it, it may free one that you still use. NOTES.md says when.
 
 The tests also check the proved rules against two models that share no code or design with the allocator. One works on bytes, in small regions. The other works on ranges, with up to 64 kinds, regions of up to 2^56 bytes, any page size and thousands of blocks. It often asks for the largest block that fits, and for one byte more.

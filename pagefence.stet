@@ -194,7 +194,8 @@ pub fn Allocator.allocate(edit self, kind: Int, size: Int, alignment: Int = 1) -
   block
 }
 
-// Frees a block, along with any padding that only it required.
+// Frees a block, along with any padding that only it required. Only give it this allocator's
+// blocks, since another's can pass for one of the same offset, size and kind.
 pub fn Allocator.free(edit self, block: Block) fails NotAllocated {
   spec before = old self
 

@@ -139,6 +139,16 @@ test "another allocator's block is refused" {
   expect memory.free(other.allocate(buffer, 10)) fails NotAllocated {}
 }
 
+// NOTES.md asks the owner about this. A block doesn't say which allocator it's from.
+test "another allocator's block passes for its twin, even in a different region and history" {
+  var memory = video_memory(4096), other = video_memory(1024, page_size: 64)
+  memory.free(memory.allocate(picture, 3000))
+  other.free(other.allocate(target, 7))
+  twin = memory.allocate(buffer, 100)
+  memory.free(other.allocate(buffer, 100))
+  expect memory.free(twin) fails NotAllocated {}
+}
+
 test "bad arguments are refused" {
   expect video_memory(-1) fails RegionError.bad_region_size(-1)
   expect video_memory((1 << 56) + 1) fails RegionError.bad_region_size(_)
