@@ -40,8 +40,8 @@ fn main() {
 
 ## How it works
 - Each hole knows its neighbors, and the kinds that they and the blocks behind them in the same page bar from it (layout.stet). That gives it a usable span for each kind (hole.stet).
-- Holes are indexed by those spans. A request takes one of the smallest that fit, and prefers one that needs no padding (hole_index.stet, size_index.stet, size_heap.stet).
-- The block goes at the end of the hole that skips fewer bytes, or else beside its own kind (placement.stet). That keeps padding small, but not always the least possible.
+- Holes are indexed by those spans. A request tries two holes from each class of sizes, from its own class up, and prefers one that needs no padding (hole_index.stet, size_index.stet, size_heap.stet). So it usually takes a small hole. But if the two are misaligned or a little too small, it can cut a large one while others in their class would fit.
+- The block goes at the end of the hole that skips fewer bytes, or else beside its own kind (placement.stet). That usually keeps padding to a few percent. It's far more if three conflicting kinds take turns with blocks of about a page, since a hole has only two ends: blocks of 33,000 bytes in pages of 64 KiB lose 37% of the region.
 - If only kinds with the same conflicts may share a page, most holes are of use to those kinds alone. A call that changes such a hole skips the other kinds' indexes and the padding.
 
 ## Speed
@@ -61,7 +61,7 @@ fn main() {
 
 A call takes longer the more kinds and alignments are in use. One that changes what's barred from a page visits that page's blocks. An index is built when it's first needed, so at most one request for each kind and alignment visits every block.
 
-A block takes 32 bytes of bookkeeping, and 8 more for each index. It takes another 16 if kinds with different conflicts may share a page.
+A block takes 32 bytes of bookkeeping, and 8 more for each index. It takes another 16 if kinds with different conflicts may share a page. That memory is reused, and isn't given back when blocks are freed.
 
 ## What's proved and what's tested
 These are proved of the real calls, for every table, region, page size and order of calls:

@@ -313,8 +313,8 @@ inline fn Family.grow_to(
   for edit view in @views { view.spans.grow_to(id_count) }
 }
 
-// Returns a hole that has a legal position for the block, if any does. It prefers a small one,
-// and among the smallest few, one with an end where the block needs no padding.
+// Returns a hole that has a legal position for the block, if any does. It tries a few of each
+// size, from the smallest up, and prefers one with an end where the block needs no padding.
 pub inline fn HoleIndex.find(
   edit self,
   region: Layout,
