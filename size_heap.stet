@@ -93,8 +93,10 @@ fn SizeHeap.put(edit self, place: u32, entry: Entry, edit links: [Link]) {
   while at > 0 {
     // In both loops, `at` is a gap that moves through the heap, and the rest is as it should be.
     invariant 0 <= at < heap.size and is_ordered(heap, at) and is_linked(heap, links, at)
+
+    // The other entries only move.
     invariant has_same_others(heap, links, at, old @entries, old links, place, entry.slot)
-    invariant size_in(heap, links, at, entry.slot) < 0
+    invariant size_in(heap, links, at, entry.slot) < 0  // The new entry isn't in yet.
 
     parent = (at - 1) >> 1
     if heap[parent].size >= entry.size { break }
@@ -105,8 +107,10 @@ fn SizeHeap.put(edit self, place: u32, entry: Entry, edit links: [Link]) {
 
   while 2 * at + 1 < heap.size {
     invariant 0 <= at < heap.size and is_ordered(heap, at) and is_linked(heap, links, at)
+
+    // The other entries only move.
     invariant has_same_others(heap, links, at, old @entries, old links, place, entry.slot)
-    invariant size_in(heap, links, at, entry.slot) < 0
+    invariant size_in(heap, links, at, entry.slot) < 0  // The new entry isn't in yet.
     invariant at == 0 or entry.size <= heap[(at - 1) / 2].size
 
     var child = 2 * at + 1

@@ -47,7 +47,7 @@ proof fn first_mark(words: [u64; bitmap_words], from: Int) {
     first_bit(words[from / 64], from % 64, bin - from / 64 * 64)
   }
 
-  first_bit(words[from / 64], from % 64, 0)
+  first_bit(words[from / 64], from % 64, 0)  // This shows that `end` is marked.
 }
 
 proof fn first_bit(word: u64, from: Int, at: Int) {
