@@ -2,7 +2,7 @@
 
 ## Open questions about the spec
 - **Must `free` always refuse another allocator's block?** The spec has one region, so here that's left to the caller. But if two allocators begin with the same request, each accepts the other's block. It frees its own, and hands those bytes out again while they're in use. To rule that out, `Allocator.new` would have to take an id from the caller, or draw one, which needs every importer to grant `Random`.
-- **Should a request look harder for a small hole?** The spec only says when one may fail. Here it can pass over holes that fit, and cut the large one that a later request needed. An index for every alignment in use would find those that it now misses for their alignment. On seeds 1 to 4 of bench/session.stet, that cut the refusals from 1,001 to 156, but took about 6% longer and ended with 10% more padding. It would change the offsets.
+- **Should a request look harder for a small hole?** The spec only says when one may fail. Here it can pass over holes that fit, and cut the large one that a later request needed. An index for every alignment in use would find those that it now misses for their alignment. On seeds 1 to 4 of bench/session.stet, that cut the refusals from 1,001 to 156, but took about 7% longer and ended with 10% more padding. It would change the offsets.
 - **May a block go in the middle of a hole?** The spec says to choose an end, so a third conflicting kind has to share an end with another. If they take turns with blocks of about a page, a third of the region can become padding. Starting a run for that kind in mid-hole should avoid it, but would split the largest hole.
 - **Which bytes are "lost to separation"?** The rest of a page stays open to the kinds that may share it, so few bytes are lost to everyone. Here, padding is the free bytes that a block on either side of their hole is barred from. What one kind can still use is reported separately.
 - **How many kinds can there be?** The spec names three. A table may have up to 64, so that a set of kinds is one machine word.
