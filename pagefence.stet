@@ -217,6 +217,7 @@ pub fn Allocator.free(edit self, block: Block) fails NotAllocated {
 // The bytes that are in no block, including padding.
 pub fn Allocator.free_bytes(self) -> Size {
   claim result == range_list(0, @region().size).count(byte => @is_free(byte))
+  claim terminates
 
   proof free_bytes_are_counted(self)
   @layout.free_bytes
@@ -226,6 +227,7 @@ pub fn Allocator.free_bytes(self) -> Size {
 // from. Kinds that may share the page can still be placed there.
 pub fn Allocator.padding(self) -> Size {
   claim result == range_list(0, @region().size).count(byte => @is_padding(byte))
+  claim terminates
 
   proof padding_is_counted(self)
   @layout.padding
