@@ -1,7 +1,7 @@
 // Indexes a layout's holes by their usable spans, so that a request finds its hole without a scan.
 //
-// A span depends on the kind and the alignment, so there can be a view of the holes for each pair.
-// But every view has to be kept up to date, so one is only made when a request needs it.
+// A span depends on the kind and the alignment, so there's a view of the holes for each pair. But
+// every view has to be kept up to date, so one is only made when a request first has that pair.
 
 part proofs/hole_index
 
@@ -363,31 +363,15 @@ inline fn Family.find(
   claim @agrees(holes, region.page_size) and @kind == old @kind
   claim is_answer(result, region, @kinds, size, alignment)
 
-  closer_views = @count_views_up_to(alignment)
-  if closer_views > 0 {
-    edit view = @views[closer_views - 1]
-    if view.search(region, @kinds, size, alignment, holes) is some(id) { return id }
-
-    // A view for a smaller alignment may overstate a span, but never understates one.
-    if view.alignment == alignment or not view.has_span(region, @kinds, size, holes) {
-      prove every id: Id { region.room_at(id, @kinds, alignment) < size } by {
-        larger_alignment_leaves_less(
-          region.hole_at(id),
-          @kinds,
-          region.page_size,
-          view.alignment,
-          alignment,
-        )
-      }
-
-      return none
-    }
+  // A view for a smaller alignment won't do, since its misaligned holes would hide those that fit.
+  if (@alignments & u64(alignment)) == 0 {
+    return @find_in_new_view(region, size, alignment, holes)
   }
 
-  @find_in_new_view(region, size, alignment, holes)
+  @views[@count_views_up_to(alignment) - 1].search(region, @kinds, size, holes)
 }
 
-// A view for this very alignment has the last word, so each kind and alignment gets here only once.
+// Each family and alignment gets here only once.
 fn Family.find_in_new_view(
   edit self,
   region: Layout,
@@ -404,7 +388,7 @@ fn Family.find_in_new_view(
 
   at = @count_views_up_to(alignment)
   @add_view(at, View.new(region, @kinds, alignment, holes))
-  @views[at].search(region, @kinds, size, alignment, holes)
+  @views[at].search(region, @kinds, size, holes)
 }
 
 inline fn Family.add_view(edit self, at: Int, take view: View) {
@@ -438,20 +422,15 @@ inline fn View.search(
   region: Layout,
   kinds: KindSet,
   size: Filed,
-  alignment: PowerOfTwo,
   holes: ProofOnly<List<Hole>>,
 ) -> Id? {
   proved require region.is_valid()
     and are_holes_of(holes, region)
     and @agrees(holes, kinds, region.page_size)
-  claim @agrees(holes, kinds, region.page_size)
-    and @alignment == old @alignment
-    and @spans.is_settled(size)
-  claim if result is not none or @alignment == alignment {
-    is_answer(result, region, kinds, size, alignment)
-  }
+  claim @agrees(holes, kinds, region.page_size) and @alignment == old @alignment
+  claim is_answer(result, region, kinds, size, @alignment)
 
-  own_alignment = @alignment
+  alignment = @alignment
 
   // The search's claims suppose that rating a hole doesn't panic.
   prove every id: Id {
@@ -461,7 +440,7 @@ inline fn View.search(
   @spans.search(
     size,
     max_candidates,
-    id => span_size(region, id, kinds, own_alignment),
+    id => span_size(region, id, kinds, alignment),
     id => fit_in(region, id, kinds, size, alignment),
   )
 }
@@ -479,23 +458,6 @@ inline fn fit_in(region: Layout, id: Id, kinds: KindSet, size: Size, alignment: 
 
   if gap.open_span(kinds, region.page_size).extent(alignment) < size { return :unfit }
   if gap.has_open_end(kinds, region.page_size) { :good } else { :fair }
-}
-
-// Whether any span is this large, after a search for the same size.
-inline fn View.has_span(
-  self,
-  region: Layout,
-  kinds: KindSet,
-  size: Filed,
-  holes: ProofOnly<List<Hole>>,
-) -> Bool {
-  proved require region.is_valid()
-    and are_holes_of(holes, region)
-    and @agrees(holes, kinds, region.page_size)
-  proved require @spans.is_settled(size)
-  claim result or is_answer(none, region, kinds, size, @alignment)
-
-  @spans.has_at_least(size, id => span_size(region, id, kinds, @alignment))
 }
 
 inline fn span_size(region: Layout, id: Id, kinds: KindSet, alignment: PowerOfTwo) -> Size {

@@ -15,16 +15,18 @@ fn layout_with_holes(starts: [Int]) -> Layout {
   region
 }
 
-test "kinds with the same conflicts share a view, which also serves larger alignments" {
+test "kinds with the same conflicts share a view for each alignment" {
   region = layout_with_holes([64])
   var index = HoleIndex.new(16, region.conflicts, proof_only(no_hole))
   expect index.find(region, 0, 40, 1) == 1
+  expect index.find(region, 1, 40, 1) == 1
+  expect index.find(region, 0, 40, 64) == 1
   expect index.find(region, 1, 40, 64) == 1
   expect index.find(region, 1, 41, 64) is none
-  expect index.alignments() == [1]
+  expect index.alignments() == [1, 64]
 
   expect index.find(region, 2, 32, 1) == 1 and index.find(region, 2, 33, 1) is none
-  expect index.alignments() == [1, 1]
+  expect index.alignments() == [1, 64, 1]
 }
 
 test "the one aligned hole is found among others of its size, by a view that's made once" {

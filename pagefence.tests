@@ -139,7 +139,7 @@ test "another allocator's block is refused" {
   expect memory.free(other.allocate(buffer, 10)) fails NotAllocated {}
 }
 
-// NOTES.md asks the owner about this. A block doesn't say which allocator it's from.
+// A block doesn't say which allocator it's from, so keeping them apart is the caller's duty.
 test "another allocator's block passes for its twin, even in a different region and history" {
   var memory = video_memory(4096), other = video_memory(1024, page_size: 64)
   memory.free(memory.allocate(picture, 3000))

@@ -162,7 +162,7 @@ pub inline fn SizeIndex.search(
 ) -> Id? {
   proved require @is_valid()
     and every id: Id { @filed_size(id) == 0 or size_of(id) == @filed_size(id) }
-  claim @is_valid() and @id_count() == (old self).id_count() and @is_settled(size)
+  claim @is_valid() and @id_count() == (old self).id_count()
   claim every id: Id { @filed_size(id) == (old self).filed_size(id) }
   claim if result is some(id) { @filed_size(id) > 0 and fit_of(id) != :unfit }
   claim if result is none and (every id: Id { @filed_size(id) < size or fit_of(id) != :unfit }) {
@@ -178,7 +178,7 @@ pub spec fn SizeIndex.are_all_below(self, size: Int) -> Bool {
 }
 
 // Whether the ends of the bins show if any id is this large.
-pub spec fn SizeIndex.is_settled(self, size: Filed) -> Bool {
+spec fn SizeIndex.is_settled(self, size: Filed) -> Bool {
   opaque
 
   bin = bin_for(size)
@@ -247,21 +247,6 @@ inline fn SizeIndex.choose(self, size: Filed, max_fair: Int, fit_of: fn(Id) -> F
     if first != last and choice.consider(first, fit_of(first), max_fair) { return choice.best }
     bin += 1
   }
-}
-
-// Whether any id is this large, after a search for the same size.
-pub inline fn SizeIndex.has_at_least(self, size: Filed, size_of: fn(Id) -> Size) -> Bool {
-  proved require @is_valid() and @is_settled(size)
-  proved require every id: Id { @filed_size(id) == 0 or size_of(id) == @filed_size(id) }
-  claim result or @are_all_below(size)
-
-  proof if @are_ends_below(size, bin_count) { ends_speak_for_all(self, size) }
-  bin = @next_used_bin(bin_of(size)) else return false
-  proof ends_are_filed(self, bin)
-  head = @links[bin]
-  size_of(id_at(head.after)) >= size
-    or size_of(id_at(head.before)) >= size
-    or @next_used_bin(bin + 1) is not none
 }
 
 // The lowest bin, from this one up, that has an entry.

@@ -86,7 +86,6 @@ test "it agrees with a plain list of sizes" (seed: u32) {
     for wanted in [1, size, max(largest, 1), largest + 1] {
       found = filing.find_any(wanted)
       expect (found is not none) == (wanted <= largest)
-      expect filing.index.has_at_least(wanted, id => filing.sizes[id]) == (wanted <= largest)
       if found is some(chosen) { expect filing.sizes[chosen] >= wanted }
     }
 

@@ -1,4 +1,4 @@
-// The allocator as it was before it was tuned. The real one has to give the very same answers, so
+// The allocator without any of its tuning. The real one has to give the very same answers, so
 // change this folder first if a block is to be placed differently. It only takes valid arguments.
 
 import /conflicts { Conflicts, Kind, only }

@@ -1,7 +1,7 @@
 // Indexes a layout's holes by their usable spans, so that a request finds its hole without a scan.
 //
-// A span depends on the kind and the alignment, so there can be a view of the holes for each pair.
-// But every view has to be kept up to date, so one is only made when a request needs it.
+// A span depends on the kind and the alignment, so there's a view of the holes for each pair. But
+// every view has to be kept up to date, so one is only made when a request first has that pair.
 
 import /conflicts { Kind, KindSet, only }
 import ./hole { Hole, PowerOfTwo }
@@ -40,48 +40,23 @@ pub fn HoleIndex.find(
   size: Size,
   alignment: PowerOfTwo,
 ) -> Id? {
-  if @closest_view(region.conflicts.barred_by(kind), alignment) is some(at) {
-    answer = @views[at].search(region, size, alignment)
-    if answer is not :unsure { return answer.hole() }
+  barred = region.conflicts.barred_by(kind)
+  if @views.find_where(view => view.conflicts == barred and view.alignment == alignment)
+      is some(at) {
+    return @views[at].search(region, size)
   }
 
-  // A view for this very alignment is never unsure, so each kind and alignment gets here only once.
   @views.push(View.new(region, kind, alignment))
-  @views[@views.size - 1].search(region, size, alignment).hole()
+  @views[@views.size - 1].search(region, size)
 }
 
-// Of the views for kinds with these conflicts, the one with the largest alignment up to this one.
-fn HoleIndex.closest_view(self, barred: KindSet, alignment: PowerOfTwo) -> Int? {
-  var closest: Int? = none, closest_alignment = 0
-  for at, view in @views {
-    if view.conflicts == barred and closest_alignment < view.alignment <= alignment {
-      closest = at
-      closest_alignment = view.alignment
-    }
-  }
-
-  closest
-}
-
-type Answer = found(Id) | nothing_fits | unsure
-
-fn Answer.hole(self) -> Id? {
-  if self is :found(id) { id } else { none }
-}
-
-// A view for a smaller alignment may overstate a span, but never understates one. So each hole that
-// it offers has to be checked, and if it offers none, then nothing fits.
-fn View.search(edit self, region: Layout, size: Size, alignment: PowerOfTwo) -> Answer {
-  var answer = Answer.nothing_fits, candidates = 0
+// Each hole is filed under its room for this very alignment, so every one that's offered fits.
+fn View.search(edit self, region: Layout, size: Size) -> Id? {
+  var answer: Id? = none, candidates = 0
   _ = @spans.find(size, id => {
     gap = region.hole(id)
-    if gap.usable_span(@kinds, region.page_size, alignment).size() < size {
-      if candidates == 0 { answer = :unsure }
-      return false
-    }
-
     has_open_end = (gap.barred_low & gap.barred_high & @kinds) == 0
-    if has_open_end or candidates == 0 { answer = :found(id) }
+    if has_open_end or candidates == 0 { answer = id }
     candidates += 1
     has_open_end or candidates == max_candidates
   })

@@ -1,0 +1,66 @@
+// A request takes a small hole that fits, and leaves the large one for a later picture.
+
+import pagefence { Allocator, Conflicts }
+
+const buffer = 0
+const picture = 1
+const target = 2
+
+fn video_memory(size: Int, page_size: Int) -> Allocator {
+  pairs = [(buffer, picture), (buffer, target), (picture, target)]
+  Allocator.new(size, page_size, Conflicts.new(3, pairs))
+}
+
+// Fills the first two of eight pages with buffers, and then frees those at the given offsets.
+fn with_holes(sizes: [Int], freed_offsets: [Int], alignment: Int = 1) -> Allocator {
+  var memory = video_memory(8192, 1024)
+  blocks = sizes.map(size => memory.allocate(buffer, size, alignment))
+  for offset in freed_offsets {
+    memory.free(blocks.first_where(block => block.offset == offset) else panic("no block is there"))
+  }
+
+  memory
+}
+
+const three_of_256 = [16, 256, 240, 256, 16, 256, 1008]
+
+test "the aligned hole is used among others of its size, whatever came before" {
+  freed_offsets = each(
+    [16, 512, 784],
+    [16, 784, 512],
+    [512, 16, 784],
+    [512, 784, 16],
+    [784, 16, 512],
+    [784, 512, 16],
+  )
+
+  var memory = with_holes(three_of_256, freed_offsets, alignment: each(1, 16))
+  expect memory.allocate(buffer, 256, 256).offset == 512
+  expect memory.allocate(picture, 6144).offset == 2048
+}
+
+test "the large hole is cut once no small one has an aligned position" {
+  var memory = with_holes(three_of_256, [16, 512, 784])
+  expect memory.allocate(buffer, 256, 256).offset == 512
+  expect memory.allocate(buffer, 256, 256).offset == 2048
+  expect memory.allocate(picture, 6144) fails :no_room
+}
+
+test "holes of one size are told apart by their room" {
+  // At an alignment of 256, the rooms are 80, 320 and 144.
+  var memory = with_holes([16, 320, 176, 320, 16, 320, 880], [16, 512, 848])
+  expect memory.allocate(buffer, 256, 256).offset == 512
+  expect memory.allocate(picture, 6144).offset == 2048
+}
+
+test "all 625 aligned holes are found among 10,000 of their size" {
+  var memory = video_memory(5_898_240, 65_536)
+  blocks = List.filled_by(20_000, at => memory.allocate(buffer, if at % 2 == 0 { 256 } else { 16 }))
+  for block in blocks {
+    if block.size == 256 { memory.free(block) }
+  }
+
+  offsets = List.filled_by(625, _ => memory.allocate(buffer, 256, 256).offset)
+  expect offsets.sorted() == List.filled_by(625, at => at * 4352)
+  expect memory.allocate(picture, 3_145_728, 4096).offset == 2_752_512
+}
