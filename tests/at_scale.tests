@@ -6,7 +6,13 @@ import random
 import ./model { Model, Placed }
 import ./range_model { RangeModel }
 
-type Trial { memory: Allocator, model: RangeModel, live: List<Block> = [] }
+type Trial {
+  memory: Allocator,
+  model: RangeModel,
+  live: List<Block> = [],
+  // How many requests the rule about small holes has applied to.
+  judged_count: Int = 0,
+}
 
 fn Trial.new(size: Int, page_size: Int, kind_count: Int, pairs: [(Int, Int)]) -> Trial {
   memory = Allocator.new(size, page_size, Conflicts.new(kind_count, pairs))
@@ -22,6 +28,11 @@ fn Trial.allocate(edit self, kind: Int, size: Int, alignment: Int) {
   expect block.kind == kind and block.size == size
   placed = Placed { kind, offset: block.offset, size }
   expect @model.is_legal(placed, alignment)
+  if @model.is_in_small_hole(placed, alignment) is some(is_small) {
+    expect is_small
+    @judged_count += 1
+  }
+
   @model.add(placed)
   @live.push(block)
 }
@@ -150,6 +161,57 @@ test "a full region of thousands of blocks agrees with the model of ranges" {
     if largest > 0 { trial.allocate(kind, largest, alignment) }
     if turn % 50 == 0 { trial.compare_counts(kind) }
   }
+}
+
+// The rule says nothing once a hole that fits has a barred byte, which is most of the time in the
+// runs above. Here nothing conflicts, or else blocks are whole pages, so it covers every request.
+test "every request takes a small hole while no byte is barred" (seed: u32) {
+  set_time_limit(120s)
+  var rng = random.new(seed)
+  scale = if rng.below(3) == 0 { rng.below(44) } else { rng.below(10) }
+  page_size = 1 << rng.below(scale + 1)
+  pairs = if rng.below(2) == 0 { any_pairs(edit rng, 4) } else { [] }
+  unit = if pairs.is_empty() { 1 } else { page_size }
+  var trial = Trial.new(1 << (scale + 9 + rng.below(4)), page_size, 4, pairs)
+
+  // With few doublings, many holes are a little too small or have a little to spare.
+  doublings = 1 + rng.below(4)
+  var freed_count = 0
+  for step in 0..500 {
+    if not trial.live.is_empty() and rng.below(10) < (if step / 100 % 2 == 1 { 6 } else { 2 }) {
+      trial.free(rng.below(trial.live.size))
+      freed_count += 1
+      continue
+    }
+
+    // Larger alignments come into use as the holes build up.
+    alignment = 1 << rng.below(1 + (scale + 3) * step / 500)
+    size = spread_size(edit rng, scale, scale + doublings).round_up(unit)
+    trial.allocate(rng.below(4), size, alignment)
+  }
+
+  expect trial.judged_count == trial.live.size + freed_count
+}
+
+test "the model of ranges tells a small hole from a large one" {
+  // A request for 320 bytes takes the last of these holes. A sixteenth of it is 20 bytes.
+  cases: List<(List<Int>, Bool)> = [
+    ([330, 350], true),
+    ([330, 351], false),
+    ([300, 330, 351], false),
+    ([301, 330, 351], true),
+    ([301, 330, 340, 361], true),
+    ([301, 330, 340, 362], false),
+  ]
+
+  (holes, is_small) = each(cases)
+  var model = RangeModel.new(holes.sum() + holes.size, 1, []), start = 0, end = 0
+  for hole in holes {
+    model.add(Placed { kind: 0, offset: end + hole, size: 1 })
+    (start, end) = (end, end + hole + 1)
+  }
+
+  expect model.is_in_small_hole(Placed { kind: 0, offset: start, size: 320 }, 1) == is_small
 }
 
 test "the model of ranges agrees with the model of bytes" (seed: u32) {

@@ -51,10 +51,42 @@ pub fn RangeModel.is_legal(self, block: Placed, alignment: Int) -> Bool {
   })
 }
 
+// A hole as one request sees it. Its room is the largest block that could legally go in it.
+data Offer { hole: Range, room: Int, has_barred_byte: Bool }
+
+fn RangeModel.offers(self, kind: Int, alignment: Int) -> List<Offer> {
+  var offers = List<Offer>()
+  for at, open in @open_ranges(kind) {
+    start = if at == 0 { 0 } else { @blocks[at - 1].offset + @blocks[at - 1].size }
+    hole = Range { start, end: if at == @blocks.size { @size } else { @blocks[at].offset } }
+    room = max(open.end - open.start.round_up(alignment), 0)
+    offers.push(Offer { hole, room, has_barred_byte: open.size() < hole.size() })
+  }
+
+  offers
+}
+
 // The size of the largest block that has a legal position.
 pub fn RangeModel.largest_fit(self, kind: Int, alignment: Int) -> Int {
-  fits = @open_ranges(kind).map(open => max(open.end - open.start.round_up(alignment), 0))
-  fits.max() else panic("a region has at least one hole")
+  @offers(kind, alignment).map(offer => offer.room).max() else panic("a region has a hole")
+}
+
+// Whether a new block is in as small a hole as README.md promises. It's none if a hole that fits
+// has a barred byte, since the promise doesn't cover that.
+pub fn RangeModel.is_in_small_hole(self, block: Placed, alignment: Int) -> Bool? {
+  offers = @offers(block.kind, alignment)
+  fitting = offers.filter(offer => offer.room >= block.size)
+  if fitting.any(offer => offer.has_barred_byte) { return none }
+
+  is_one_just_short = offers.any(offer => 0 < 16 * (block.size - offer.room) < block.size)
+  compared = fitting.filter(offer => {
+    not (is_one_just_short and 16 * (offer.room - block.size) < block.size)
+  })
+
+  taken = fitting.first_where(offer => offer.hole.start <= block.offset < offer.hole.end)
+    else return false
+
+  compared.all(offer => 16 * (taken.room - offer.room) <= offer.room)
 }
 
 pub fn RangeModel.free_bytes(self) -> Int { @size - @blocks.sum(block => block.size) }
