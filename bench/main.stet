@@ -111,6 +111,28 @@ fn misaligned_holes() {
   )
 }
 
+// Half a million holes have a request's size, and the larger its alignment, the fewer of them fit.
+// The time includes making an index for each alignment.
+fn hidden_holes() {
+  count = 1_000_000
+  small_end = count / 2 * 257
+  var memory = video_memory(2 * small_end)
+  blocks = List.filled_by(count, at => memory.allocate(buffer, if at % 2 == 0 { 256 } else { 1 }))
+  for block in blocks {
+    if block.size == 256 { memory.free(block) }
+  }
+
+  start = Clock.monotonic()
+  for turn in 0..turns {
+    block = memory.allocate(buffer, 256, 1 << (turn % 12))
+    if block.offset >= small_end { panic("the large hole was cut while a small one would do") }
+    memory.free(block)
+  }
+
+  time = nanoseconds_each(start, 2 * turns)
+  Console.print("exact fits among 500,000 holes, at 12 alignments: {time} ns a call")
+}
+
 // Each call changes what's barred from a page of 2,048 blocks and as many holes.
 fn crowded_page() {
   var memory = video_memory(page_size)
@@ -161,6 +183,7 @@ fn main() {
   churn("1,000,000 blocks", 1_000_000, 1 << 34)
   churn("a full region of 64 MiB", 100_000, 1 << 26)
   misaligned_holes()
+  hidden_holes()
   crowded_page()
   most_kinds()
   tiny_uses()
