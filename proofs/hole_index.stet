@@ -46,7 +46,7 @@ spec fn Family.counts_its_views(self, limit: PowerOfTwo) -> Bool {
   count = count_up_to(@alignments, limit)
   count <= @views.size
     and (every at, view in @views { (view.alignment <= limit) == (at < count) })
-    and ((@alignments & u64(limit)) == 0 or (count > 0 and @views[count - 1].alignment == limit))
+    and ((@alignments & u64(limit)) != 0) == (count > 0 and @views[count - 1].alignment == limit)
 }
 
 proof fn one_more_bit(word: u64, bit: PowerOfTwo) {
