@@ -11,6 +11,7 @@ import ./hole {
   part_has_less_room,
 }
 import ./layout { Cut, Id, Layout, like_kinds_have_like_room, no_hole }
+import ./rules { is_just_short, may_pass_over }
 import ./size_index { Extent, Filed, Fit, Parts, SizeIndex }
 
 // How many holes that fit are looked at, in search of one that needs no padding. In the benchmark,
@@ -314,7 +315,7 @@ inline fn Family.grow_to(
 }
 
 // Returns a hole that has a legal position for the block, if any does. It tries a few of each
-// size, from the smallest up, and prefers one with an end where the block needs no padding.
+// room, from the least up, and prefers one with an end where the block needs no padding.
 pub inline fn HoleIndex.find(
   edit self,
   region: Layout,
@@ -328,14 +329,16 @@ pub inline fn HoleIndex.find(
   edit family = @families[@family_of[kind]]
   prove every id: Id {
     region.room_at(id, only(kind), alignment) == region.room_at(id, family.kinds, alignment)
+      and region.is_partly_barred(id, only(kind)) == region.is_partly_barred(id, family.kinds)
   } by {
+    like_kinds_have_like_room(region, id, kind, family.kind, 1)
     like_kinds_have_like_room(region, id, kind, family.kind, alignment)
   }
 
   family.find(region, size, alignment, @holes)
 }
 
-// Whether this is a hole with room for a block, or else no hole has any.
+// Whether this is a small hole with room for a block, or else no hole has any.
 pub spec fn is_answer(
   found: Id?,
   region: Layout,
@@ -344,9 +347,32 @@ pub spec fn is_answer(
   alignment: PowerOfTwo,
 ) -> Bool {
   if found is some(id) {
-    region.is_live(id) and size <= region.room_at(id, kinds, alignment)
+    region.is_live(id)
+      and size <= region.room_at(id, kinds, alignment)
+      and is_small(id, region, kinds, size, alignment)
   } else {
     every id: Id { region.room_at(id, kinds, alignment) < size }
+  }
+}
+
+// Whether a request may pass over every other hole for this one, or a hole that fits is barred.
+pub spec fn is_small(
+  id: Id,
+  region: Layout,
+  kinds: KindSet,
+  size: Int,
+  alignment: PowerOfTwo,
+) -> Bool {
+  opaque
+
+  is_a_fit_barred = any other: Id {
+    size <= region.room_at(other, kinds, alignment) and region.is_partly_barred(other, kinds)
+  }
+
+  is_one_just_short = any other: Id { is_just_short(region.room_at(other, kinds, alignment), size) }
+  taken = region.room_at(id, kinds, alignment)
+  is_a_fit_barred or every other: Id {
+    may_pass_over(region.room_at(other, kinds, alignment), taken, size, is_one_just_short)
   }
 }
 
@@ -449,6 +475,10 @@ inline fn View.search(
 inline fn fit_in(region: Layout, id: Id, kinds: KindSet, size: Size, alignment: PowerOfTwo) -> Fit {
   claim if region.is_live(id) and size > 0 {
     (result != :unfit) == (size <= region.room_at(id, kinds, alignment))
+  }
+
+  claim if region.is_live(id) and size > 0 and result == :fair {
+    region.is_partly_barred(id, kinds)
   }
 
   // Most holes that fail are too small even without their bars, which take longer to look up.

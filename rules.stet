@@ -37,3 +37,13 @@ pub spec data Region { size: Int, page_size: Int, table: Conflicts }
 pub spec fn Region.contains(self, place: Place) -> Bool { 0 <= place.offset < place.end() <= @size }
 
 pub spec fn Region.forbids(self, a: Place, b: Place) -> Bool { a.clashes(b, @table, @page_size) }
+
+// Whether a hole with this room is short by less than a sixteenth of the size that's asked for.
+pub spec fn is_just_short(room: Int, size: Int) -> Bool { 0 < 16 * (size - room) < size }
+
+// Whether a request may take a hole that has the room `taken`, when there's one that has `other`.
+pub spec fn may_pass_over(other: Int, taken: Int, size: Int, is_one_just_short: Bool) -> Bool {
+  other < size
+    or 16 * (taken - other) <= other
+    or (is_one_just_short and 16 * (other - size) < size)
+}

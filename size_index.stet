@@ -9,6 +9,7 @@
 
 part proofs/size_index
 
+import ./rules { is_just_short, may_pass_over }
 import ./size_heap { Entry, Link, SizeHeap, first_is_largest }
 
 // An id whose size is 0 or less isn't filed.
@@ -169,12 +170,29 @@ pub inline fn SizeIndex.search(
     @are_all_below(size)
   }
 
+  claim if result is some(id) and @is_rated_by_size(size, fit_of) { @is_small(id, size) }
+
   @settle(size, size_of)
   @choose(size, max_fair, fit_of)
 }
 
 pub spec fn SizeIndex.are_all_below(self, size: Int) -> Bool {
   every id: Id { @filed_size(id) < size }
+}
+
+// Whether every id that's large enough is good, and every other that's filed is unfit.
+pub spec fn SizeIndex.is_rated_by_size(self, size: Int, fit_of: fn(Id) -> Fit) -> Bool {
+  every id: Id {
+    @filed_size(id) == 0 or fit_of(id) == if @filed_size(id) < size { :unfit } else { :good }
+  }
+}
+
+// Whether a search for this size may pass over every other id for this one.
+pub spec fn SizeIndex.is_small(self, id: Id, size: Int) -> Bool {
+  is_one_just_short = any other: Id { is_just_short(@filed_size(other), size) }
+  every other: Id {
+    may_pass_over(@filed_size(other), @filed_size(id), size, is_one_just_short)
+  }
 }
 
 // Whether the ends of the bins show if any id is this large.
@@ -227,6 +245,8 @@ inline fn SizeIndex.choose(self, size: Filed, max_fair: Int, fit_of: fn(Id) -> F
     @are_all_below(size)
   }
 
+  claim if result is some(id) and @is_rated_by_size(size, fit_of) { @is_small(id, size) }
+
   var bin = bin_of(size), choice = Choice {}
   loop {
     invariant bin_for(size) <= bin and (choice.best is none) == (choice.fair_count == 0)
@@ -234,6 +254,8 @@ inline fn SizeIndex.choose(self, size: Filed, max_fair: Int, fit_of: fn(Id) -> F
         and (every id: Id { @filed_size(id) < size or fit_of(id) != :unfit }) {
       @are_ends_below(size, bin)
     }
+
+    invariant if @is_rated_by_size(size, fit_of) { choice.best is none }
 
     bin = @next_used_bin(bin) else {
       proof if @are_ends_below(size, bin_count) { ends_speak_for_all(self, size) }
@@ -243,6 +265,8 @@ inline fn SizeIndex.choose(self, size: Filed, max_fair: Int, fit_of: fn(Id) -> F
     // The last entry is the cheapest to remove, and the first is the largest if this is a heap.
     proof ends_are_filed(self, bin)
     (last, first) = (id_at(@links[bin].before), id_at(@links[bin].after))
+    proof first_fit_is_small(self, size, bin, last)
+    proof first_fit_is_small(self, size, bin, first)
     if choice.consider(last, fit_of(last), max_fair) { return choice.best }
     if first != last and choice.consider(first, fit_of(first), max_fair) { return choice.best }
     bin += 1

@@ -208,3 +208,41 @@ proof fn ends_speak_for_all(index: SizeIndex, size: Filed) {
     first_is_largest(index.heaps[bin], index.links[slot].before)
   }
 }
+
+proof fn bins_are_narrow(a: Filed, b: Filed) {
+  require bin_for(a) == bin_for(b)
+  claim 16 * (a - b) < b
+}
+
+// Of the bins that a search has passed, only its own can be in use, and that one has an id that's
+// just short.
+proof fn first_fit_is_small(index: SizeIndex, size: Filed, bin: Bin, id: Id) {
+  require index.is_valid(), index.is_in_bin(id + bin_count, bin)
+  claim if index.are_ends_below(size, bin) { index.is_small(id, size) }
+
+  if index.are_ends_below(size, bin) {
+    taken = index.filed_size(id)
+    is_one_just_short = any other: Id { is_just_short(index.filed_size(other), size) }
+    prove every other: Id {
+      may_pass_over(index.filed_size(other), taken, size, is_one_just_short)
+    } by {
+      room = index.filed_size(other)
+      if size <= room < taken {
+        bins_rise(size, room)
+        bins_rise(room, taken)
+        if bin_for(room) == bin {
+          bins_are_narrow(taken, room)
+        } else {
+          passed = bin_for(room)
+          prove index.is_used(passed)
+          ends_are_filed(index, passed)
+          short = index.filed_size(id_at(index.links[passed].before))
+          bins_rise(short, size)
+          bins_are_narrow(size, short)
+          bins_are_narrow(room, size)
+          prove is_just_short(short, size)
+        }
+      }
+    }
+  }
+}
