@@ -3,18 +3,18 @@
 
 pub module
 
-part proofs/allocator
+part proofs/allocator, proofs/rooms
 
 import ./conflicts { only }
-import ./hole { PowerOfTwo, no_position_is_missed, open_byte_is_allowed }
-import ./hole_index { HoleIndex }
+import ./hole { PowerOfTwo, both_ends_are_legal, no_position_is_missed, open_byte_is_allowed }
+import ./hole_index { HoleIndex, is_small }
 import ./layout {
   Id, Layout, byte_has_one_hole, hole_lies_between_blocks, padding_is_barred_to_a_neighbor,
   totals_count_bytes, holes_allow_what_is_legal, legal_among_blocks, no_blocks_clash,
   private_hole_is_unbarred, room_is_free,
 }
 import ./placement { Neighbors, choose_offset }
-import ./rules
+import ./rules { is_just_short, may_pass_over }
 
 pub type Block = layout.Block
 pub type Conflicts = conflicts.Conflicts
@@ -112,6 +112,48 @@ pub spec fn Allocator.is_beside(self, byte: Int, block: Block) -> Bool {
   every between in min(block.place().end(), byte)..max(block.offset, byte) { @is_free(between) }
 }
 
+// Whether such a block has a legal position in the hole that this byte is in.
+pub spec fn Allocator.fits_around(self, byte: Int, kind: Int, size: Int, alignment: Int) -> Bool {
+  opaque
+
+  require alignment > 0
+
+  any offset: Size {
+    offset % alignment == 0
+      and @is_legal(Place { kind, offset, size })
+      and every between in min(offset, byte)..=max(offset, byte) { @is_free(between) }
+  }
+}
+
+// That hole's room, which is the size of the largest such block. It's 0 if the byte isn't free.
+pub spec fn Allocator.room_around(self, byte: Int, kind: Int, alignment: Int) -> Int {
+  opaque
+
+  require alignment > 0
+
+  sizes = range_list(0, @region().size + 1)
+  sizes.find_last_where(size => @fits_around(byte, kind, size, alignment)) else 0
+}
+
+// Whether a request may pass over every other hole for the one that this place is in. It may take
+// any, if a hole that fits has a byte that's barred to its kind.
+pub spec fn Allocator.is_in_small_hole(self, place: Place, alignment: Int) -> Bool {
+  opaque
+
+  require alignment > 0
+
+  Place { kind, offset, size } = place
+  is_a_fit_barred = any byte: Size {
+    @is_barred(byte, kind) and size <= @room_around(byte, kind, alignment)
+  }
+
+  is_one_just_short = any byte: Size { is_just_short(@room_around(byte, kind, alignment), size) }
+  taken = @room_around(offset, kind, alignment)
+  is_a_fit_barred or every byte: Size {
+    may_pass_over(@room_around(byte, kind, alignment), taken, size, is_one_just_short)
+  }
+}
+
 // Whatever calls have been made, any two blocks are inside the region and don't clash.
 pub proof fn blocks_are_kept_apart(memory: Allocator, a: Block, b: Block) {
   require memory.holds(a), memory.holds(b), a != b
@@ -157,6 +199,9 @@ pub fn Allocator.allocate(edit self, kind: Int, size: Int, alignment: Int = 1) -
     before.is_legal(result.place()) and not before.has_issued(result)
   }
 
+  // It doesn't cut a large hole while a small one would do.
+  claim if succeeds { before.is_in_small_hole(result.place(), alignment) }
+
   // The other blocks stay as they are, and a refusal changes no block and no count.
   claim every block: Block {
     @holds(block) == (before.holds(block) or (succeeds and block == result))
@@ -181,6 +226,7 @@ pub fn Allocator.allocate(edit self, kind: Int, size: Int, alignment: Int = 1) -
     offset =
       choose_offset(@layout.private_hole(id), alike, only(kind), @layout.page_size, size, step)
     proof allowed_place_is_legal(self, id, kind, offset, size, step)
+    proof place_is_in_small_hole(before, id, kind, offset, size, step)
     (block, cut) = @layout.insert_private(id, kind, offset, size)
     @holes.split_private(cut, kind)
     return block
@@ -189,6 +235,7 @@ pub fn Allocator.allocate(edit self, kind: Int, size: Int, alignment: Int = 1) -
   chosen = @layout.hole(id)
   offset = choose_offset(chosen, @layout.neighbors(id), only(kind), @layout.page_size, size, step)
   proof allowed_place_is_legal(self, id, kind, offset, size, step)
+  proof place_is_in_small_hole(before, id, kind, offset, size, step)
   (block, cut) = @layout.insert(id, kind, offset, size, edit @holes)
   @holes.split(cut)
   block

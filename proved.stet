@@ -54,3 +54,26 @@ pub fn second_free_is_refused(edit memory: Allocator, block: Block) -> Bool {
   memory.free(block) catch _ { return true }
   false
 }
+
+// The harm of a wasteful choice, without the words of rules.stet. If no byte is barred to a
+// request, and a hole has an eighth or more to spare, then no hole with twice its room is cut.
+pub fn large_hole_is_spared(
+  edit memory: Allocator,
+  kind: Int,
+  size: Size,
+  alignment: Int,
+  in_small_hole: Size,
+) -> Block {
+  spec before = old memory
+
+  require alignment > 0
+
+  claim if succeeds
+      and (every byte: Size { not before.is_barred(byte, kind) })
+      and 8 * before.room_around(in_small_hole, kind, alignment) >= 9 * size {
+    before.room_around(result.offset, kind, alignment)
+      < 2 * before.room_around(in_small_hole, kind, alignment)
+  }
+
+  memory.allocate(kind, size, alignment)
+}
