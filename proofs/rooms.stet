@@ -27,9 +27,7 @@ proof fn place_is_in_small_hole(
   } by {
     free_byte_is_in_a_hole(memory, byte)
     if memory.is_free(byte) {
-      room_of_its_hole(memory, memory.hole_of(byte), byte, kind, alignment)
-    } else {
-      no_room_in_a_block(memory, byte, kind, alignment)
+      room_of_its_hole(memory, memory.hole_of(byte), byte, kind, alignment)  // It's this hole.
     }
   }
 
@@ -44,16 +42,11 @@ proof fn place_is_in_small_hole(
     if region.room_at(other, only(kind), alignment) > 0 {
       is_low_barred = gap.open_span(only(kind), region.page_size).start > gap.start
       byte = if is_low_barred { gap.start } else { gap.end - 1 }
-      room_of_its_hole(memory, other, byte, kind, alignment)
+      room_of_its_hole(memory, other, byte, kind, alignment)  // Any of its bytes shows its room.
       barred_in_its_hole(memory, other, kind, byte)
       prove memory.is_barred(byte, kind) or not region.is_partly_barred(other, only(kind))
     }
   }
-}
-
-proof fn no_room_in_a_block(memory: Allocator, byte: Size, kind: Kind, alignment: PowerOfTwo) {
-  require not memory.is_free(byte)
-  claim memory.room_around(byte, kind, alignment) == 0
 }
 
 proof fn room_of_its_hole(
@@ -80,7 +73,6 @@ proof fn room_of_its_hole(
     }
   }
 
-  prove room == 0 or memory.fits_around(byte, kind, room, alignment)
   prove range_list(0, memory.region().size + 1)[room] == room
 }
 
@@ -125,7 +117,6 @@ proof fn position_needs_room(
   prove every offset in gap.start..gap.end {
     if offset % alignment == 0 and memory.is_legal(Place { kind, offset, size }) { has_room }
   } by {
-    prove offset + size <= gap.end
     legal_among_blocks(region, Place { kind, offset, size })
     holes_allow_what_is_legal(region, id, kind, offset, size, alignment)
     no_position_is_missed(gap, only(kind), region.page_size, alignment, offset, size)

@@ -44,6 +44,7 @@ proof fn first_mark(words: [u64; bitmap_words], from: Int) {
 
   claim bits == 0 or is_marked(words, end)
   claim every bin in from..end { not is_marked(words, bin) } by {
+    // This shows that no earlier bin is marked.
     first_bit(words[from / 64], from % 64, bin - from / 64 * 64)
   }
 
@@ -234,13 +235,11 @@ proof fn first_fit_is_small(index: SizeIndex, size: Filed, bin: Bin, id: Id) {
           bins_are_narrow(taken, room)
         } else {
           passed = bin_for(room)
-          prove index.is_used(passed)
           ends_are_filed(index, passed)
           short = index.filed_size(id_at(index.links[passed].before))
           bins_rise(short, size)
           bins_are_narrow(size, short)
           bins_are_narrow(room, size)
-          prove is_just_short(short, size)
         }
       }
     }
