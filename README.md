@@ -38,14 +38,22 @@ fn main() {
 
 `stet build demo/main.stet -o tmp/demo && tmp/demo` draws a video app's memory as it fills.
 
+## Which hole a request takes
+A hole's *room* for a request is the largest block of that kind and alignment that could legally go in it. The hole *fits* if its room is at least the size that's asked for.
+- **If no hole that fits has a byte barred to the request's kind,** it takes one whose room is at most a sixteenth more than the least room that fits. That holds whatever alignments were asked for earlier, and in whatever order blocks were freed.
+- **There's one exception.** While some hole is short by less than a sixteenth of the size, holes with less than a sixteenth of the size to spare may be left out of that comparison. So a request for 258 bytes can miss a hole of 260 among holes of 256, and take the next larger one, even if that's the largest in the region.
+- **If a hole that fits has barred bytes,** the request prefers one where it needs no padding, even a much larger one.
+
+The same calls always give the same offsets, but another version of the package may give others.
+
 ## How it works
 - Each hole knows its neighbors, and the kinds that they and the blocks behind them in the same page bar from it (layout.stet). That gives it a usable span for each kind (hole.stet).
-- Holes are indexed by those spans. A request tries two holes from each class of sizes, from its own class up, and prefers one that needs no padding (hole_index.stet, size_index.stet, size_heap.stet). So it usually takes a small hole. But if the two are misaligned or a little too small, it can cut a large one while others in their class would fit.
+- Holes are indexed by their room, for each kind and alignment that has been asked for. Rooms within a sixteenth of each other form a class. A request tries two holes from each class, from its own class up, and prefers one that needs no padding (hole_index.stet, size_index.stet, size_heap.stet).
 - The block goes at the end of the hole that skips fewer bytes, or else beside its own kind (placement.stet). That usually keeps padding to a few percent. It's far more if three conflicting kinds take turns with blocks of about a page, since a hole has only two ends: blocks of 33,000 bytes in pages of 64 KiB lose 37% of the region.
 - If only kinds with the same conflicts may share a page, most holes are of use to those kinds alone. A call that changes such a hole skips the other kinds' indexes and the padding.
 
 ## Speed
-`stet build bench/session.stet -o tmp/session && tmp/session` runs a video app's session of 100,000 frames in a region of 1 GiB, with about 25,000 blocks alive. Its 49 million calls take about 3 seconds, or 0.06 µs each, and the whole program peaks at 3.9 MB.
+`stet build bench/session.stet -o tmp/session && tmp/session` runs a video app's session of 100,000 frames in a region of 1 GiB, with about 25,000 blocks alive. Its 49 million calls take about 3.4 seconds, or 0.07 µs each, and the whole program peaks at 4.9 MB. Seeds 1 to 4 have 156 refusals in all, and end with padding of 1.5% to 1.7% of the bytes in use.
 
 `stet build bench/main.stet -o tmp/bench && tmp/bench` measures these other loads. The first three mix four kinds in pages of 4 KiB, and allocate and free at random.
 
@@ -53,21 +61,23 @@ fn main() {
 |-|-|-|
 | 1,000 blocks | 0.1 µs | 2.7% |
 | 1,000,000 blocks | 0.5 µs | 0.7% |
-| A region that's kept as full as it gets, which is 90% | 0.08 µs | 2.1% |
+| A region that's kept as full as it gets, which is 90% | 0.09 µs | 2.1% |
 | Refusals among 500,000 misaligned holes | 0.01 µs | |
-| 64 kinds with different conflicts, at 12 alignments | 3 µs | |
+| Exact fits among 500,000 holes, at 12 alignments | 0.07 µs | |
+| 1,000 blocks of 64 kinds with different conflicts, at 12 alignments | 10 µs | |
 | Every call changes what's barred from a page of 2,048 holes | 40 µs | |
 | A new allocator and three blocks | 0.8 µs in all | |
 
-A call takes longer the more kinds and alignments are in use. One that changes what's barred from a page visits that page's blocks. An index is built when it's first needed, so at most one request for each kind and alignment visits every block.
+There's an index for each kind and alignment that has ever been asked for, though kinds with the same conflicts share theirs. A call takes longer the more indexes there are. One that changes what's barred from a page visits that page's blocks. An index is built when it's first needed, so at most one request for each kind and alignment visits every block.
 
-A block takes 32 bytes of bookkeeping, and 8 more for each index. It takes another 16 if kinds with different conflicts may share a page. That memory is reused, and isn't given back when blocks are freed.
+A block takes 32 bytes of bookkeeping, and 8 more for each index. It takes another 16 if kinds with different conflicts may share a page. An index also takes 7 KiB of its own. That memory is reused, and isn't given back when blocks are freed. The session has 7 indexes, but 64 kinds at 12 alignments have 768. With those, 1,000 blocks peak at 14 MB, and 100,000 blocks peak at 900 MB and take 35 µs a call.
 
 ## What's proved and what's tested
 These are proved of the real calls, for every table, region, page size and order of calls:
 - **Conflicting kinds never share a page,** however many blocks lie between them. Two kinds conflict exactly when you paired them, in either order.
 - **A block is as you asked for it,** in kind, size and alignment. It's inside the region and overlaps no other.
 - **`:no_room` means that there's no legal position** anywhere in the region. The only other refusals are of an unknown kind, a size below 1, or an alignment that isn't a power of two.
+- **A request takes a small hole,** as the first two points of "Which hole a request takes" say. The claim works out each hole's room from the live blocks alone.
 - **Freed bytes and padding can be used at once.** What's legal depends only on the blocks that are alive, and `free` takes away just the one that you give it.
 - **`free` accepts a block exactly while it's alive.** No later block is equal to a freed one, so a second free is refused.
 - **A refused call changes no block and no count.**
@@ -78,9 +88,9 @@ The claims are on the calls in pagefence.stet and conflicts.stet, and those abou
 
 The proofs stop here:
 - **They cover the calls that return or fail.** That no call panics is only tested. Indexes, overflow and the limit on live blocks are checked at run time, where the compiler doesn't rule them out.
-- **Which legal position is chosen is only tested,** and so is how little padding that leaves. Random runs compare every offset with the untuned allocator in tests/plain, and a script checks a whole session against that one's digest.
+- **The rest of the choice of a position is only tested:** which of the small holes is taken, which hole when one that fits has barred bytes, and which end. So is how little padding that leaves. Random runs compare every offset with the untuned allocator in tests/plain, and a script checks a whole session against that one's digest.
 - **Speed and memory are only measured.** A script runs a million blocks within a time limit.
 - **Which error a malformed call gets, and its message, are only tested.**
 - **They're about one allocator.** If you free another's block in it, it may free one that you still use. NOTES.md says when.
 
-The tests also check the proved rules against two models that share no code or design with the allocator. One works on bytes, in small regions. The other works on ranges, with up to 64 kinds, regions of up to 2^56 bytes, any page size and thousands of blocks. It often asks for the largest block that fits, and for one byte more.
+The tests also check the proved rules against two models that share no code or design with the allocator. One works on bytes, in small regions. The other works on ranges, with up to 64 kinds, regions of up to 2^56 bytes, any page size and thousands of blocks. It often asks for the largest block that fits, and for one byte more, and it checks that each request took a small hole.
