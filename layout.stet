@@ -30,7 +30,7 @@ pub type Block {
   pub readonly offset: Size,
   pub readonly size: Size,
   pub readonly kind: Kind,
-  id: Id,
+  internal readonly id: Id,
   serial: Int,
 }
   claim @serial > no_serial

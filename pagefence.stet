@@ -13,6 +13,7 @@ import ./layout {
   totals_count_bytes, holes_allow_what_is_legal, legal_among_blocks, no_blocks_clash,
   private_hole_is_unbarred, room_is_free,
 }
+import ./mobility { Mobility }
 import ./placement { Neighbors, choose_offset }
 import ./rules { is_just_short, may_pass_over }
 
@@ -54,7 +55,7 @@ NotAllocated is Shown {
 }
 
 // It's unique because a silent copy would hand out the same bytes twice.
-pub unique type Allocator { layout: Layout, holes: HoleIndex }
+pub unique type Allocator { layout: Layout, holes: HoleIndex, mobility: Mobility }
   claim @layout.is_valid() and @layout.has_exact_counts() and @holes.is_up_to_date(@layout)
   claim every method { @region() == (old self).region() }
   claim every method {
@@ -176,7 +177,7 @@ pub fn Allocator.new(size: Int, page_size: Int, table: Conflicts) -> Allocator f
   page = PowerOfTwo.of(page_size) else fail :bad_page_size(page_size)
   region = Layout.new(region_size, page, table)
   holes = HoleIndex.new(page, table, proof_only(region.hole_at(0)))
-  Allocator { layout: region, holes }
+  Allocator { layout: region, holes, mobility: Mobility.new() }
 }
 
 // Places a block at a multiple of `alignment`, in pages that hold no kind that it conflicts with.
@@ -229,6 +230,7 @@ pub fn Allocator.allocate(edit self, kind: Int, size: Int, alignment: Int = 1) -
     proof place_is_in_small_hole(before, id, kind, offset, size, step)
     (block, cut) = @layout.insert_private(id, kind, offset, size)
     @holes.split_private(cut, kind)
+    @mobility.add(block, step)
     return block
   }
 
@@ -238,6 +240,7 @@ pub fn Allocator.allocate(edit self, kind: Int, size: Int, alignment: Int = 1) -
   proof place_is_in_small_hole(before, id, kind, offset, size, step)
   (block, cut) = @layout.insert(id, kind, offset, size, edit @holes)
   @holes.split(cut)
+  @mobility.add(block, step)
   block
 }
 
@@ -259,6 +262,18 @@ pub fn Allocator.free(edit self, block: Block) fails NotAllocated {
 
   cut = @layout.remove(block, edit @holes)
   @holes.merge(cut)
+}
+
+// Keeps a block from being moved, until it's unpinned or freed. Pins aren't counted.
+pub fn Allocator.pin(edit self, block: Block) fails NotAllocated {
+  if not @layout.has(block) { fail NotAllocated {} }
+  @mobility.set_pinned(block, true)
+}
+
+// Lets a block be moved again, however often it was pinned.
+pub fn Allocator.unpin(edit self, block: Block) fails NotAllocated {
+  if not @layout.has(block) { fail NotAllocated {} }
+  @mobility.set_pinned(block, false)
 }
 
 // The bytes that are in no block, including padding.

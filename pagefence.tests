@@ -149,6 +149,40 @@ test "another allocator's block passes for its twin, even in a different region 
   expect memory.free(twin) fails NotAllocated {}
 }
 
+test "pins aren't counted, and each is on one block" {
+  var memory = video_memory(256)
+  (block, other) = (memory.allocate(buffer, 10), memory.allocate(buffer, 10))
+  memory.unpin(block)
+  expect not memory.mobility.is_pinned(block)
+  memory.pin(block)
+  memory.pin(block)
+  expect memory.mobility.is_pinned(block) and not memory.mobility.is_pinned(other)
+  memory.unpin(block)
+  expect not memory.mobility.is_pinned(block)
+}
+
+test "a pinned block can be freed, and its pin goes with it" {
+  var memory = video_memory(256)
+  stale = memory.allocate(buffer, 256)
+  memory.pin(stale)
+  memory.free(stale)
+  successor = memory.allocate(buffer, 256)
+  expect memory.pin(stale) fails NotAllocated {}
+  expect not memory.mobility.is_pinned(successor)
+
+  memory.pin(successor)
+  expect memory.unpin(stale) fails NotAllocated {}
+  expect memory.mobility.is_pinned(successor)
+}
+
+test "a block's alignment is remembered, whatever its offset is a multiple of" {
+  alignment = 1 << each(0..=62)
+  var memory = video_memory(256)
+  block = memory.allocate(buffer, 10, alignment)
+  memory.pin(block)
+  expect block.offset == 0 and memory.mobility.alignment(block) == alignment
+}
+
 test "bad arguments are refused" {
   expect video_memory(-1) fails RegionError.bad_region_size(-1)
   expect video_memory((1 << 56) + 1) fails RegionError.bad_region_size(_)
