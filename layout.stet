@@ -231,6 +231,26 @@ pub fn Layout.new(size: Size, page_size: PowerOfTwo, conflicts: Conflicts) -> La
 // Every id is below this.
 pub fn Layout.id_count(self) -> Size { @nodes.size }
 
+// The ids of all the holes, from the lowest up.
+pub fn Layout.ids_in_order(self) -> List<Id> {
+  var ids: List<Id> = [wall], id = @nodes[wall].above
+  while id != wall {
+    ids.push(id)
+    id = @nodes[id].above
+  }
+
+  ids
+}
+
+// The block that's just below a hole. The lowest hole has none.
+pub fn Layout.block_below(self, id: Id) -> Block? {
+  if id == wall { return none }
+
+  node = @nodes[id]
+  offset = @nodes[node.below].high.offset()
+  Block { offset, size: node.low.offset() - offset, kind: node.low.side(), id, serial: node.serial }
+}
+
 // The hole above a node.
 pub inline fn Layout.hole(self, id: Id) -> Hole {
   claim if @is_live(id) { result == @hole_at(id) }

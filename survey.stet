@@ -1,0 +1,53 @@
+// A region's blocks and holes in address order, for planning moves without changing anything.
+
+import ./conflicts { Conflicts, Kind, only }
+import ./hole { Hole, PowerOfTwo }
+import ./layout { Id, Layout }
+import ./mobility { Mobility }
+
+// Where a block is, or might go.
+pub data Site { kind: Kind, offset: Size, size: Size }
+
+// A live block, with what limits its moves.
+pub data Resident { id: Id, site: Site, alignment: PowerOfTwo, is_pinned: Bool }
+
+pub data NamedHole { id: Id, gap: Hole }
+
+// The offsets from `start` up to `end`, which may go beyond the region.
+pub data Range { start: Int, end: Int }
+
+pub data Survey {
+  size: Size,
+  page_size: PowerOfTwo,
+  table: Conflicts,
+  residents: List<Resident>,
+  // Leaves out the empty ones.
+  holes: List<NamedHole>,
+}
+
+pub fn Survey.new(region: Layout, mobility: Mobility) -> Survey {
+  var residents = List<Resident>(), holes = List<NamedHole>(), size = 0
+  for id in region.ids_in_order() {
+    if region.block_below(id) is some(block) {
+      site = Site { kind: block.kind, offset: block.offset, size: block.size }
+      (alignment, is_pinned) = (mobility.alignment(block), mobility.is_pinned(block))
+      residents.push(Resident { id, site, alignment, is_pinned })
+    }
+
+    gap = region.hole(id)
+    if gap.size() > 0 { holes.push(NamedHole { id, gap }) }
+    size = gap.end
+  }
+
+  Survey { size, page_size: region.page_size, table: region.conflicts, residents, holes }
+}
+
+pub fn Survey.are_in_conflict(self, a: Kind, b: Kind) -> Bool {
+  (@table.barred_by(a) & only(b)) != 0
+}
+
+// The bytes that a block closes to a kind: its own, or all of its pages if the two conflict.
+pub fn Survey.closed_by(self, site: Site, kind: Kind) -> Range {
+  step = if @are_in_conflict(site.kind, kind) { @page_size } else { 1 }
+  Range { start: site.offset.round_down(step), end: (site.offset + site.size).round_up(step) }
+}
