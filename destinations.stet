@@ -1,0 +1,149 @@
+// Finds holes for the blocks that are in a new block's way.
+//
+// It only uses bytes that are open to a block before any has moved. So the moves that it plans
+// don't depend on each other, and can be made in any order.
+
+import ./conflicts { KindSet, only }
+import ./hole { Hole, PowerOfTwo, Span }
+import ./layout { Id }
+import ./room_tree { RoomTree }
+import ./survey { Range, Resident, Site, Survey }
+
+// A tree has one room for this many holes, so that it's small beside the allocator's own index.
+const holes_per_group = 16
+
+// The block with the id `block` goes to `offset`, which is in the hole with the id `hole`.
+pub data Step { block: Id, hole: Id, offset: Size }
+
+// Blocks that have the same conflicts and alignment have the same room in every hole.
+type Class = (KindSet, Int)
+
+pub type Destinations {
+  // For each class that has been asked about, the largest room in each group of holes.
+  trees: Map<Class, RoomTree> = Map(),
+  // How many holes all the searches have looked at.
+  pub readonly effort: Int = 0,
+}
+
+pub fn Destinations.new() -> Destinations { Destinations {} }
+
+// Whether any hole has room for a block, leaving aside the new block and the other moves.
+pub fn Destinations.has_room_for(edit self, region: Survey, resident: Resident) -> Bool {
+  resident.site.size <= @tree_for(region, resident).largest()
+}
+
+// Puts each block, from the largest down, in the lowest hole that still has room for it clear of
+// the wanted site. A single block is always placed if there's any such position.
+pub fn Destinations.assign(
+  edit self,
+  region: Survey,
+  take blocks: List<Resident>,
+  wanted: Site,
+) -> List<Step>? {
+  blocks.sort_by_int(block => -block.site.size)
+  var draft = Draft { wanted }, steps = List<Step>()
+  for block in blocks {
+    step = @place(region, block, edit draft) else break
+    steps.push(step)
+  }
+
+  for block in blocks.first_items(steps.size + 1) { @tree_for(region, block).restore() }
+  if steps.size == blocks.size { steps } else { none }
+}
+
+fn class_of(region: Survey, resident: Resident) -> Class {
+  (region.table.barred_by(resident.site.kind), resident.alignment)
+}
+
+fn Destinations.tree_for(edit self, region: Survey, resident: Resident) -> edit RoomTree {
+  @trees.get_or_insert_by(class_of(region, resident), () => new_tree(region, resident))
+}
+
+fn new_tree(region: Survey, resident: Resident) -> RoomTree {
+  var rooms = List.filled(region.holes.size.ceil_div(holes_per_group), Size(0))
+  for at, hole in region.holes {
+    span = hole.gap.usable_span(only(resident.site.kind), region.page_size, resident.alignment)
+    rooms[at / holes_per_group] = max(rooms[at / holes_per_group], span.size())
+  }
+
+  RoomTree.new(rooms)
+}
+
+// A tree doesn't know of the draft, so a group may have less room than it says. It's then lowered,
+// so that the draft's other blocks don't look there in vain.
+fn Destinations.place(edit self, region: Survey, block: Resident, edit draft: Draft) -> Step? {
+  closed = region.closed_by(draft.wanted, block.site.kind)
+  var from = 0
+  while from * holes_per_group < region.holes.size {
+    group = try @tree_for(region, block).first_fit(from, block.site.size)
+    end = min((group + 1) * holes_per_group, region.holes.size)
+    @effort += holes_per_group
+
+    var largest = 0
+    for at in group * holes_per_group..end {
+      span = draft.usable_span(region, at, block, closed)
+      if block.site.size <= span.size() { return draft.add(region, at, block, span) }
+      largest = max(largest, span.size())
+    }
+
+    @tree_for(region, block).lower(group, largest)
+    from = group + 1
+
+    // The wanted site may close any number of holes, so they're passed over all at once.
+    if region.holes[end - 1].gap.start >= closed.start {
+      beyond = region.holes.partition_point(hole => hole.gap.end <= closed.end)
+      from = max(from, beyond / holes_per_group)
+    }
+  }
+
+  none
+}
+
+// What the moves that have been planned so far would take.
+type Draft {
+  wanted: Site,
+  // What's left of each hole that's used, by its position in the survey.
+  remains: Map<Int, Span> = Map(),
+  // The kinds that are barred from each page that a destination begins or ends in.
+  bars: Map<Int, KindSet> = Map(),
+}
+
+fn Draft.remains_of(self, region: Survey, at: Int) -> Span {
+  @remains.get(at) else Span { start: region.holes[at].gap.start, end: region.holes[at].gap.end }
+}
+
+// The part of a hole that a block could still use, given the bytes that the wanted site closes.
+fn Draft.usable_span(self, region: Survey, at: Int, block: Resident, closed: Range) -> Span {
+  kinds = only(block.site.kind)
+  open = region.holes[at].gap.open_span(kinds, region.page_size)
+  remains = @remains_of(region, at)
+  var start = max(open.start, remains.start), end = min(open.end, remains.end)
+
+  // No hole reaches past the closed bytes on both sides, since the block itself is among them.
+  if start < closed.start { end = min(end, closed.start) } else { start = max(start, closed.end) }
+  if end <= start { return Span { start: 0, end: 0 } }
+
+  barred_low = @bars.get(start / region.page_size) else 0
+  barred_high = @bars.get((end - 1) / region.page_size) else 0
+  Hole { start, end, barred_low, barred_high }.usable_span(kinds, region.page_size, block.alignment)
+}
+
+// Puts a block at the end of its span that skips fewer bytes, since no later block will use those.
+fn Draft.add(edit self, region: Survey, at: Int, block: Resident, span: Span) -> Step {
+  size = block.site.size
+  remains = @remains_of(region, at)
+  highest = span.highest_offset(size, block.alignment)
+  is_low = span.start - remains.start <= remains.end - (highest + size)
+  offset = if is_low { span.start } else { highest }
+  @remains[at] = if is_low {
+    Span { ..remains, start: offset + size }
+  } else {
+    Span { ..remains, end: offset }
+  }
+
+  for byte in [offset, offset + size - 1] {
+    @bars.get_or_insert(byte / region.page_size, 0) |= region.table.barred_by(block.site.kind)
+  }
+
+  Step { block: block.id, hole: region.holes[at].id, offset }
+}
