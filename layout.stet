@@ -242,11 +242,20 @@ pub fn Layout.ids_in_order(self) -> List<Id> {
   ids
 }
 
-// The block that's just below a hole. The lowest hole has none.
-pub fn Layout.block_below(self, id: Id) -> Block? {
-  if id == wall { return none }
+// The id of the hole that a byte is in, if it's free. It looks at every hole.
+pub fn Layout.find_hole(self, byte: Size) -> Id? {
+  for at, node in @nodes {
+    if @has_hole(Id(at)) and node.low.offset() <= byte < node.high.offset() { return Id(at) }
+  }
 
+  none
+}
+
+// The block that's just below a hole. There's none for the lowest, or for an id that isn't in use.
+pub fn Layout.block_below(self, id: Id) -> Block? {
   node = @nodes[id]
+  if node.serial == no_serial { return none }
+
   offset = @nodes[node.below].high.offset()
   Block { offset, size: node.low.offset() - offset, kind: node.low.side(), id, serial: node.serial }
 }

@@ -3,8 +3,9 @@
 
 pub module
 
-part proofs/allocator, proofs/rooms
+part moving, proofs/allocator, proofs/rooms
 
+import ./clearing { Plan, Request, plan_moves }
 import ./conflicts { only }
 import ./hole { PowerOfTwo, both_ends_are_legal, no_position_is_missed, open_byte_is_allowed }
 import ./hole_index { HoleIndex, is_small }
@@ -16,6 +17,7 @@ import ./layout {
 import ./mobility { Mobility }
 import ./placement { Neighbors, choose_offset }
 import ./rules { is_just_short, may_pass_over }
+import ./survey { Site, Survey }
 
 pub type Block = layout.Block
 pub type Conflicts = conflicts.Conflicts
@@ -35,7 +37,12 @@ RegionError is Shown {
   }
 }
 
-pub type Refusal = no_room | unknown_kind(Int) | bad_size(Int) | bad_alignment(Int)
+pub type Refusal =
+  | no_room
+  | unknown_kind(Int)
+  | bad_size(Int)
+  | bad_alignment(Int)
+  | bad_budget(Int)
 
 Refusal is Shown {
   fn text(self) -> Text {
@@ -44,6 +51,7 @@ Refusal is Shown {
       :unknown_kind(kind) => "kind {kind} isn't in the table of conflicts"
       :bad_size(size) => "a block has at least one byte, and not {size}"
       :bad_alignment(alignment) => "the alignment {alignment} isn't a power of two"
+      :bad_budget(budget) => "a budget is 0 bytes or more, and not {budget}"
     }
   }
 }
@@ -53,6 +61,9 @@ pub data NotAllocated {}
 NotAllocated is Shown {
   fn text(self) -> Text { "the block was already freed, or is from another allocator" }
 }
+
+// A block that the caller has to copy, and the one that replaces it.
+pub data Move { from: Block, to: Block }
 
 // It's unique because a silent copy would hand out the same bytes twice.
 pub unique type Allocator { layout: Layout, holes: HoleIndex, mobility: Mobility }
@@ -214,9 +225,7 @@ pub fn Allocator.allocate(edit self, kind: Int, size: Int, alignment: Int = 1) -
 
   claim terminates
 
-  if not @layout.conflicts.has(kind) { fail :unknown_kind(kind) }
-  if size < 1 { fail :bad_size(size) }
-  step = PowerOfTwo.of(alignment) else fail :bad_alignment(alignment)
+  step = @check_request(kind, size, alignment)
   proof room_is_in_a_hole(self, kind, size, step)
   if size > @layout.free_bytes { fail :no_room }
 
@@ -242,6 +251,36 @@ pub fn Allocator.allocate(edit self, kind: Int, size: Int, alignment: Int = 1) -
   @holes.split(cut)
   @mobility.add(block, step)
   block
+}
+
+// As `allocate`, but if no hole has room, it moves unpinned blocks of up to `budget` bytes in all.
+// Copy each move in order, and then use the new block. A moved block counts as freed.
+pub fn Allocator.make_room(
+  edit self,
+  kind: Int,
+  size: Int,
+  alignment: Int = 1,
+  budget: Int,
+) -> (Block, List<Move>) fails Refusal {
+  step = @check_request(kind, size, alignment)
+  if budget < 0 { fail :bad_budget(budget) }
+
+  block = @allocate(kind, size, alignment) catch :no_room {
+    if budget == 0 or size > @layout.free_bytes { fail :no_room }
+    request = Request { kind, size, alignment: step, budget }
+    plan = plan_moves(Survey.new(@layout, @mobility), request) else fail :no_room
+    return @carry_out(plan, request)
+  }
+
+  (block, [])
+}
+
+// Refuses a request that's malformed, and otherwise returns its alignment.
+inline fn Allocator.check_request(self, kind: Int, size: Int, alignment: Int) -> PowerOfTwo
+    fails Refusal {
+  if not @layout.conflicts.has(kind) { fail :unknown_kind(kind) }
+  if size < 1 { fail :bad_size(size) }
+  PowerOfTwo.of(alignment) else fail :bad_alignment(alignment)
 }
 
 // Frees a block, along with any padding that only it required. Only give it this allocator's
