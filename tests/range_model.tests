@@ -51,6 +51,29 @@ pub fn RangeModel.is_legal(self, block: Placed, alignment: Int) -> Bool {
   })
 }
 
+// Whether two blocks overlap, or else conflict and share a page.
+pub fn RangeModel.are_clashing(self, a: Placed, b: Placed) -> Bool {
+  closed = @closed_by(a, b.kind)
+  closed.start < b.offset + b.size and b.offset < closed.end
+}
+
+// Every legal offset for a block. A hole that has over 100 gives just its lowest and its highest.
+pub fn RangeModel.offsets_to_try(self, kind: Int, size: Int, alignment: Int) -> List<Int> {
+  var offsets = List<Int>()
+  for open in @open_ranges(kind) {
+    (lowest, highest) = (open.start.round_up(alignment), (open.end - size).round_down(alignment))
+    if highest < lowest { continue }
+    count = (highest - lowest) / alignment + 1
+    if count > 100 {
+      offsets.extend([lowest, highest])
+    } else {
+      offsets.append(List.filled_by(count, at => lowest + at * alignment))
+    }
+  }
+
+  offsets
+}
+
 // A hole as one request sees it. Its room is the largest block that could legally go in it.
 data Offer { hole: Range, room: Int, has_barred_byte: Bool }
 

@@ -1,0 +1,185 @@
+// Replays every request's moves on the model of ranges, and checks the rules at each turn.
+// A search of every block and position says whether one move would have done.
+
+import pagefence { Allocator, Block, Conflicts, Move, NotAllocated }
+import random
+import ./model { Placed }
+import ./range_model { RangeModel }
+
+const kind_count = 4
+
+data Live { block: Block, alignment: Int, is_pinned: Bool = false }
+
+data Request { kind: Int, size: Int, alignment: Int, budget: Int }
+
+type Trial {
+  memory: Allocator,
+  model: RangeModel,
+  live: List<Live> = [],
+  // How many requests have had one move, and how many have had several.
+  single_count: Int = 0,
+  several_count: Int = 0,
+}
+
+fn Trial.new(size: Int, page_size: Int, pairs: [(Int, Int)]) -> Trial {
+  memory = Allocator.new(size, page_size, Conflicts.new(kind_count, pairs))
+  Trial { memory, model: RangeModel.new(size, page_size, pairs) }
+}
+
+fn placed(block: Block) -> Placed {
+  Placed { kind: block.kind, offset: block.offset, size: block.size }
+}
+
+fn Trial.gain(edit self, block: Block, alignment: Int) {
+  expect @model.is_legal(placed(block), alignment)
+  @model.add(placed(block))
+  @live.push(Live { block, alignment })
+}
+
+fn Trial.lose(edit self, at: Int) -> Live {
+  @model.remove(@live[at].block.offset)
+  @live.swap_remove(at)
+}
+
+// The size of the smallest block whose move alone would make room. Any destination in a hole leaves
+// no more room than one of the hole's two ends does, but a small region has them all tried.
+fn Trial.smallest_single_move(self, request: Request) -> Int? {
+  allowed = @live.filter(each => not each.is_pinned and each.block.size <= request.budget)
+  for Live { block, alignment, .. } in allowed.sorted_by(each => each.block.size) {
+    var without = copy @model
+    without.remove(block.offset)
+    if without.largest_fit(request.kind, request.alignment) < request.size { continue }
+
+    for offset in @model.offsets_to_try(block.kind, block.size, alignment) {
+      without.add(Placed { ..placed(block), offset })
+      if without.largest_fit(request.kind, request.alignment) >= request.size { return block.size }
+      without.remove(offset)
+    }
+  }
+
+  none
+}
+
+fn Trial.make_room(edit self, request: Request) {
+  Request { kind, size, alignment, budget } = request
+  has_hole = size <= @model.largest_fit(kind, alignment)
+  most_bytes = if has_hole { 0 } else { @smallest_single_move(request) }
+  (block, moves) = @memory.make_room(kind, size, alignment, budget) catch :no_room {
+    expect most_bytes is none
+    return
+  }
+
+  expect block.kind == kind and block.size == size
+  expect moves.sum(move => Int(move.from.size)) <= (most_bytes else budget)
+  for at, move in moves {
+    expect not moves[..at].any(earlier => earlier.to == move.from)
+    expect @model.are_clashing(placed(move.from), placed(block))
+      or moves[at + 1..].any(later => @model.are_clashing(placed(move.from), placed(later.to)))
+    @replay(move)
+  }
+
+  @gain(block, alignment)
+  if moves.size == 1 { @single_count += 1 }
+  if moves.size > 1 { @several_count += 1 }
+}
+
+// The destination is checked while the block is still in its old place.
+fn Trial.replay(edit self, move: Move) {
+  at = @live.find_where(each => each.block == move.from) else panic("a dead block was moved")
+  expect not @live[at].is_pinned
+  expect move.to.kind == move.from.kind and move.to.size == move.from.size
+  @gain(move.to, @live[at].alignment)
+  _ = @lose(at)
+  expect @memory.pin(move.from) fails NotAllocated {}
+}
+
+// Frees a block, pins or unpins one, or asks for one whose size is near 2^scale.
+fn Trial.step(edit self, edit rng: random.Rng, scale: Int) {
+  choice = if @live.is_empty() { 9 } else { rng.below(10) }
+  at = rng.below(max(@live.size, 1))
+  (kind, alignment) = (rng.below(kind_count), 1 << (rng.below(2) * rng.below(scale + 4)))
+  budget = if rng.below(2) == 0 { Int.max_value() } else { rng.below(12 << scale) }
+  match choice {
+    0..=2 => @memory.free(@lose(at).block)
+    3 => {
+      edit each = @live[at]
+      each.is_pinned = rng.below(2) == 0
+      if each.is_pinned { @memory.pin(each.block) } else { @memory.unpin(each.block) }
+    }
+    4 | 5 => {
+      // No hole has room for this. It's freed again, so that the blocks stay small and many.
+      size = @model.largest_fit(kind, alignment) + 1 + rng.below(2) * rng.below(16 << scale)
+      count = @live.size
+      @make_room(Request { kind, size, alignment, budget })
+      if @live.size > count { @memory.free(@lose(count).block) }
+    }
+    else => @make_room(Request { kind, size: 1 + rng.below(6 << scale), alignment, budget })
+  }
+
+  expect @memory.free_bytes() == @model.free_bytes() and @memory.padding() == @model.padding()
+  expect @memory.padding_for(kind) == @model.padding_for(kind)
+}
+
+// Half of the tables are a real device's, with or without a kind that can sit beside any other.
+fn any_pairs(edit rng: random.Rng) -> List<(Int, Int)> {
+  match rng.below(4) {
+    0 => [(0, 1), (0, 2), (1, 2)]
+    1 => [(0, 2), (1, 2), (0, 3), (1, 3), (2, 3)]
+    else => List.filled_by(rng.below(5), _ => (rng.below(kind_count), rng.below(kind_count)))
+  }
+}
+
+fn run(seed: Int, region_units: Int, scale: Int, step_count: Int) -> Trial {
+  var rng = random.new(seed)
+  size = (region_units << scale) - rng.below((region_units / 2) << scale)
+  var trial = Trial.new(size, 1 << rng.below(scale + 7), any_pairs(edit rng))
+  for _ in 0..step_count { trial.step(edit rng, scale) }
+  trial
+}
+
+test "moves in a small region agree with the model" (seed: u32) {
+  set_time_limit(120s)
+  _ = run(seed, 128, 0, 200)
+}
+
+test "moves at any scale agree with the model" (seed: u32) {
+  set_time_limit(120s)
+  _ = run(seed, 128, seed % 50, 200)
+}
+
+test "moves among many holes agree with the model" {
+  set_time_limit(120s)
+  trial = run(each(0..6), 1000, 2, 1500)
+  expect trial.single_count >= 20 and trial.several_count >= 20
+}
+
+// Only `memory` is given budgets, and its run ends when one is first used.
+test "until a block moves, a budget changes no answer, even after a refusal" (seed: u32) {
+  var rng = random.new(seed)
+  table = Conflicts.new(kind_count, any_pairs(edit rng))
+  var memory = Allocator.new(300, 16, table), ordinary = Allocator.new(300, 16, table)
+  var live = List<Block>()
+  for _ in 0..300 {
+    if not live.is_empty() and rng.below(3) == 0 {
+      freed = live.swap_remove(rng.below(live.size))
+      memory.free(freed)
+      ordinary.free(freed)
+      continue
+    }
+
+    (kind, size, alignment) = (rng.below(kind_count), 1 + rng.below(12), 1 << rng.below(4))
+    (block, moves) = memory.make_room(kind, size, alignment, 20) catch :no_room {
+      expect ordinary.allocate(kind, size, alignment) fails :no_room
+      continue
+    }
+
+    if not moves.is_empty() {
+      expect ordinary.allocate(kind, size, alignment) fails :no_room
+      return
+    }
+
+    expect block == ordinary.allocate(kind, size, alignment)
+    if rng.below(8) != 0 { memory.pin(block) }
+    live.push(block)
+  }
+}
