@@ -14,9 +14,7 @@ fn Allocator.carry_out(edit self, plan: Plan, request: Request) -> (Block, List<
     moves.push(Move { from, to: @place(plan.steps[at].hole, site, @mobility.alignment(from)) })
   }
 
-  for move in moves {
-    @free(move.from) catch _ { panic("a plan moves a block twice") }
-  }
+  for move in moves { @vacate(move.from) }
 
   cleared = @layout.find_hole(wanted.offset) else panic("a plan leaves a block in the way")
   (@place(cleared, wanted, request.alignment), moves)
@@ -57,4 +55,12 @@ fn Allocator.place(edit self, id: Id, site: Site, alignment: PowerOfTwo) -> Bloc
   @holes.split(cut)
   @mobility.add(block, alignment)
   block
+}
+
+// Frees a block that has moved. If this called `free`, a program's one call of that would no longer
+// be inlined, which costs the session 4%.
+fn Allocator.vacate(edit self, block: Block) {
+  if not @layout.has(block) { panic("a plan moves a block twice") }
+  cut = @layout.remove(block, edit @holes)
+  @holes.merge(cut)
 }
