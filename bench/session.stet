@@ -1,8 +1,9 @@
 // A video app's session in a region of 1 GiB, with about 25,000 blocks alive. It prints a digest of
 // every answer, so that two builds can be compared, and logs the time. Its optional arguments are
-// the number of frames and the seed.
+// the number of frames, the seed and a budget. With a budget, every request may move blocks, and
+// those that stay for a short life are pinned.
 
-import pagefence { Allocator, Block, Conflicts }
+import pagefence { Allocator, Block, Conflicts, Move, Refusal }
 import random
 
 const buffer = 0
@@ -57,6 +58,62 @@ fn plan_frame(edit rng: random.Rng, edit requests: List<Request>) {
 
 fn mix(digest: u64, answer: Int) -> u64 { (digest +% u64(answer)) *% 0x9e37_79b9_7f4a_7c15 }
 
+// Makes the requests that have a budget, and keeps the totals of those that find no hole.
+type Mover {
+  budget: Int,
+  moving_calls: Int = 0,
+  asked_bytes: Int = 0,
+  copied_bytes: Int = 0,
+  search_count: Int = 0,
+  search_time: Duration = 0s,
+}
+
+fn Mover.allocate(
+  edit self,
+  edit memory: Allocator,
+  request: Request,
+  edit long_lived: List<List<Block>>,
+) -> Block {
+  start = Clock.monotonic()
+  (block, moves) = memory.make_room(
+    request.kind, request.size, request.alignment, @budget,
+  ) catch e {
+    @count_search(start)
+    fail e
+  }
+
+  if request.life <= short_life { memory.pin(block) }
+  if not moves.is_empty() {
+    @count_search(start)
+    @moving_calls += 1
+    @asked_bytes += request.size
+    @copied_bytes += moves.sum(move => Int(move.from.size))
+    take_over(moves, edit long_lived)
+  }
+
+  block
+}
+
+fn Mover.count_search(edit self, start: MonotonicTime) {
+  @search_count += 1
+  @search_time += Clock.monotonic() - start
+}
+
+fn Mover.report(self) {
+  Console.print("{@moving_calls} calls copied {@copied_bytes} bytes to place {@asked_bytes}")
+  micros_each = @search_time.micros() / max(@search_count, 1)
+  Log.line("{@search_count} calls found no hole, {micros_each} µs a call")
+}
+
+fn take_over(moves: [Move], edit long_lived: List<List<Block>>) {
+  replacements = Map.of(moves, move => (Int(move.from.offset), move.to))
+  for edit blocks in long_lived {
+    for edit block in blocks {
+      if replacements.get(block.offset) is some(replacement) { block = replacement }
+    }
+  }
+}
+
 fn argument(at: Int, default: Int) -> Int {
   args = Env.args()
   text = args.get(at) else return default
@@ -68,6 +125,7 @@ fn main() {
   conflicts = Conflicts.new(3, [(buffer, picture), (buffer, target), (picture, target)])
   var memory = Allocator.new(region_size, page_size, conflicts)
   var rng = random.new(argument(1, 1)), requests = List<Request>()
+  var mover = Mover { budget: argument(2, 0) }
 
   // Each is a ring of the blocks that are to be freed in the coming frames.
   var due_soon = List.filled(short_life, List<Block>())
@@ -85,7 +143,11 @@ fn main() {
     soon.clear()
 
     for request in requests {
-      block = memory.allocate(request.kind, request.size, request.alignment) catch :no_room {
+      block = (if mover.budget > 0 {
+        mover.allocate(edit memory, request, edit due_later)
+      } else {
+        memory.allocate(request.kind, request.size, request.alignment)
+      }) catch Refusal.no_room {
         refusals += 1
         continue
       }
@@ -109,4 +171,5 @@ fn main() {
   )
 
   Log.line("{calls} calls in {time.ms()} ms, {time.micros() * 1000 / max(calls, 1)} ns a call")
+  if mover.budget > 0 { mover.report() }
 }

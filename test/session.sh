@@ -11,3 +11,14 @@ stet build bench/session.stet -o "$folder/session"
 timeout 300 "$folder/session" > "$folder/output"
 echo "25156 blocks, 365441703 bytes free, 10498502 of padding, 0 refusals, digest 65fbab7c9ca5749d" |
   diff - "$folder/output"
+
+# Seed 4 has 100 refusals without a budget. With one of 2 MiB it may have 10, the calls that move
+# blocks have to copy under a tenth of what they ask for, and one that finds no hole gets 10 ms.
+timeout 300 "$folder/session" 100000 4 2097152 > "$folder/output" 2>&1
+cat "$folder/output"
+awk '
+  / refusals, / && $9 <= 10 { passed += 1 }
+  / calls copied / && $1 > 0 && 10 * $4 < $8 { passed += 1 }
+  / calls found no hole, / && $6 < 10000 { passed += 1 }
+  END { exit passed != 3 }
+' "$folder/output"
