@@ -177,6 +177,73 @@ fn tiny_uses() {
   Console.print("a new allocator with three blocks: {nanoseconds_each(start, uses)} ns in all")
 }
 
+// Makes a request that has to be refused within five seconds.
+fn time_refusal(title: Str, edit memory: Allocator, size: Int, budget: Int) {
+  start = Clock.monotonic()
+  _ = memory.make_room(picture, size, budget: budget) catch :no_room {
+    time = Clock.monotonic() - start
+    if time > 5s { panic("a refusal took over five seconds") }
+    return Console.print("{title}: refused in {time.ms()} ms")
+  }
+
+  panic("room was made where there can't be any")
+}
+
+// A million buffers have a page each, and an alignment that keeps them from sharing one.
+fn paged_buffers(page_count: Int) -> Allocator {
+  var memory = Allocator.new(page_count * 1024, 1024, Conflicts.new(4, pairs))
+  for _ in 0..1_000_000 { _ = memory.allocate(buffer, 600, 1024) }
+  memory
+}
+
+fn nowhere_to_go() {
+  var memory = paged_buffers(1_000_000)
+  for budget in [600, 1 << 56] {
+    time_refusal("1,000,000 blocks with nowhere to go", edit memory, 1024, budget)
+  }
+}
+
+// Any one buffer can move to the spare page, but no place is cleared by that.
+fn one_spare_page() {
+  var memory = paged_buffers(1_000_001)
+  for size in [2048, 300_000_000] {
+    time_refusal("1,000,000 blocks with one hole to go to", edit memory, size, 1 << 56)
+  }
+}
+
+// One buffer bars half a million holes, and could only move to another of them.
+fn one_large_page() {
+  count = 1_000_000
+  var memory = Allocator.new(count + 1, 1 << 20, Conflicts.new(4, pairs))
+  _ = memory.allocate(buffer, 1)
+  blocks = List.filled_by(count, _ => memory.allocate(staging, 1))
+  for block in blocks {
+    if block.offset % 2 == 0 { memory.free(block) }
+  }
+
+  time_refusal("500,000 holes in one barred page", edit memory, 1, 1 << 56)
+}
+
+// A million buffers of many sizes have a page each, and half of them move in with the others.
+fn half_a_million_moves() {
+  count = 1_000_000
+  var rng = random.new(1), memory = video_memory(count * page_size)
+  var live = List<Block>(), fillers = List<Block>()
+  for _ in 0..count {
+    size = 1 + rng.below(page_size / 2)
+    live.push(memory.allocate(buffer, size))
+    fillers.push(memory.allocate(buffer, page_size - size))
+  }
+
+  for filler in fillers { memory.free(filler) }
+  start = Clock.monotonic()
+  (block, moves) = memory.make_room(picture, count / 2 * page_size, budget: 1 << 56)
+  Console.print("{moves.size.with_commas()} moves: {(Clock.monotonic() - start).ms()} ms")
+
+  for move in moves { live[move.from.offset / page_size] = move.to }
+  check(live + [block])
+}
+
 fn main() {
   churn("1,000 blocks", 1000, 1 << 24)
   churn("100,000 blocks", 100_000, 1 << 31)
@@ -187,4 +254,8 @@ fn main() {
   crowded_page()
   most_kinds()
   tiny_uses()
+  nowhere_to_go()
+  one_spare_page()
+  one_large_page()
+  half_a_million_moves()
 }
