@@ -18,10 +18,16 @@ pub data Plan { offset: Size, steps: List<Step> }
 
 // Returns the plan that copies the fewest bytes, of those that it finds.
 pub fn plan_moves(region: Survey, request: Request) -> Plan? {
+  plan_with_effort(region, request, 1_000_000 + 32 * region.residents.size)
+}
+
+// The limit is on how many blocks and holes are looked at in vain, for places that have several
+// blocks in the way. Trying them all could take time in proportion to the square of the blocks.
+fn plan_with_effort(region: Survey, request: Request, effort_limit: Int) -> Plan? {
   var destinations = Destinations.new()
   obstacles = Obstacles.new(region, request, edit destinations)
 
-  var effort_left = effort_limit(region.residents.size)
+  var effort_left = effort_limit
   for candidate in obstacles.candidates(region, request) {
     count = candidate.conflicting.count() + candidate.others.count()
     if count > 1 and effort_left <= 0 { continue }
@@ -37,10 +43,6 @@ pub fn plan_moves(region: Survey, request: Request) -> Plan? {
 
   none
 }
-
-// How many blocks and holes may be looked at in vain, for places that have several blocks in the
-// way. Trying them all could take time in proportion to the square of the number of blocks.
-fn effort_limit(block_count: Size) -> Int { 1_000_000 + 32 * block_count }
 
 // A block, and the bytes that it closes to the request. It's stuck if it may not or can't move.
 type Obstacle { resident: Resident, closed: Range, is_stuck: Bool }

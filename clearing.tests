@@ -47,3 +47,13 @@ test "the new block is pushed to whichever end leaves room for the move" {
   expect outcome("...aa.", 4) == (2, [(3, 0)])
   expect outcome(".aa...", 4) == (0, [(1, 4)])
 }
+
+test "once its effort is spent on places that fail, it only tries those with one block" {
+  request = Request { kind: 0, size: 7, alignment: 1, budget: 100 }
+  several = region_of(".aa.bb.X.cdefg.X..Y.")
+  expect plan_with_effort(several, request, 1) is none
+  expect plan_with_effort(several, request, 100)?.offset == 8
+
+  single = region_of("aa.....bbX...ccccc.")
+  expect plan_with_effort(single, Request { ..request, size: 9 }, 1)?.offset == 10
+}
