@@ -75,6 +75,8 @@ fn Destinations.place(edit self, region: Survey, block: Resident, edit draft: Dr
   closed = region.closed_by(draft.wanted, block.site.kind)
   var from = 0
   while from * holes_per_group < region.holes.size {
+    decreases max(region.holes.size - from, 0)
+
     group = try @tree_for(region, block).first_fit(from, block.site.size)
     end = min((group + 1) * holes_per_group, region.holes.size)
     @effort += holes_per_group

@@ -233,8 +233,14 @@ pub fn Layout.id_count(self) -> Size { @nodes.size }
 
 // The ids of all the holes, from the lowest up.
 pub fn Layout.ids_in_order(self) -> List<Id> {
+  proved require @is_valid()
+  claim every id in result { @is_live(id) }
+
   var ids: List<Id> = [wall], id = @nodes[wall].above
   while id != wall {
+    invariant @is_live(id) and every earlier in ids { @is_live(earlier) }
+    decreases if id == wall { 0 } else { @size + 1 - @nodes[id].low.offset() }
+
     ids.push(id)
     id = @nodes[id].above
   }
@@ -253,6 +259,9 @@ pub fn Layout.find_hole(self, byte: Size) -> Id? {
 
 // The block that's just below a hole. There's none for the lowest, or for an id that isn't in use.
 pub fn Layout.block_below(self, id: Id) -> Block? {
+  proved require @is_valid()
+  claim if result is some(block) { @holds(block) }
+
   node = @nodes[id]
   if node.serial == no_serial { return none }
 

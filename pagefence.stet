@@ -3,11 +3,14 @@
 
 pub module
 
-part moving, proofs/allocator, proofs/rooms
+part moving, proofs/allocator, proofs/moving, proofs/rooms
 
 import ./clearing { Plan, Request, plan_moves }
 import ./conflicts { only }
-import ./hole { PowerOfTwo, both_ends_are_legal, no_position_is_missed, open_byte_is_allowed }
+import ./hole {
+  PowerOfTwo, both_ends_are_legal, no_position_is_missed, open_byte_is_allowed,
+  open_bytes_are_allowed,
+}
 import ./hole_index { HoleIndex, is_small }
 import ./layout {
   Id, Layout, byte_has_one_hole, hole_lies_between_blocks, padding_is_barred_to_a_neighbor,
@@ -68,10 +71,14 @@ pub data Move { from: Block, to: Block }
 // It's unique because a silent copy would hand out the same bytes twice.
 pub unique type Allocator { layout: Layout, holes: HoleIndex, mobility: Mobility }
   claim @layout.is_valid() and @layout.has_exact_counts() and @holes.is_up_to_date(@layout)
+  claim every block: Block {
+    not @holds(block) or block.offset % @alignment_of(block) == 0
+  }
   claim every method { @region() == (old self).region() }
   claim every method {
     every block: Block { @has_issued(block) or not (old self).has_issued(block) }
   }
+  claim every method { @has_kept_alignments(old self) }
 
 // The claims are written in the next few words, and in those of rules.stet. This one is true of
 // each block that `allocate` has returned and `free` hasn't taken back.
@@ -79,6 +86,29 @@ pub spec fn Allocator.holds(self, block: Block) -> Bool { @layout.holds(block) }
 
 // Whether a block is from this allocator's past, as each that it holds or has freed is.
 pub spec fn Allocator.has_issued(self, block: Block) -> Bool { @layout.has_issued(block) }
+
+// Whether a block is alive and pinned.
+pub spec fn Allocator.is_pinned(self, block: Block) -> Bool {
+  @holds(block) and @mobility.has_pin_at(block.id)
+}
+
+// The alignment that a live block was first asked for with.
+pub spec fn Allocator.alignment_of(self, block: Block) -> Int {
+  claim result > 0
+
+  @mobility.alignment_at(block.id)
+}
+
+pub spec fn Allocator.has_kept_alignments(self, before: Allocator) -> Bool {
+  every block: Block {
+    if @holds(block) and before.holds(block) { @alignment_of(block) == before.alignment_of(block) }
+  }
+}
+
+// Whether just the same blocks are pinned, which are then all still alive.
+pub spec fn Allocator.has_kept_pins(self, before: Allocator) -> Bool {
+  every block: Block { @is_pinned(block) == before.is_pinned(block) }
+}
 
 // The size, page size and table that it was made with.
 pub spec fn Allocator.region(self) -> Region {
@@ -90,6 +120,39 @@ pub spec fn Allocator.is_legal(self, place: Place) -> Bool {
   @region().contains(place) and every block: Block {
     not @holds(block) or not @region().forbids(block.place(), place)
   }
+}
+
+// Whether a block would be alive once these moves were made.
+pub spec fn Allocator.holds_after(self, moves: [Move], block: Block) -> Bool {
+  (@holds(block) or any move in moves { move.to == block })
+    and every move in moves { move.from != block }
+}
+
+// Whether a block could then go here.
+pub spec fn Allocator.is_legal_after(self, moves: [Move], place: Place) -> Bool {
+  @region().contains(place) and every block: Block {
+    not @holds_after(moves, block) or not @region().forbids(block.place(), place)
+  }
+}
+
+// Whether these moves can be copied in order. At its turn, each takes an unpinned block that hasn't
+// moved yet, and its destination is legal with that block still in its old place.
+pub spec fn Allocator.allows(self, moves: [Move]) -> Bool {
+  every at, move in moves {
+    @holds(move.from)
+      and not @is_pinned(move.from)
+      and @holds_after(moves[..at], move.from)
+      and @is_legal_after(moves[..at], move.to.place())
+  }
+}
+
+// Whether a move's replacement is a new block, with the kind, size and alignment of the old one.
+pub spec fn Allocator.has_replaced(self, before: Allocator, move: Move) -> Bool {
+  @holds(move.to)
+    and not before.has_issued(move.to)
+    and move.to.kind == move.from.kind
+    and move.to.size == move.from.size
+    and @alignment_of(move.to) == before.alignment_of(move.from)
 }
 
 // Whether any multiple of the alignment is a legal offset for such a block.
@@ -207,6 +270,7 @@ pub fn Allocator.allocate(edit self, kind: Int, size: Int, alignment: Int = 1) -
     result.kind == kind and result.size == size and result.offset % alignment == 0
   }
 
+  claim if succeeds { @alignment_of(result) == alignment }
   claim if succeeds {
     before.is_legal(result.place()) and not before.has_issued(result)
   }
@@ -219,6 +283,7 @@ pub fn Allocator.allocate(edit self, kind: Int, size: Int, alignment: Int = 1) -
     @holds(block) == (before.holds(block) or (succeeds and block == result))
   }
 
+  claim @has_kept_pins(before)
   claim if fails {
     @free_bytes() == before.free_bytes() and @padding() == before.padding()
   }
@@ -262,6 +327,55 @@ pub fn Allocator.make_room(
   alignment: Int = 1,
   budget: Int,
 ) -> (Block, List<Move>) fails Refusal {
+  spec before = old self
+  spec is_well_formed = 0 <= kind < before.region().table.kind_count
+    and size > 0
+    and alignment.is_power_of_two()
+    and budget >= 0
+
+  // If an ordinary request would succeed, so does this, in a small hole and with no moves.
+  claim is_well_formed == (succeeds or fails :no_room)
+  claim if is_well_formed and before.has_room(kind, size, alignment) {
+    succeeds and result.1.is_empty() and before.is_in_small_hole(result.0.place(), alignment)
+  }
+
+  // The block is as it was asked for, and its place is legal once the moves have been made.
+  claim if succeeds {
+    (block, moves) = result
+    block.kind == kind
+      and block.size == size
+      and @alignment_of(block) == alignment
+      and before.is_legal_after(moves, block.place())
+      and not before.has_issued(block)
+  }
+
+  // The moves are safe to copy and within the budget, and each is of a block that's in the way.
+  claim if succeeds { before.allows(result.1) }
+  claim if succeeds { result.1.sum(move => move.from.size) <= budget }
+  claim if succeeds {
+    every move in result.1 {
+      @has_replaced(before, move) and @region().forbids(move.from.place(), result.0.place())
+    }
+  }
+
+  // The other blocks stay as they are, and a refusal changes no block, pin or count.
+  claim if succeeds {
+    every block: Block {
+      @holds(block) == (before.holds_after(result.1, block) or block == result.0)
+    }
+  }
+
+  claim @has_kept_pins(before)
+  claim if fails {
+    every block: Block { @holds(block) == before.holds(block) }
+  }
+
+  claim if fails {
+    @free_bytes() == before.free_bytes() and @padding() == before.padding()
+  }
+
+  claim terminates
+
   step = @check_request(kind, size, alignment)
   if budget < 0 { fail :bad_budget(budget) }
 
@@ -291,6 +405,10 @@ pub fn Allocator.free(edit self, block: Block) fails NotAllocated {
   claim succeeds == before.holds(block)
   claim if succeeds { @has_issued(block) }
   claim every other: Block { @holds(other) == (before.holds(other) and other != block) }
+  claim every other: Block {
+    @is_pinned(other) == (before.is_pinned(other) and other != block)
+  }
+
   claim if fails { identical(self, before) }
   claim terminates
 
@@ -305,12 +423,34 @@ pub fn Allocator.free(edit self, block: Block) fails NotAllocated {
 
 // Keeps a block from being moved, until it's unpinned or freed. Pins aren't counted.
 pub fn Allocator.pin(edit self, block: Block) fails NotAllocated {
+  spec before = old self
+
+  claim succeeds == before.holds(block)
+  claim every other: Block { @holds(other) == before.holds(other) }
+  claim every other: Block {
+    @is_pinned(other) == (before.is_pinned(other) or (succeeds and other == block))
+  }
+
+  claim if fails { identical(self, before) }
+  claim terminates
+
   if not @layout.has(block) { fail NotAllocated {} }
   @mobility.set_pinned(block, true)
 }
 
 // Lets a block be moved again, however often it was pinned.
 pub fn Allocator.unpin(edit self, block: Block) fails NotAllocated {
+  spec before = old self
+
+  claim succeeds == before.holds(block)
+  claim every other: Block { @holds(other) == before.holds(other) }
+  claim every other: Block {
+    @is_pinned(other) == (before.is_pinned(other) and other != block)
+  }
+
+  claim if fails { identical(self, before) }
+  claim terminates
+
   if not @layout.has(block) { fail NotAllocated {} }
   @mobility.set_pinned(block, false)
 }

@@ -23,6 +23,7 @@ pub fn RoomTree.largest(self) -> Size { @nodes[1] }
 // The position of the first room, from this one on, that's at least this size.
 pub fn RoomTree.first_fit(self, from: Int, size: Size) -> Int? {
   require size > 0
+  claim if result is some(at) { from <= at }
 
   @first_fit_under(1, 0, @leaf_count, from, size)
 }
@@ -36,6 +37,9 @@ fn RoomTree.first_fit_under(
   from: Int,
   size: Size,
 ) -> Int? {
+  decreases max(width, 0)
+  claim if result is some(at) { from <= at }
+
   if start + width <= from or @nodes[node] < size { return none }
   if width <= 1 { return start }
 

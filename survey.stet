@@ -4,9 +4,12 @@ import ./conflicts { Conflicts, Kind, only }
 import ./hole { Hole, PowerOfTwo }
 import ./layout { Id, Layout }
 import ./mobility { Mobility }
+import ./rules { Place }
 
 // Where a block is, or might go.
 pub data Site { kind: Kind, offset: Size, size: Size }
+
+pub spec fn Site.place(self) -> Place { Place { kind: @kind, offset: @offset, size: @size } }
 
 // A live block, with what limits its moves.
 pub data Resident { id: Id, site: Site, alignment: PowerOfTwo, is_pinned: Bool }
@@ -26,6 +29,8 @@ pub data Survey {
 }
 
 pub fn Survey.new(region: Layout, mobility: Mobility) -> Survey {
+  proved require region.is_valid()
+
   var residents = List<Resident>(), holes = List<NamedHole>(), size = 0
   for id in region.ids_in_order() {
     if region.block_below(id) is some(block) {
