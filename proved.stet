@@ -1,6 +1,6 @@
 // What a caller can rely on over several calls, proved from the claims in pagefence.stet.
 
-import ./pagefence { Allocator, Block, Place, blocks_are_kept_apart }
+import ./pagefence { Allocator, Block, Move, NotAllocated, Place, blocks_are_kept_apart }
 import ./rules { bytes_are_in_their_pages }
 
 // The harm that must never happen, said of single bytes and without the words of rules.stet.
@@ -18,6 +18,59 @@ pub proof fn no_byte_is_corrupted(memory: Allocator, a: Block, b: Block, in_a: S
   blocks_are_kept_apart(memory, a, b)
   bytes_are_in_their_pages(a.place(), in_a, region.page_size)
   bytes_are_in_their_pages(b.place(), in_b, region.page_size)
+}
+
+// The same while a request's moves are copied, of any two blocks that are in use at one turn. Those
+// include both ends of that turn's copy.
+pub proof fn no_copy_corrupts_a_byte(
+  memory: Allocator,
+  moves: [Move],
+  turn: Size,
+  a: Block,
+  b: Block,
+  in_a: Size,
+  in_b: Size,
+) {
+  spec region = memory.region()
+
+  require memory.allows(moves), turn < moves.size, a != b, region.page_size > 0
+  require a == moves[turn].to or memory.holds_after(moves[..turn], a)
+  require b == moves[turn].to or memory.holds_after(moves[..turn], b)
+  require a.offset <= in_a < a.offset + a.size, b.offset <= in_b < b.offset + b.size
+
+  claim in_a != in_b and in_a < region.size
+  claim if region.table.separates(a.kind, b.kind) {
+    in_a / region.page_size != in_b / region.page_size
+  }
+
+  if memory.holds(a) and memory.holds(b) { blocks_are_kept_apart(memory, a, b) }
+  prove not region.forbids(a.place(), b.place())
+  bytes_are_in_their_pages(a.place(), in_a, region.page_size)
+  bytes_are_in_their_pages(b.place(), in_b, region.page_size)
+}
+
+// A block that the device is using is never copied or written over, and can be freed afterward.
+pub fn pinned_block_is_left_alone(
+  edit memory: Allocator,
+  pinned: Block,
+  kind: Int,
+  size: Int,
+  alignment: Int,
+  budget: Int,
+) -> List<Move> {
+  claim if (old memory).holds(pinned) { never fails NotAllocated {} }
+  claim if succeeds {
+    every move in result {
+      move.from != pinned
+        and (move.to.offset + move.to.size <= pinned.offset
+          or pinned.offset + pinned.size <= move.to.offset)
+    }
+  }
+
+  memory.pin(pinned)
+  (_, moves) = memory.make_room(kind, size, alignment, budget)
+  memory.free(pinned)
+  moves
 }
 
 // If a block is all that stands in the way of a place, then a request for as much succeeds as soon
