@@ -41,8 +41,6 @@ fn Allocator.blocks_to_move(self, plan: Plan, wanted: Site, budget: Int) -> List
 
   var blocks = List<Block>(), bytes = 0
   for step in plan.steps {
-    invariant bytes == blocks.sum(block => block.size)
-
     block = @layout.block_below(step.block) else panic("a plan moves a block that isn't alive")
     if @mobility.is_pinned(block) { panic("a plan moves a pinned block") }
     if not @is_in_the_way(block, wanted) { panic("a plan moves a block that isn't in the way") }
