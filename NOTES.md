@@ -26,4 +26,4 @@ None.
 - A negative budget is refused after the checks of kind, size and alignment, even if nothing would have to move.
 - It's the caller's duty to give `free`, `pin` and `unpin` only this allocator's blocks, so an allocator takes no id and needs no permission. A block from another is refused, unless this one has a twin of it, and then the call acts on the twin. A twin has the same offset, size, kind and internal id, and was allocated after as many other blocks. The two regions and their histories needn't be alike.
 - In one version, the same calls always give the same offsets. Another version may give others, so long as they're legal and keep padding small.
-- At most 2^32 - 929 blocks can be alive at once, which takes over 150 GiB of bookkeeping. One more panics.
+- At most 2^32 - 929 blocks can be alive at once, which takes over 150 GiB of bookkeeping. One more panics. A block that's being moved counts twice.

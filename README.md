@@ -31,12 +31,57 @@ fn main() {
 | `Conflicts.new(kind_count, pairs)` | Makes a table of up to 64 kinds, numbered from 0. A pair conflicts in both orders, and a kind can be paired with itself. |
 | `Allocator.new(size, page_size, table)` | Manages a region of up to 2^56 bytes. The page size is a power of two. |
 | `allocate(kind, size, alignment = 1)` | Returns a `Block`, with its `offset`, `size` and `kind`. It fails with `:no_room` only if no hole has a legal position. The alignment is a power of two. |
-| `free(block)` | Frees the block and the padding that only it required. A second free fails with `NotAllocated`. Only give it this allocator's blocks: another's can pass for one of the same offset, size and kind, and free that one. |
+| `make_room(kind, size, alignment = 1, budget)` | As `allocate`, but if no hole has room it moves blocks of up to `budget` bytes in all. It returns the new block and a list of `Move { from, to }`. A negative budget fails with `:bad_budget`. |
+| `pin(block)`, `unpin(block)` | A pinned block never moves. Blocks start unpinned, pins aren't counted, and a freed block's pin goes with it. Both refuse a block that isn't alive, as `free` does. |
+| `free(block)` | Frees the block and the padding that only it required. A second free fails with `NotAllocated`. Only give it, `pin` and `unpin` this allocator's blocks: another's can pass for one of the same offset, size and kind. |
 | `padding()` | The bytes lost to separation: free bytes that a block on either side of their hole is barred from. Kinds that may share the page can still fill them. |
 | `padding_for(kind)` | The free bytes that this kind is barred from. It looks at every hole. |
 | `free_bytes()` | The bytes that are in no block, including padding. |
 
 `stet build demo/main.stet -o tmp/demo && tmp/demo` draws a video app's memory as it fills.
+
+## Making room
+A large block can be refused while much of the region is free, because small ones stand wherever it could go. `make_room` moves a few of them. Copy each move in order, hold its `to` in place of its `from`, and then use the new block.
+
+```stet
+import gpu/pagefence { Allocator, Conflicts }
+
+const buffer = 0
+const picture = 1
+
+fn main() {
+  var memory = Allocator.new(size: 4096, page_size: 1024, Conflicts.new(2, [(buffer, picture)]))
+  var buffers = [600, 100].map(size => memory.allocate(buffer, size, alignment: 4))
+  scratch = memory.allocate(buffer, 1348)
+  buffers.push(memory.allocate(buffer, 200, alignment: 4))
+  memory.free(scratch)
+
+  // The device is reading this one. The last is at 2048, in the way of any picture of three pages.
+  memory.pin(buffers[0])
+  (frame, moves) = memory.make_room(picture, 3072, alignment: 256, budget: 512)
+  for move in moves {
+    // Have the device make this copy here.
+    Console.print("copy {move.from.size} bytes from {move.from.offset} to {move.to.offset}")
+    at = buffers.find(move.from) else panic("only buffers are alive")
+    buffers[at] = move.to
+  }
+
+  Console.print("{frame.offset}")  // 1024, after a copy of 200 bytes from 2048 to 700
+  memory.unpin(buffers[0])
+  for block in buffers { memory.free(block) }
+}
+```
+
+- If `allocate` would succeed, you get the same block and no moves.
+- A moved block counts as freed. Its replacement has the same kind and size, and the alignment of its first request. The two ends of a copy never overlap.
+- Only blocks that are in the new one's way move, each once. If it finds no way, it fails with `:no_room` and moves nothing.
+- **If one allowed move would make room, it succeeds,** and copies no more than the smallest block that would do.
+
+It tries places from the least copying up, and takes the first that it can clear. **Where several blocks are in the way, it can miss a way that exists:**
+- It only tries places that are pushed against a block, a conflicting block's page or an end of the region.
+- A block only goes to bytes that were open to it before the call. It never goes where another has just left, and no block is moved to make room for a move.
+- The largest block goes first, each takes an end of the lowest hole that has room, and no choice is taken back. Bytes that one skips aren't used by the others.
+- It gives up on such places once its failed tries have looked at a million blocks and holes, plus 32 for each live block. It still tries every place that has just one block in the way.
 
 ## Which hole a request takes
 A hole's *room* for a request is the largest block of that kind and alignment that could legally go in it. The hole *fits* if its room is at least the size that's asked for.
@@ -44,16 +89,19 @@ A hole's *room* for a request is the largest block of that kind and alignment th
 - **There's one exception.** While some hole is short by less than a sixteenth of the size, holes with less than a sixteenth of the size to spare may be left out of that comparison. So a request for 258 bytes can miss a hole of 260 among holes of 256, and take the next larger one, even if that's the largest in the region.
 - **If a hole that fits has barred bytes,** the request prefers one where it needs no padding, even a much larger one.
 
-The same calls always give the same offsets, but another version of the package may give others.
+None of this applies when blocks move, to them or to the new block. The same calls always give the same offsets, but another version of the package may give others.
 
 ## How it works
 - Each hole knows its neighbors, and the kinds that they and the blocks behind them in the same page bar from it (layout.stet). That gives it a usable span for each kind (hole.stet).
 - Holes are indexed by their room, for each kind and alignment that has been asked for. Rooms within a sixteenth of each other form a class. A request tries two holes from each class, from its own class up, and prefers one that needs no padding (hole_index.stet, size_index.stet, size_heap.stet).
 - The block goes at the end of the hole that skips fewer bytes, or else beside its own kind (placement.stet). That usually keeps padding to a few percent. It's far more if three conflicting kinds take turns with blocks of about a page, since a hole has only two ends: blocks of 33,000 bytes in pages of 64 KiB lose 37% of the region.
 - If only kinds with the same conflicts may share a page, most holes are of use to those kinds alone. A call that changes such a hole skips the other kinds' indexes and the padding.
+- A request with a budget that finds no hole lists the blocks and holes (survey.stet), and slides the new block along them to see what each place would cost (clearing.stet). It looks for destinations without changing anything (destinations.stet, room_tree.stet), and then checks the plan as it makes the moves (moving.stet). Pins and alignments are in mobility.stet.
 
 ## Speed
-`stet build bench/session.stet -o tmp/session && tmp/session` runs a video app's session of 100,000 frames in a region of 1 GiB, with about 25,000 blocks alive. Its 49 million calls take about 3.4 seconds, or 0.07 µs each, and the whole program peaks at 4.9 MB. Seeds 1 to 4 have 156 refusals in all, and end with padding of 1.5% to 1.7% of the bytes in use.
+`stet build bench/session.stet -o tmp/session && tmp/session` runs a video app's session of 100,000 frames in a region of 1 GiB, with about 25,000 blocks alive. Its 49 million calls take about 3.6 seconds, or 0.07 µs each, and the whole program peaks at 4.9 MB. Seeds 1 to 4 have 156 refusals in all, and end with padding of 1.5% to 1.7% of the bytes in use.
+
+`tmp/session 100000 SEED 2097152` gives every request a budget of 2 MiB, and pins the blocks that live for 8 frames or fewer. Seeds 1 to 4 then have no refusals. 38 calls move blocks, and they copy 16 MB to place 292 MB, which is 5.5%. Each takes about 3 ms, and the program peaks at 11 MB.
 
 `stet build bench/main.stet -o tmp/bench && tmp/bench` measures these other loads. The first three mix four kinds in pages of 4 KiB, and allocate and free at random.
 
@@ -67,29 +115,39 @@ The same calls always give the same offsets, but another version of the package 
 | 1,000 blocks of 64 kinds with different conflicts, at 12 alignments | 10 µs | |
 | Every call changes what's barred from a page of 2,048 holes | 40 µs | |
 | A new allocator and three blocks | 0.8 µs in all | |
+| A request with a budget, among 1,000,000 blocks with nowhere to go | 0.2 s | |
+| The same with one spare page, so that it tries places until it gives up | 0.7 s | |
+| A request that moves 500,000 of 1,000,000 blocks | 0.9 s | |
 
-There's an index for each kind and alignment that has ever been asked for, though kinds with the same conflicts share theirs. A call takes longer the more indexes there are. One that changes what's barred from a page visits that page's blocks. An index is built when it's first needed, so at most one request for each kind and alignment visits every block.
+There's an index for each kind and alignment that has ever been asked for, though kinds with the same conflicts share theirs. A call takes longer the more indexes there are. One that changes what's barred from a page visits that page's blocks. An index is built when it's first needed, so at most one ordinary request for each kind and alignment visits every block. A request with a budget also does whenever it finds no hole, and then looks at every hole once for each kind and alignment among the blocks that may move.
 
-A block takes 32 bytes of bookkeeping, and 8 more for each index. It takes another 16 if kinds with different conflicts may share a page. An index also takes 7 KiB of its own. That memory is reused, and isn't given back when blocks are freed. The session has 7 indexes, but 64 kinds at 12 alignments have 768. With those, 1,000 blocks peak at 14 MB, and 100,000 blocks peak at 900 MB and take 35 µs a call.
+A block takes 34 bytes of bookkeeping, and 8 more for each index. It takes another 16 if kinds with different conflicts may share a page. An index also takes 7 KiB of its own. That memory is reused, and isn't given back when blocks are freed. The session has 7 indexes, but 64 kinds at 12 alignments have 768. With those, 1,000 blocks peak at 14 MB, and 100,000 blocks peak at 900 MB and take 35 µs a call, or about a second to make room.
 
 ## What's proved and what's tested
 These are proved of the real calls, for every table, region, page size and order of calls:
 - **Conflicting kinds never share a page,** however many blocks lie between them. Two kinds conflict exactly when you paired them, in either order.
 - **A block is as you asked for it,** in kind, size and alignment. It's inside the region and overlaps no other.
-- **`:no_room` means that there's no legal position** anywhere in the region. The only other refusals are of an unknown kind, a size below 1, or an alignment that isn't a power of two.
-- **A request takes a small hole,** as the first two points of "Which hole a request takes" say. The claim works out each hole's room from the live blocks alone.
+- **`:no_room` means that there's no legal position** anywhere in the region, as the blocks stand. The only other refusals are of an unknown kind, a size below 1, an alignment that isn't a power of two, or a negative budget.
+- **A request that has a hole moves nothing, and takes a small one,** as the first two points of "Which hole a request takes" say. The claim works out each hole's room from the live blocks alone.
 - **Freed bytes and padding can be used at once.** What's legal depends only on the blocks that are alive, and `free` takes away just the one that you give it.
 - **`free` accepts a block exactly while it's alive.** No later block is equal to a freed one, so a second free is refused.
-- **A refused call changes no block and no count.**
+- **A refused call changes no block, pin or count.**
+- **Only `pin`, `unpin` and `free` change a pin,** and only that of the block that you give them. The first two accept a block exactly while it's alive.
 - **The counts are exact.** `free_bytes()`, `padding()` and `padding_for(kind)` each equal a count of the region's bytes, taken one at a time.
 - **No call runs forever.**
 
-The claims are on the calls in pagefence.stet and conflicts.stet, and those about several calls are in proved.stet. They use the words that pagefence.stet and rules.stet define. You needn't read proofs/ or the other modules' claims, which are steps on the way. Your own program's `stet prove` or release checks some of them again, which takes about half a minute the first time. A script tries that on the example above.
+These rules about moves are checked on every call that makes any. It's proved that `make_room` never returns moves that break them, since a plan that did would panic:
+- **Copying the moves in order corrupts nothing.** At every turn no blocks overlap and no conflicting kinds share a page, counting both ends of the copy.
+- **No pinned block moves, and the moved sizes add up to at most the budget.** A block moves at most once, and only if it overlaps the new one or conflicts with it in a page.
+- **A replacement has its block's kind, size and first alignment,** however often it's moved. It's alive, the old block isn't, and every other block stays as it was.
+
+The claims are on the calls in pagefence.stet and conflicts.stet, and those about several calls are in proved.stet. They use the words that pagefence.stet and rules.stet define. You needn't read proofs/ or the other modules' claims, which are steps on the way. Your own program's `stet prove` or release checks some of them again, which takes about half a minute the first time. A script tries that on the examples above.
 
 The proofs stop here:
 - **They cover the calls that return or fail.** That no call panics is only tested. Indexes, overflow and the limit on live blocks are checked at run time, where the compiler doesn't rule them out.
 - **The rest of the choice of a position is only tested:** which of the small holes is taken, which hole when one that fits has barred bytes, and which end. So is how little padding that leaves. Random runs compare every offset with the untuned allocator in tests/plain, and a script checks a whole session against that one's digest.
-- **Speed and memory are only measured.** A script runs a million blocks within a time limit.
+- **Finding the moves is only tested:** that one move is found whenever one would do, that it's of the smallest block, which places with several blocks are cleared, and that a plan passes its checks. So is that a request with a hole gets the very block that `allocate` would give. Random runs replay every move on the model of ranges, and compare each answer with a search of every single move.
+- **Speed and memory are only measured.** Scripts run a million blocks, and seed 4 with budgets, within time limits.
 - **Which error a malformed call gets, and its message, are only tested.**
 - **They're about one allocator.** If you free another's block in it, it may free one that you still use. NOTES.md says when.
 
