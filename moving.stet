@@ -71,8 +71,8 @@ fn Allocator.place_replacements(edit self, leaving: [Block], plan: Plan) -> List
   moves
 }
 
-// If this called `free`, a program's one call of that would no longer be inlined, which costs the
-// session 4%.
+// Frees the moves' old blocks. If this called `free`, a program's one call of that would no longer
+// be inlined, which costs the session about 5%.
 fn Allocator.vacate_all(edit self, moves: [Move]) {
   spec before = old self
 
