@@ -316,6 +316,12 @@ pub inline fn Layout.has(self, block: Block) -> Bool {
     and node.low.offset() - block.offset == block.size
 }
 
+// The largest size that a block can have where it stands. Only the far end of the hole above it can
+// bar it, since the near end's page is one that it's already in.
+pub fn Layout.largest_size(self, block: Block) -> Int {
+  @hole(block.id).open_span(only(block.kind), @page_size).end - block.offset
+}
+
 // Puts a block in the hole above `below`. The caller has chosen a legal offset. `holes` is told of
 // each other hole whose bars change, and the caller has to tell it of the cut.
 pub inline fn Layout.insert(

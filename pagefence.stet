@@ -421,6 +421,23 @@ pub fn Allocator.free(edit self, block: Block) fails NotAllocated {
   @holes.merge(cut)
 }
 
+// Trims or extends a block at its end, and returns its replacement, which has the same offset,
+// kind, pin and alignment. The old block then counts as freed, even if the size is the same.
+pub fn Allocator.resize(edit self, block: Block, size: Int) -> Block fails NotAllocated | Refusal {
+  if not @layout.has(block) { fail NotAllocated {} }
+  if size < 1 { fail Refusal.bad_size(size) }
+  if size > @layout.largest_size(block) { fail Refusal.no_room }
+
+  (alignment, is_pinned) = (@mobility.alignment(block), @mobility.is_pinned(block))
+  undone = @layout.remove(block, edit @holes)
+  @holes.merge(undone)
+  (resized, cut) = @layout.insert(undone.low_id, block.kind, block.offset, size, edit @holes)
+  @holes.split(cut)
+  @mobility.add(resized, alignment)
+  @mobility.set_pinned(resized, is_pinned)
+  resized
+}
+
 // Keeps a block from being moved, until it's unpinned or freed. Pins aren't counted.
 pub fn Allocator.pin(edit self, block: Block) fails NotAllocated {
   spec before = old self
