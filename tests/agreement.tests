@@ -1,6 +1,6 @@
 // Runs the allocator and the model through the same steps.
 
-import pagefence { Allocator, Block, Conflicts, NotAllocated }
+import pagefence { Allocator, Block, Conflicts, NotAllocated, Refusal }
 import random
 import ./model { Model, Placed }
 
@@ -16,6 +16,9 @@ type Step =
   | allocate_largest(SomeKind, Exponent)
   | free(u8)
   | free_again(u8)
+  | resize(u8, SmallSize)
+  // Grows a block a byte at a time, until that's refused.
+  | resize_to_largest(u8)
 
 // `live` is in the same order as the model's blocks.
 type Trial { memory: Allocator, model: Model, live: List<Block> = [], freed: List<Block> = [] }
@@ -46,6 +49,22 @@ fn Trial.free(edit self, at: Int) {
   @freed.push(block)
 }
 
+// Returns false if there's no room.
+fn Trial.resize(edit self, at: Int, size: Int) -> Bool {
+  block = @live[at]
+  if not @model.can_resize(at, size) {
+    expect @memory.resize(block, size) fails Refusal.no_room
+    return false
+  }
+
+  resized = @memory.resize(block, size)
+  expect (resized.kind, resized.offset, resized.size) == (block.kind, block.offset, size)
+  @model.blocks[at].size = size
+  @live[at] = resized
+  @freed.push(block)
+  true
+}
+
 fn Trial.step(edit self, step: Step) {
   match step {
     :allocate(kind, size, exponent) => @allocate(kind, size, 1 << exponent)
@@ -57,6 +76,11 @@ fn Trial.step(edit self, step: Step) {
     :free(pick) => if not @live.is_empty() { @free(Int(pick) % @live.size) }
     :free_again(pick) => if not @freed.is_empty() {
       expect @memory.free(@freed[Int(pick) % @freed.size]) fails NotAllocated {}
+    }
+    :resize(pick, size) => if not @live.is_empty() { _ = @resize(Int(pick) % @live.size, size) }
+    :resize_to_largest(pick) => if not @live.is_empty() {
+      at = Int(pick) % @live.size
+      while @resize(at, @live[at].size + 1) {}
     }
   }
 
@@ -108,12 +132,37 @@ test "a long run in a crowded region agrees with the model" (seed: u32) {
 }
 
 // Random pairs seldom make such a table, and its holes are handled by code of their own.
+const never_mixing = [(0, 2), (1, 2), (0, 3), (1, 3), (2, 3), (3, 3)]
+
 test "a long run with kinds that never mix agrees with the model" (seed: u32) {
   set_time_limit(120s)
   var rng = random.new(seed)
-  pairs = [(0, 2), (1, 2), (0, 3), (1, 3), (2, 3), (3, 3)].first_items(5 + rng.below(2))
+  pairs = never_mixing.first_items(5 + rng.below(2))
   var trial = Trial.new(200 + rng.below(300), 4 << rng.below(5), pairs)
   for _ in 0..500 { trial.step(random_step(edit rng)) }
+  trial.finish()
+}
+
+test "a long run with resizes agrees with the model" (seed: u32) {
+  set_time_limit(120s)
+  var rng = random.new(seed)
+  pairs = if rng.below(2) == 0 {
+    List.filled_by(1 + rng.below(3), _ => (rng.below(kind_count), rng.below(kind_count)))
+  } else {
+    copy never_mixing.first_items(5 + rng.below(2))
+  }
+
+  var trial = Trial.new(200 + rng.below(300), 4 << rng.below(5), pairs)
+  for _ in 0..500 {
+    pick = u8(rng.below(256))
+    trial.step(match rng.below(12) {
+      0..=2 => :resize(pick, 1 + rng.below(6))
+      3 => :resize(pick, 1 + rng.below(80))
+      4 => :resize_to_largest(pick)
+      else => random_step(edit rng)
+    })
+  }
+
   trial.finish()
 }
 

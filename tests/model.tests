@@ -41,6 +41,13 @@ pub fn Model.largest_fit(self, kind: Int, alignment: Int) -> Int {
   largest
 }
 
+// Whether a block could have another size at the same offset, with all the others where they are.
+pub fn Model.can_resize(self, at: Int, size: Int) -> Bool {
+  var others = copy self
+  block = others.blocks.remove(at)
+  others.is_legal(Placed { ..block, size }, 1)
+}
+
 pub fn Model.padding_for(self, kind: Int) -> Int {
   @free_bytes() - @open_bytes(kind).count(is_open => is_open)
 }

@@ -1,7 +1,8 @@
 // Replays every request's moves on the model of ranges, and checks the rules at each turn.
-// A search of every block and position says whether one move would have done.
+// A search of every block and position says whether one move would have done. Some runs resize
+// blocks too, whose pins and alignments then have to hold in the later moves.
 
-import pagefence { Allocator, Block, Conflicts, Move, NotAllocated }
+import pagefence { Allocator, Block, Conflicts, Move, NotAllocated, Refusal }
 import random
 import ./model { Placed }
 import ./range_model { RangeModel }
@@ -93,6 +94,30 @@ fn Trial.replay(edit self, move: Move) {
   expect @memory.pin(move.from) fails NotAllocated {}
 }
 
+// Asks for a small size, for the largest that fits, or for a byte more.
+fn Trial.resize_any(edit self, edit rng: random.Rng, scale: Int) {
+  at = rng.below(@live.size)
+  Live { block, alignment, is_pinned } = @live[at]
+  largest = @model.largest_size_at(block.kind, block.offset)
+  size = if rng.below(3) == 0 { largest + rng.below(2) } else { 1 + rng.below(6 << scale) }
+  if size > largest {
+    expect @memory.resize(block, size) fails Refusal.no_room
+    return
+  }
+
+  resized = @memory.resize(block, size)
+  expect placed(resized) == Placed { ..placed(block), size }
+  expect @memory.resize(block, size) fails NotAllocated {}
+  _ = @lose(at)
+  @gain(resized, alignment)
+  @live[@live.size - 1].is_pinned = is_pinned
+}
+
+fn Trial.compare_counts(self, kind: Int) {
+  expect @memory.free_bytes() == @model.free_bytes() and @memory.padding() == @model.padding()
+  expect @memory.padding_for(kind) == @model.padding_for(kind)
+}
+
 // Frees a block, pins or unpins one, or asks for one whose size is near 2^scale.
 fn Trial.step(edit self, edit rng: random.Rng, scale: Int) {
   choice = if @live.is_empty() { 9 } else { rng.below(10) }
@@ -116,8 +141,7 @@ fn Trial.step(edit self, edit rng: random.Rng, scale: Int) {
     else => @make_room(Request { kind, size: 1 + rng.below(6 << scale), alignment, budget })
   }
 
-  expect @memory.free_bytes() == @model.free_bytes() and @memory.padding() == @model.padding()
-  expect @memory.padding_for(kind) == @model.padding_for(kind)
+  @compare_counts(kind)
 }
 
 // Half of the tables are a real device's, with or without a kind that can sit beside any other.
@@ -151,6 +175,18 @@ test "moves among many holes agree with the model" {
   set_time_limit(120s)
   trial = run(each(0..6), 1000, 2, 1500)
   expect trial.single_count >= 20 and trial.several_count >= 20
+}
+
+test "resizes among moves and pins agree with the model, at any scale" (seed: u32) {
+  set_time_limit(120s)
+  var rng = random.new(seed)
+  scale = rng.below(2) * rng.below(50)
+  var trial = Trial.new(128 << scale, 1 << rng.below(scale + 7), any_pairs(edit rng))
+  for _ in 0..200 {
+    trial.step(edit rng, scale)
+    if not trial.live.is_empty() { trial.resize_any(edit rng, scale) }
+    trial.compare_counts(rng.below(kind_count))
+  }
 }
 
 // Only `memory` is given budgets, and its run ends when one is first used.

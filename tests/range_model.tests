@@ -94,6 +94,12 @@ pub fn RangeModel.largest_fit(self, kind: Int, alignment: Int) -> Int {
   @offers(kind, alignment).map(offer => offer.room).max() else panic("a region has a hole")
 }
 
+// The largest size that the block at this offset could have, with all the others where they are.
+pub fn RangeModel.largest_size_at(self, kind: Int, offset: Int) -> Int {
+  above = @blocks.filter(block => block.offset > offset)
+  (above.map(block => @closed_by(block, kind).start).min() else @size) - offset
+}
+
 // Whether a new block is in as small a hole as README.md promises. It's none if a hole that fits
 // has a barred byte, since the promise doesn't cover that.
 pub fn RangeModel.is_in_small_hole(self, block: Placed, alignment: Int) -> Bool? {
