@@ -429,12 +429,26 @@ pub fn Allocator.resize(edit self, block: Block, size: Int) -> Block fails NotAl
   if size > @layout.largest_size(block) { fail Refusal.no_room }
 
   (alignment, is_pinned) = (@mobility.alignment(block), @mobility.is_pinned(block))
-  undone = @layout.remove(block, edit @holes)
-  @holes.merge(undone)
-  (resized, cut) = @layout.insert(undone.low_id, block.kind, block.offset, size, edit @holes)
-  @holes.split(cut)
+  resized = replace_block(edit @layout, edit @holes, block, size)
   @mobility.add(resized, alignment)
   @mobility.set_pinned(resized, is_pinned)
+  resized
+}
+
+// Takes a block out, and puts one of this size at its offset in the hole that it leaves.
+fn replace_block(edit region: Layout, edit holes: HoleIndex, block: Block, size: Size) -> Block {
+  if region.is_private_around(block) {
+    undone = region.remove_private(block)
+    holes.merge_private(undone, block.kind)
+    (resized, cut) = region.insert_private(undone.low_id, block.kind, block.offset, size)
+    holes.split_private(cut, block.kind)
+    return resized
+  }
+
+  undone = region.remove(block, edit holes)
+  holes.merge(undone)
+  (resized, cut) = region.insert(undone.low_id, block.kind, block.offset, size, edit holes)
+  holes.split(cut)
   resized
 }
 

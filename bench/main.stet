@@ -244,6 +244,24 @@ fn half_a_million_moves() {
   check(live + [block])
 }
 
+// Each of a million buffers grows to fill its page, and then shrinks, within five seconds in all.
+fn two_million_resizes() {
+  count = 1_000_000
+  start = Clock.monotonic()
+  var memory = Allocator.new(count * 1024, 1024, Conflicts.new(2, [(buffer, picture)]))
+  var live = List.filled_by(count, _ => memory.allocate(buffer, 600, 1024))
+  resizing_start = Clock.monotonic()
+  for (size, free_bytes) in [(1024, 0), (24, 1_000_000_000)] {
+    for edit block in live { block = memory.resize(block, size) }
+    if memory.free_bytes() != free_bytes { panic("the free bytes are wrong after resizing") }
+  }
+
+  time = nanoseconds_each(resizing_start, 2 * count)
+  if Clock.monotonic() - start > 5s { panic("resizing took over five seconds") }
+  Console.print("resizing each of 1,000,000 blocks twice: {time} ns a call")
+  check(live)
+}
+
 fn main() {
   churn("1,000 blocks", 1000, 1 << 24)
   churn("100,000 blocks", 100_000, 1 << 31)
@@ -258,4 +276,5 @@ fn main() {
   one_spare_page()
   one_large_page()
   half_a_million_moves()
+  two_million_resizes()
 }
