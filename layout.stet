@@ -4,7 +4,7 @@
 // block, is named by that node's id, and may be empty. The node holds both of the hole's edges, so
 // looking at a hole reads 32 bytes in one place. Memory depends only on the number of blocks.
 
-part proofs/layout, proofs/holes, proofs/counts, proofs/bytes
+part proofs/layout, proofs/holes, proofs/counts, proofs/bytes, proofs/resizing
 
 import ./conflicts { Conflicts, Kind, KindSet, max_kinds, only }
 import ./hole { Hole, PowerOfTwo, Span, barred_sliver_has_no_room, open_to_both }
@@ -184,6 +184,13 @@ pub spec fn Layout.has_issued(self, block: Block) -> Bool { block.serial <= @las
 pub spec fn Layout.is_legal(self, place: Place) -> Bool {
   0 <= place.offset < place.end() <= @size and every id in 1..@nodes.size {
     not @is_live(id) or not @place_of(id).clashes(place, @conflicts, @page_size)
+  }
+}
+
+// Whether a block could go here if this one were gone.
+pub spec fn Layout.is_legal_without(self, gone: Block, place: Place) -> Bool {
+  0 <= place.offset < place.end() <= @size and every block: Block {
+    block == gone or not @holds(block) or not block.place().clashes(place, @conflicts, @page_size)
   }
 }
 
@@ -372,6 +379,7 @@ pub inline fn Layout.remove(edit self, block: Block, edit holes: HoleIndex) -> C
   proved require @is_valid() and @holds(block) and holes.is_up_to_date(self)
   claim @is_valid() and @has_lost(old self, block)
   claim result.is_sound(@page_size) and holes.awaits_merge(self, result)
+  claim @is_inside(result.low_id, block.place())
   claim if (old self).has_exact_counts() { @has_exact_counts() }
 
   below = @nodes[block.id].below
@@ -478,6 +486,7 @@ pub inline fn Layout.remove_private(edit self, block: Block) -> Cut {
   claim @is_valid() and @has_lost(old self, block)
   claim result.is_private(@conflicts, block.kind, @page_size)
   claim (old self).is_split(self, result.barred_by(@conflicts, block.kind))
+  claim @is_inside(result.low_id, block.place()) and @is_private(result.low_id, block.kind)
   claim if (old self).has_exact_counts() { @has_exact_counts() }
 
   below = @nodes[block.id].below

@@ -15,7 +15,7 @@ import ./hole_index { HoleIndex, is_small }
 import ./layout {
   Id, Layout, byte_has_one_hole, hole_lies_between_blocks, padding_is_barred_to_a_neighbor,
   totals_count_bytes, holes_allow_what_is_legal, legal_among_blocks, no_blocks_clash,
-  private_hole_is_unbarred, room_is_free,
+  private_hole_is_unbarred, room_is_free, replacement_fits, largest_size_is_exact,
 }
 import ./mobility { Mobility }
 import ./placement { Neighbors, choose_offset }
@@ -119,6 +119,13 @@ pub spec fn Allocator.region(self) -> Region {
 pub spec fn Allocator.is_legal(self, place: Place) -> Bool {
   @region().contains(place) and every block: Block {
     not @holds(block) or not @region().forbids(block.place(), place)
+  }
+}
+
+// Whether a block could go here if this one were gone.
+pub spec fn Allocator.is_legal_without(self, gone: Block, place: Place) -> Bool {
+  @region().contains(place) and every block: Block {
+    block == gone or not @holds(block) or not @region().forbids(block.place(), place)
   }
 }
 
@@ -424,8 +431,37 @@ pub fn Allocator.free(edit self, block: Block) fails NotAllocated {
 // Trims or extends a block at its end, and returns its replacement, which has the same offset,
 // kind, pin and alignment. The old block then counts as freed, even if the size is the same.
 pub fn Allocator.resize(edit self, block: Block, size: Int) -> Block fails NotAllocated | Refusal {
+  spec before = old self
+  spec wanted = Place { ..block.place(), size }
+
+  // A live block is refused only a size below 1, or one that isn't legal at its offset.
+  claim (fails NotAllocated {}) == not before.holds(block)
+  claim (fails Refusal.bad_size(_)) == (before.holds(block) and size < 1)
+  claim (succeeds or fails Refusal.no_room) == (before.holds(block) and size > 0)
+  claim succeeds == (before.holds(block) and before.is_legal_without(block, wanted))
+
+  // The replacement differs only in size, and isn't equal to any earlier block.
+  claim if succeeds { @holds(result) and result.place() == wanted }
+  claim if succeeds { not before.has_issued(result) }
+  claim if succeeds { @alignment_of(result) == before.alignment_of(block) }
+  claim if succeeds { @is_pinned(result) == before.is_pinned(block) }
+
+  // The old block counts as freed, the others stay as they are, and a refusal changes nothing.
+  claim if succeeds { @has_issued(block) }
+  claim if succeeds {
+    every other: Block {
+      other == result
+        or (@holds(other) == (before.holds(other) and other != block)
+          and @is_pinned(other) == (before.is_pinned(other) and other != block))
+    }
+  }
+
+  claim if fails { identical(self, before) }
+  claim terminates
+
   if not @layout.has(block) { fail NotAllocated {} }
   if size < 1 { fail Refusal.bad_size(size) }
+  proof largest_size_is_exact(@layout, block, size)
   if size > @layout.largest_size(block) { fail Refusal.no_room }
 
   (alignment, is_pinned) = (@mobility.alignment(block), @mobility.is_pinned(block))
@@ -435,11 +471,26 @@ pub fn Allocator.resize(edit self, block: Block, size: Int) -> Block fails NotAl
   resized
 }
 
-// Takes a block out, and puts one of this size at its offset in the hole that it leaves.
+// Takes a block out, and puts one of this size at its offset in the hole that it leaves. A private
+// hole has its own path, as in `free` and `allocate`, so that this costs no more than those two.
 fn replace_block(edit region: Layout, edit holes: HoleIndex, block: Block, size: Size) -> Block {
+  spec before = old region
+  spec wanted = Place { ..block.place(), size }
+
+  proved require region.is_valid() and region.has_exact_counts() and holes.is_up_to_date(region)
+  proved require region.holds(block) and region.is_legal_without(block, wanted)
+  claim region.is_valid() and region.has_exact_counts() and holes.is_up_to_date(region)
+  claim region.has_same_region(before) and result.place() == wanted
+  claim not before.has_issued(result)
+  claim every other: Block { region.has_issued(other) or not before.has_issued(other) }
+  claim every other: Block {
+    region.holds(other) == (other == result or (before.holds(other) and other != block))
+  }
+
   if region.is_private_around(block) {
     undone = region.remove_private(block)
     holes.merge_private(undone, block.kind)
+    proof replacement_fits(before, region, block, undone.low_id, wanted)
     (resized, cut) = region.insert_private(undone.low_id, block.kind, block.offset, size)
     holes.split_private(cut, block.kind)
     return resized
@@ -447,6 +498,7 @@ fn replace_block(edit region: Layout, edit holes: HoleIndex, block: Block, size:
 
   undone = region.remove(block, edit holes)
   holes.merge(undone)
+  proof replacement_fits(before, region, block, undone.low_id, wanted)
   (resized, cut) = region.insert(undone.low_id, block.kind, block.offset, size, edit holes)
   holes.split(cut)
   resized

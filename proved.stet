@@ -98,6 +98,51 @@ pub fn freed_padding_is_usable_at_once(
   _ = memory.allocate(kind, size)
 }
 
+// Resizing never loses a byte that's kept, and never takes one of another block or its page.
+pub fn resize_corrupts_no_byte(
+  edit memory: Allocator,
+  block: Block,
+  size: Int,
+  other: Block,
+  in_block: Size,
+  in_other: Size,
+) -> Block {
+  spec region = (old memory).region()
+
+  proved require memory.holds(other) and other != block
+  proved require block.offset <= in_block < block.offset + size
+  proved require other.offset <= in_other < other.offset + other.size
+
+  claim memory.holds(other)
+  claim if succeeds { result.offset <= in_block < result.offset + result.size }
+  claim if succeeds { in_block != in_other and in_block < region.size }
+  claim if succeeds and region.table.separates(block.kind, other.kind) {
+    in_block / region.page_size != in_other / region.page_size
+  }
+
+  resized = memory.resize(block, size)
+  proof no_byte_is_corrupted(memory, resized, other, in_block, in_other)
+  resized
+}
+
+// A live block can always be trimmed, and can then have its bytes back.
+pub fn trimming_can_be_undone(edit memory: Allocator, block: Block, size: Int) {
+  spec before = old memory
+
+  claim if before.holds(block) and 1 <= size <= block.size { succeeds }
+
+  prove every other: Block {
+    if before.holds(block) and before.holds(other) and other != block {
+      not before.region().forbids(other.place(), block.place())
+    }
+  } by {
+    blocks_are_kept_apart(before, other, block)
+  }
+
+  trimmed = memory.resize(block, size)
+  _ = memory.resize(trimmed, block.size)
+}
+
 // A block that was freed never comes back, even if an equal request takes its place.
 pub fn second_free_is_refused(edit memory: Allocator, block: Block) -> Bool {
   claim if succeeds { result }
