@@ -498,6 +498,8 @@ fn replace_block(edit region: Layout, edit holes: HoleIndex, block: Block, size:
 
   undone = region.remove(block, edit holes)
   holes.merge(undone)
+
+  // The place that was checked with the block still there is legal, and in this hole.
   proof replacement_fits(before, region, block, undone.low_id, wanted)
   (resized, cut) = region.insert(undone.low_id, block.kind, block.offset, size, edit holes)
   holes.split(cut)

@@ -49,6 +49,7 @@ proof fn clear_size_is_legal(region: Layout, block: Block, size: Int) {
       not other.place().clashes(wanted, region.conflicts, region.page_size)
     }
   } by {
+    // One that's below was clear of the block's first page already. One that's above bars the hole.
     no_blocks_clash(region, other, block)
     block_is_beside(region, block.id, other.id)
     block_above_bars(region, block.id, other.id, block.kind)
