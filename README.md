@@ -32,8 +32,9 @@ fn main() {
 | `Allocator.new(size, page_size, table)` | Manages a region of up to 2^56 bytes. The page size is a power of two. |
 | `allocate(kind, size, alignment = 1)` | Returns a `Block`, with its `offset`, `size` and `kind`. It fails with `:no_room` only if no hole has a legal position. The alignment is a power of two. |
 | `make_room(kind, size, alignment = 1, budget)` | As `allocate`, but if no hole has room it moves blocks of up to `budget` bytes in all. It returns the new block and a list of `Move { from, to }`. A negative budget fails with `:bad_budget`. |
+| `resize(block, size)` | Trims or extends a block where it stands, and returns its replacement. It fails with `NotAllocated` as `free` does, then with `:bad_size` for a size below 1, and with `:no_room` if the block can't grow that far. |
 | `pin(block)`, `unpin(block)` | A pinned block never moves. Blocks start unpinned, pins aren't counted, and a freed block's pin goes with it. Both refuse a block that isn't alive, as `free` does. |
-| `free(block)` | Frees the block and the padding that only it required. A second free fails with `NotAllocated`. Only give it, `pin` and `unpin` this allocator's blocks: another's can pass for one of the same offset, size and kind. |
+| `free(block)` | Frees the block and the padding that only it required. A second free fails with `NotAllocated`. Only give it, `resize`, `pin` and `unpin` this allocator's blocks: another's can pass for one of the same offset, size and kind. |
 | `padding()` | The bytes lost to separation: free bytes that a block on either side of their hole is barred from. Kinds that may share the page can still fill them. |
 | `padding_for(kind)` | The free bytes that this kind is barred from. It looks at every hole. |
 | `free_bytes()` | The bytes that are in no block, including padding. |
@@ -83,6 +84,33 @@ It tries places from the least copying up, and takes the first that it can clear
 - The largest block goes first, each takes an end of the lowest hole that has room, and no choice is taken back. Bytes that one skips aren't used by the others.
 - It gives up on such places once its failed tries have looked at a million blocks and holes, plus 32 for each live block. It still tries every place that has just one block in the way.
 
+## Resizing a block
+`resize` changes where a block ends, so there's nothing to copy. Hold the block that it returns in place of the one that you gave it.
+
+```stet
+import gpu/pagefence { Allocator, Conflicts }
+
+const buffer = 0
+const picture = 1
+
+fn main() {
+  var memory = Allocator.new(size: 4096, page_size: 1024, Conflicts.new(2, [(buffer, picture)]))
+  var output = memory.allocate(buffer, 2000)
+
+  // The encoder only wrote 1,000 bytes, so the second page is open to pictures again.
+  output = memory.resize(output, 1000)
+  Console.print("{memory.allocate(picture, 3072).offset}")  // 1024
+
+  output = memory.resize(output, 1024)
+  output = memory.resize(output, 1025) catch :no_room { output }
+  Console.print("{output.offset} {output.size}")  // 0 1024
+}
+```
+
+- The replacement has the same offset, kind, pin and first alignment. A pinned block can be resized too.
+- The old block counts as freed, even if the size is the same. A refused call leaves it as it was.
+- A block only grows into the free bytes that follow it, and never into a page that holds a kind that it conflicts with. Nothing moves to make way, so `:no_room` here doesn't mean that a new request would be refused.
+
 ## Which hole a request takes
 A hole's *room* for a request is the largest block of that kind and alignment that could legally go in it. The hole *fits* if its room is at least the size that's asked for.
 - **If no hole that fits has a byte barred to the request's kind,** it takes one whose room is at most a sixteenth more than the least room that fits. That holds whatever alignments were asked for earlier, and in whatever order blocks were freed.
@@ -97,6 +125,7 @@ None of this applies when blocks move, to them or to the new block. The same cal
 - The block goes at the end of the hole that skips fewer bytes, or else beside its own kind (placement.stet). That usually keeps padding to a few percent. It's far more if three conflicting kinds take turns with blocks of about a page, since a hole has only two ends: blocks of 33,000 bytes in pages of 64 KiB lose 37% of the region.
 - If only kinds with the same conflicts may share a page, most holes are of use to those kinds alone. A call that changes such a hole skips the other kinds' indexes and the padding.
 - A request with a budget that finds no hole lists the blocks and holes (survey.stet), and slides the new block along them to see what each place would cost (clearing.stet). It looks for destinations without changing anything (destinations.stet, room_tree.stet), and then checks the plan as it makes the moves (moving.stet). Pins and alignments are in mobility.stet.
+- A resize checks the new size against the hole above the block. It then takes the block out and puts the replacement in, so it costs about as much as a free and a request.
 
 ## Speed
 `stet build bench/session.stet -o tmp/session && tmp/session` runs a video app's session of 100,000 frames in a region of 1 GiB, with about 25,000 blocks alive. Its 49 million calls take about 3.6 seconds, or 0.07 µs each, and the whole program peaks at 4.9 MB. Seeds 1 to 4 have 156 refusals in all, and end with padding of 1.5% to 1.7% of the bytes in use.
@@ -118,6 +147,7 @@ None of this applies when blocks move, to them or to the new block. The same cal
 | A request with a budget, among 1,000,000 blocks with nowhere to go | 0.2 s | |
 | The same with one spare page, so that it tries places until it gives up | 0.7 s | |
 | A request that moves 500,000 of 1,000,000 blocks | 0.9 s | |
+| Resizing each of 1,000,000 blocks twice, in address order | 0.09 µs | |
 
 There's an index for each kind and alignment that has ever been asked for, though kinds with the same conflicts share theirs. A call takes longer the more indexes there are. One that changes what's barred from a page visits that page's blocks. An index is built when it's first needed, so at most one ordinary request for each kind and alignment visits every block. A request with a budget also does whenever it finds no hole, and then looks at every hole once for each kind and alignment among the blocks that may move.
 
@@ -127,12 +157,14 @@ A block takes 34 bytes of bookkeeping, and 8 more for each index. It takes anoth
 These are proved of the real calls, for every table, region, page size and order of calls:
 - **Conflicting kinds never share a page,** however many blocks lie between them. Two kinds conflict exactly when you paired them, in either order.
 - **A block is as you asked for it,** in kind, size and alignment. It's inside the region and overlaps no other.
-- **`:no_room` means that there's no legal position** anywhere in the region, as the blocks stand. The only other refusals are of an unknown kind, a size below 1, an alignment that isn't a power of two, or a negative budget.
+- **A request's `:no_room` means that there's no legal position** anywhere in the region, as the blocks stand. Its only other refusals are of an unknown kind, a size below 1, an alignment that isn't a power of two, or a negative budget.
 - **A request that has a hole moves nothing, and takes a small one,** as the first two points of "Which hole a request takes" say. The claim works out each hole's room from the live blocks alone.
 - **Freed bytes and padding can be used at once.** What's legal depends only on the blocks that are alive, and `free` takes away just the one that you give it.
 - **`free` accepts a block exactly while it's alive.** No later block is equal to a freed one, so a second free is refused.
+- **A resized block stays where it was,** with its kind, pin and first alignment, and has the size that you asked for. The old block counts as freed, and no other block changes.
+- **`resize` succeeds exactly when the block is alive and the new size is legal at its offset,** so a trim to 1 byte or more always does. Otherwise it fails with `NotAllocated`, `:bad_size` or `:no_room`, checked in that order.
 - **A refused call changes no block, pin or count.**
-- **Only `pin`, `unpin` and `free` change a pin,** and only that of the block that you give them. The first two accept a block exactly while it's alive.
+- **Only `pin`, `unpin` and `free` change a pin,** and only that of the block that you give them. The first two accept a block exactly while it's alive. `resize` passes a pin on to the replacement.
 - **The counts are exact.** `free_bytes()`, `padding()` and `padding_for(kind)` each equal a count of the region's bytes, taken one at a time.
 - **No call runs forever.**
 
@@ -148,7 +180,7 @@ The proofs stop here:
 - **The rest of the choice of a position is only tested:** which of the small holes is taken, which hole when one that fits has barred bytes, and which end. So is how little padding that leaves. Random runs compare every offset with the untuned allocator in tests/plain, and a script checks a whole session against that one's digest.
 - **Finding the moves is only tested:** that one move is found whenever one would do, that it's of the smallest block, which places with several blocks are cleared, and that a plan passes its checks. So is that a request with a hole gets the very block that `allocate` would give. Random runs replay every move on the model of ranges, and compare each answer with a search of every single move.
 - **Speed and memory are only measured.** Scripts run a million blocks, and seed 4 with budgets, within time limits.
-- **Which error a malformed call gets, and its message, are only tested.**
-- **They're about one allocator.** If you free another's block in it, it may free one that you still use. NOTES.md says when.
+- **Which error a malformed request gets, and every error's message, are only tested.**
+- **They're about one allocator.** If you free or resize another's block in it, it may do that to one that you still use. NOTES.md says when.
 
 The tests also check the proved rules against two models that share no code or design with the allocator. One works on bytes, in small regions. The other works on ranges, with up to 64 kinds, regions of up to 2^56 bytes, any page size and thousands of blocks. It often asks for the largest block that fits, and for one byte more, and it checks that each request took a small hole.

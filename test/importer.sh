@@ -20,3 +20,4 @@ try_example() {
 
 try_example 1 '0 1024 924\nno room\n524\n'
 try_example 2 'copy 200 bytes from 2048 to 700\n1024\n'
+try_example 3 '1024\n0 1024\n'
