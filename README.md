@@ -158,17 +158,18 @@ These are proved of the real calls, for every table, region, page size and order
 - **Conflicting kinds never share a page,** however many blocks lie between them. Two kinds conflict exactly when you paired them, in either order.
 - **A block is as you asked for it,** in kind, size and alignment. It's inside the region and overlaps no other.
 - **A request's `:no_room` means that there's no legal position** anywhere in the region, as the blocks stand. Its only other refusals are of an unknown kind, a size below 1, an alignment that isn't a power of two, or a negative budget.
-- **A request that has a hole moves nothing, and takes a small one,** as the first two points of "Which hole a request takes" say. The claim works out each hole's room from the live blocks alone.
+- **A request that has a hole moves nothing.**
+- **A request takes a small hole, if no hole that fits has a byte barred to its kind.** "Which hole a request takes" says how small, and gives one exception. Once conflicting kinds share the region, some hole that fits usually does have such a byte, and then the choice is only tested.
 - **Freed bytes and padding can be used at once.** What's legal depends only on the blocks that are alive, and `free` takes away just the one that you give it.
 - **`free` accepts a block exactly while it's alive.** No later block is equal to a freed one, so a second free is refused.
 - **A resized block stays where it was,** with its kind, pin and first alignment, and has the size that you asked for. The old block counts as freed, and no other block changes.
 - **`resize` succeeds exactly when the block is alive and the new size is legal at its offset,** so a trim to 1 byte or more always does. Otherwise it fails with `NotAllocated`, `:bad_size` or `:no_room`, checked in that order.
 - **A refused call changes no block, pin or count.**
 - **Only `pin`, `unpin` and `free` change a pin,** and only that of the block that you give them. The first two accept a block exactly while it's alive. `resize` passes a pin on to the replacement.
-- **The counts are exact.** `free_bytes()`, `padding()` and `padding_for(kind)` each equal a count of the region's bytes, taken one at a time.
+- **The counts are exact.** `free_bytes()`, `padding()` and `padding_for(kind)` each count just the bytes that the table of calls says they do.
 - **No call runs forever.**
 
-These rules about moves are checked on every call that makes any. It's proved that `make_room` never returns moves that break them, since a plan that did would panic:
+These rules about moves are checked on every call that makes any. It's proved that `make_room` would panic rather than return moves that break them:
 - **Copying the moves in order corrupts nothing.** At every turn no blocks overlap and no conflicting kinds share a page, counting both ends of the copy.
 - **No pinned block moves, and the moved sizes add up to at most the budget.** A block moves at most once, and only if it overlaps the new one or conflicts with it in a page.
 - **A replacement has its block's kind, size and first alignment,** however often it's moved. It's alive, the old block isn't, and every other block stays as it was.
@@ -176,9 +177,10 @@ These rules about moves are checked on every call that makes any. It's proved th
 The claims are on the calls in pagefence.stet and conflicts.stet, and those about several calls are in proved.stet. They use the words that pagefence.stet and rules.stet define. You needn't read proofs/ or the other modules' claims, which are steps on the way. Your own program's `stet prove` or release checks some of them again, which takes about half a minute the first time. A script tries that on the examples above.
 
 The proofs stop here:
-- **They cover the calls that return or fail.** That no call panics is only tested. Indexes, overflow and the limit on live blocks are checked at run time, where the compiler doesn't rule them out.
-- **The rest of the choice of a position is only tested:** which of the small holes is taken, which hole when one that fits has barred bytes, and which end. So is how little padding that leaves. Random runs compare every offset with the untuned allocator in tests/plain, and a script checks a whole session against that one's digest.
-- **Finding the moves is only tested:** that one move is found whenever one would do, that it's of the smallest block, which places with several blocks are cleared, and that a plan passes its checks. So is that a request with a hole gets the very block that `allocate` would give. Random runs replay every move on the model of ranges, and compare each answer with a search of every single move.
+- **They cover the calls that return or fail.** That no call panics is only tested. List bounds, overflow and the limit on live blocks are checked at run time, where the compiler doesn't rule them out.
+- **Nothing proves that padding stays small.** It's a few percent in the benchmarks, but some orders of requests lose half the region. REVIEWS.md has one.
+- **The rest of the choice of a position is only tested:** which hole is taken, and which end of it. Random runs and a whole session are compared with the untuned allocator in tests/plain. That one chooses by the same rules, so it would share a poor choice.
+- **Finding the moves is only tested:** that one move is found whenever one would do, that it's of the smallest block, which places with several blocks are cleared, and that the checks above never panic. It's also only tested that `make_room` gives the same block as `allocate` when there's a hole. Random runs replay every move on the model of ranges, and compare each answer with a search of every single move.
 - **Speed and memory are only measured.** Scripts run a million blocks, and seed 4 with budgets, within time limits.
 - **Which error a malformed request gets, and every error's message, are only tested.**
 - **They're about one allocator.** If you free or resize another's block in it, it may do that to one that you still use. NOTES.md says when.
