@@ -1,6 +1,6 @@
 // Two conflicting kinds that take turns filling a hole lose only a few pages to each other.
 
-import pagefence { Allocator, Conflicts }
+import pagefence { Allocator, Block, Conflicts }
 import random
 
 const buffer = 0
@@ -50,4 +50,110 @@ test "two kinds get an end each soon enough for a region of eight pages" {
 test "three kinds that take turns still fit five blocks in four pages" {
   var memory = video_memory()
   expect fill(edit memory, [(buffer, 33_000), (picture, 33_000), (target, 33_000)]) >= 20_400
+}
+
+// The drawn runs have five kinds, and the two that take turns are any two.
+const kind_count = 5
+
+// How many pages of one hole the two may take, beyond those that each would need alone.
+const few_pages = 3
+
+// The two conflict, and any other pair may.
+fn any_pairs(edit rng: random.Rng, first: Int, second: Int) -> List<(Int, Int)> {
+  var pairs: List<(Int, Int)> = [(first, second)]
+  is_dense = rng.below(2) == 0
+  for a in 0..kind_count {
+    for b in 0..a {
+      if is_dense or rng.below(2) == 0 { pairs.push((a, b)) }
+    }
+  }
+
+  pairs
+}
+
+// A tiny size, one up to three pages, or one that's within a byte of whole pages.
+fn any_size(edit rng: random.Rng, page_size: Int) -> Int {
+  match rng.below(5) {
+    0 => 1 + rng.below(page_size / 8)
+    1 => page_size * (1 + rng.below(2)) + rng.below(3) - 1
+    2 => 1 + rng.below(3 * page_size)
+    else => page_size / 2 + rng.below(page_size / 2)
+  }
+}
+
+// Allocates, trims and frees blocks of any kind, and returns those that are left.
+fn any_beginning(edit rng: random.Rng, edit memory: Allocator, page_size: Int) -> List<Block> {
+  var live = List<Block>()
+  for _ in 0..rng.below(2 << rng.below(4)) {
+    size = any_size(edit rng, page_size) + page_size * rng.below(2) * rng.below(40)
+    block = memory.allocate(rng.below(kind_count), size) catch :no_room { continue }
+    live.push(if rng.below(4) == 0 { memory.resize(block, 1 + rng.below(size)) } else { block })
+    if rng.below(4) == 0 { memory.free(live.swap_remove(rng.below(live.size))) }
+  }
+
+  live
+}
+
+// How one kind asks for its blocks. It goes through its sizes in order, and then starts again.
+type Client { kind: Int, sizes: List<Int>, alignment: Int, blocks_per_turn: Int }
+
+fn Client.new(edit rng: random.Rng, kind: Int, page_size: Int) -> Client {
+  sizes = List.filled_by([1, 1, 2, 100][rng.below(4)], _ => any_size(edit rng, page_size))
+  alignment = 1 << (rng.below(2) * rng.below(page_size.bit_width()))
+  Client { kind, sizes, alignment, blocks_per_turn: 1 + rng.below(2) * rng.below(3) }
+}
+
+// The pages that its blocks among these would need if they were alone.
+fn Client.pages_needed(self, blocks: [Block], page_size: Int) -> Int {
+  own = blocks.filter(block => block.kind == @kind)
+  own.sum(block => block.size.round_up(@alignment)).ceil_div(page_size)
+}
+
+// Returns the blocks that were placed before the first refusal.
+fn take_turns(edit memory: Allocator, clients: [Client]) -> List<Block> {
+  var blocks = List<Block>(), turn = 0
+  loop {
+    for client in clients {
+      for at in turn * client.blocks_per_turn..(turn + 1) * client.blocks_per_turn {
+        size = client.sizes[at % client.sizes.size]
+        block = memory.allocate(client.kind, size, client.alignment) catch :no_room {
+          return blocks
+        }
+
+        blocks.push(block)
+      }
+    }
+
+    turn += 1
+  }
+}
+
+fn pages_touched(blocks: [Block], page_size: Int) -> Int {
+  var pages = Set<Int>()
+  for block in blocks {
+    for page in block.offset / page_size..(block.offset + block.size).ceil_div(page_size) {
+      pages.add(page)
+    }
+  }
+
+  pages.size
+}
+
+test "two kinds that take turns lose a few pages of a hole, whatever came before" (seed: u32) {
+  set_time_limit(120s)
+  var rng = random.new(seed)
+  page_size = 64 << rng.below(11)
+  first = rng.below(kind_count)
+  second = (first + 1 + rng.below(kind_count - 1)) % kind_count
+  table = Conflicts.new(kind_count, any_pairs(edit rng, first, second))
+  var memory =
+    Allocator.new(200 * page_size - rng.below(2) * rng.below(page_size), page_size, table)
+  earlier = any_beginning(edit rng, edit memory, page_size)
+
+  clients = [first, second].map(kind => Client.new(edit rng, kind, page_size))
+  blocks = take_turns(edit memory, clients)
+  for _, in_hole in blocks.group_by(block => earlier.count(other => other.offset < block.offset)) {
+    needed = clients.sum(client => client.pages_needed(in_hole, page_size))
+    expect pages_touched(in_hole, page_size) <= needed + few_pages
+  }
 }
