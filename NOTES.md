@@ -19,6 +19,7 @@ None.
 10. Nothing moves if an ordinary request would succeed, and I get the block that it would give. No block moves twice in one call, or unless it's in the way of the new block or a later move, by overlap or by conflict.
 11. If one allowed move would make room, my request with a budget succeeds, and copies no more bytes than the smallest block that would do.
 12. My resized block stays where it was, with its kind, pin and alignment, and no other block changes. The old block counts as freed, even if the size is the same.
+13. When just two conflicting kinds take turns filling a hole, and nothing is freed, they lose only a few pages to each other, whatever was allocated earlier and whichever is larger.
 
 ## Other rules
 - A region may be empty, and needn't be a whole number of pages. Offset 0 is the start of a page.

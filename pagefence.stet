@@ -18,7 +18,7 @@ import ./layout {
   private_hole_is_unbarred, room_is_free, replacement_fits, largest_size_is_exact,
 }
 import ./mobility { Mobility }
-import ./placement { Neighbors, choose_offset }
+import ./placement { choose_end, offset_at }
 import ./rules { is_just_short, may_pass_over }
 import ./survey { Site, Survey }
 
@@ -304,9 +304,7 @@ pub fn Allocator.allocate(edit self, kind: Int, size: Int, alignment: Int = 1) -
   id = @holes.find(@layout, kind, size, step) else fail :no_room
   if @layout.is_private(id, kind) {
     proof private_hole_is_unbarred(@layout, id, kind, step)
-    alike = Neighbors { low: only(kind), high: only(kind) }
-    offset =
-      choose_offset(@layout.private_hole(id), alike, only(kind), @layout.page_size, size, step)
+    offset = offset_at(:low, @layout.private_hole(id), only(kind), @layout.page_size, size, step)
     proof allowed_place_is_legal(self, id, kind, offset, size, step)
     proof place_is_in_small_hole(before, id, kind, offset, size, step)
     (block, cut) = @layout.insert_private(id, kind, offset, size)
@@ -316,7 +314,9 @@ pub fn Allocator.allocate(edit self, kind: Int, size: Int, alignment: Int = 1) -
   }
 
   chosen = @layout.hole(id)
-  offset = choose_offset(chosen, @layout.neighbors(id), only(kind), @layout.page_size, size, step)
+  neighbors = @layout.neighbors(id)
+  end = choose_end(chosen, neighbors, only(kind), @layout.page_size, () => @layout.idle_end(id))
+  offset = offset_at(end, chosen, only(kind), @layout.page_size, size, step)
   proof allowed_place_is_legal(self, id, kind, offset, size, step)
   proof place_is_in_small_hole(before, id, kind, offset, size, step)
   (block, cut) = @layout.insert(id, kind, offset, size, edit @holes)

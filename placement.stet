@@ -3,14 +3,41 @@
 import ./conflicts { KindSet }
 import ./hole { Hole, PowerOfTwo, both_ends_are_legal }
 
+pub type End = low | high
+
 // The kinds of the blocks on each side of a hole. A set is empty at the edge of the region.
 pub data Neighbors { low: KindSet, high: KindSet }
 
 // Takes the end where separation skips fewer bytes. On a tie it takes the better neighbor, so that
 // each kind grows in a run of its own, and then the low end.
-pub inline fn choose_offset(
+//
+// But if both ends skip some, it takes one that's idle. Otherwise two kinds could take the cheaper
+// end from each other forever, while a block that's long done held the other.
+pub inline fn choose_end(
   gap: Hole,
   neighbors: Neighbors,
+  kinds: KindSet,
+  page_size: PowerOfTwo,
+  idle_end: fn() -> End?,
+) -> End {
+  open = gap.open_span(kinds, page_size)
+  (low_skip, high_skip) = (open.start - gap.start, gap.end - open.end)
+  if low_skip > 0 and high_skip > 0 and idle_end() is some(end) { return end }
+
+  low_cost = (low_skip, strangeness(neighbors.low, kinds))
+  high_cost = (high_skip, strangeness(neighbors.high, kinds))
+  if low_cost <= high_cost { :low } else { :high }
+}
+
+// A block of the same kind is the best neighbor, and the edge of the region is the next best.
+inline fn strangeness(neighbor: KindSet, kinds: KindSet) -> Int {
+  if neighbor == kinds { 0 } else if neighbor == 0 { 1 } else { 2 }
+}
+
+// The legal offset that's nearest to one end of a hole.
+pub inline fn offset_at(
+  end: End,
+  gap: Hole,
   kinds: KindSet,
   page_size: PowerOfTwo,
   size: Size,
@@ -19,16 +46,10 @@ pub inline fn choose_offset(
   require 0 < size <= gap.usable_span(kinds, page_size, alignment).size()
   claim gap.allows(kinds, page_size, alignment, result, size)
 
-  open = gap.open_span(kinds, page_size)
-  low_cost = (open.start - gap.start, strangeness(neighbors.low, kinds))
-  high_cost = (gap.end - open.end, strangeness(neighbors.high, kinds))
-
   span = gap.usable_span(kinds, page_size, alignment)
   proof both_ends_are_legal(gap, kinds, page_size, alignment, size)
-  if low_cost <= high_cost { span.start } else { span.highest_offset(size, alignment) }
-}
-
-// A block of the same kind is the best neighbor, and the edge of the region is the next best.
-inline fn strangeness(neighbor: KindSet, kinds: KindSet) -> Int {
-  if neighbor == kinds { 0 } else if neighbor == 0 { 1 } else { 2 }
+  match end {
+    :low => span.start
+    :high => span.highest_offset(size, alignment)
+  }
 }

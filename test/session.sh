@@ -2,17 +2,18 @@
 # Runs a whole session through the built benchmark. The expected line is what it prints with the
 # allocator in tests/plain, and its digest covers every offset and every frame's counts.
 #
-# If the offsets change again, seeds 1 to 4 may have 250 refusals in all, and each has to end with
-# padding under 2% of the bytes in use.
+# If the offsets change again, run seeds 1 to 12 by hand. Each has to end with padding under 2% of
+# the bytes in use, and at least six may have no more than 100 refusals. With a budget of 2 MiB they
+# may have 30 in all, and the calls that move blocks have to copy under a tenth of what they ask for.
 set -e
 folder=$(mktemp -d)
 trap 'rm -rf "$folder"' EXIT
 stet build bench/session.stet -o "$folder/session"
 timeout 300 "$folder/session" > "$folder/output"
-echo "25156 blocks, 365441703 bytes free, 10498502 of padding, 0 refusals, digest 65fbab7c9ca5749d" |
+echo "25156 blocks, 365441703 bytes free, 10364821 of padding, 30 refusals, digest e4dd17e29c6019c0" |
   diff - "$folder/output"
 
-# Seed 4 has 100 refusals without a budget. With one of 2 MiB it may have 10, the calls that move
+# Seed 4 has 68 refusals without a budget. With one of 2 MiB it may have 10, the calls that move
 # blocks have to copy under a tenth of what they ask for, and one that finds no hole gets 10 ms.
 timeout 300 "$folder/session" 100000 4 2097152 > "$folder/output" 2>&1
 cat "$folder/output"

@@ -20,7 +20,8 @@ pub fn PlainAllocator.allocate(edit self, kind: Kind, size: Int, step: PowerOfTw
 
   id = try @holes.find(@layout, kind, size, step)
   chosen = @layout.hole(id)
-  offset = choose_offset(chosen, @layout.neighbors(id), only(kind), @layout.page_size, size, step)
+  (neighbors, serials) = (@layout.neighbors(id), @layout.serials(id))
+  offset = choose_offset(chosen, neighbors, serials, only(kind), @layout.page_size, size, step)
   @layout.insert(id, kind, offset, size, (changed, gap) => @holes.update(changed, gap))
 }
 

@@ -6,7 +6,7 @@
 
 import /conflicts { Conflicts, Kind, KindSet, only }
 import ./hole { Hole, PowerOfTwo }
-import ./placement { Neighbors }
+import ./placement { Neighbors, Serials }
 
 pub type Id = u32
 
@@ -79,6 +79,15 @@ pub fn Layout.hole(self, id: Id) -> Hole {
 // The kinds on each side of the hole above a node.
 pub fn Layout.neighbors(self, id: Id) -> Neighbors {
   Neighbors { low: @nodes[id].kinds, high: @nodes[@nodes[id].above].kinds }
+}
+
+pub fn Layout.serials(self, id: Id) -> Serials {
+  low = @nodes[id]
+  high = @nodes[low.above]
+  Serials {
+    low: [low.serial, @nodes[low.below].serial],
+    high: [high.serial, @nodes[high.above].serial],
+  }
 }
 
 // Visits every hole, including the empty ones, in no particular order.
