@@ -52,6 +52,22 @@ test "three kinds that take turns still fit five blocks in four pages" {
   expect fill(edit memory, [(buffer, 33_000), (picture, 33_000), (target, 33_000)]) >= 20_400
 }
 
+// Targets conflict with buffers, and with other targets.
+fn with_lone_targets(size: Int, page_size: Int) -> Allocator {
+  Allocator.new(size, page_size, Conflicts.new(3, [(buffer, target), (target, target)]))
+}
+
+test "a small kind that conflicts with itself leaves the other kind its end" {
+  var memory = with_lone_targets(1 << 30, 65_536)
+  requests = each([(buffer, 33_000), (target, 256)], [(target, 256), (buffer, 33_000)])
+  expect fill(edit memory, requests) >= 21_780
+}
+
+test "a kind that conflicts with itself leaves the other its end in a region of sixteen pages" {
+  var memory = with_lone_targets(16_384, 1024)
+  expect fill(edit memory, [(buffer, 520), (target, 16)]) >= 20
+}
+
 // The drawn runs have five kinds, and the two that take turns are any two.
 const kind_count = 5
 
