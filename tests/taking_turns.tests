@@ -74,7 +74,7 @@ const kind_count = 5
 // How many pages of one hole the two may take, beyond those that each would need alone.
 const few_pages = 3
 
-// The two conflict, and any other pair may.
+// The two conflict, and any other pair may. So may a kind with itself.
 fn any_pairs(edit rng: random.Rng, first: Int, second: Int) -> List<(Int, Int)> {
   var pairs: List<(Int, Int)> = [(first, second)]
   is_dense = rng.below(2) == 0
@@ -82,6 +82,8 @@ fn any_pairs(edit rng: random.Rng, first: Int, second: Int) -> List<(Int, Int)> 
     for b in 0..a {
       if is_dense or rng.below(2) == 0 { pairs.push((a, b)) }
     }
+
+    if rng.below(4) == 0 { pairs.push((a, a)) }
   }
 
   pairs
@@ -120,9 +122,10 @@ fn Client.new(edit rng: random.Rng, kind: Int, page_size: Int) -> Client {
 }
 
 // The pages that its blocks among these would need if they were alone.
-fn Client.pages_needed(self, blocks: [Block], page_size: Int) -> Int {
+fn Client.pages_needed(self, blocks: [Block], page_size: Int, pairs: [(Int, Int)]) -> Int {
   own = blocks.filter(block => block.kind == @kind)
-  own.sum(block => block.size.round_up(@alignment)).ceil_div(page_size)
+  unit = if pairs.has((@kind, @kind)) { page_size } else { @alignment }
+  own.sum(block => block.size.round_up(unit)).ceil_div(page_size)
 }
 
 // Returns the blocks that were placed before the first refusal.
@@ -161,15 +164,15 @@ test "two kinds that take turns lose a few pages of a hole, whatever came before
   page_size = 64 << rng.below(11)
   first = rng.below(kind_count)
   second = (first + 1 + rng.below(kind_count - 1)) % kind_count
-  table = Conflicts.new(kind_count, any_pairs(edit rng, first, second))
-  var memory =
-    Allocator.new(200 * page_size - rng.below(2) * rng.below(page_size), page_size, table)
+  pairs = any_pairs(edit rng, first, second)
+  region_size = 200 * page_size - rng.below(2) * rng.below(page_size)
+  var memory = Allocator.new(region_size, page_size, Conflicts.new(kind_count, pairs))
   earlier = any_beginning(edit rng, edit memory, page_size)
 
   clients = [first, second].map(kind => Client.new(edit rng, kind, page_size))
   blocks = take_turns(edit memory, clients)
   for _, in_hole in blocks.group_by(block => earlier.count(other => other.offset < block.offset)) {
-    needed = clients.sum(client => client.pages_needed(in_hole, page_size))
+    needed = clients.sum(client => client.pages_needed(in_hole, page_size, pairs))
     expect pages_touched(in_hole, page_size) <= needed + few_pages
   }
 }
