@@ -11,8 +11,9 @@ pub data Neighbors { low: KindSet, high: KindSet }
 // Takes the end where separation skips fewer bytes. On a tie it takes the better neighbor, so that
 // each kind grows in a run of its own, and then the low end.
 //
-// But if both ends skip some, it takes one that's idle. Otherwise two kinds could take the cheaper
-// end from each other forever, while a block that's long done held the other.
+// But if both ends skip some, two kinds could take the cheaper one from each other forever. So a
+// kind that conflicts with itself stays at its own end, and a block that has none takes an idle
+// one.
 pub inline fn choose_end(
   gap: Hole,
   neighbors: Neighbors,
@@ -22,7 +23,11 @@ pub inline fn choose_end(
 ) -> End {
   open = gap.open_span(kinds, page_size)
   (low_skip, high_skip) = (open.start - gap.start, gap.end - open.end)
-  if low_skip > 0 and high_skip > 0 and idle_end() is some(end) { return end }
+  if low_skip > 0 and high_skip > 0 {
+    if neighbors.low == kinds { return :low }
+    if neighbors.high == kinds { return :high }
+    if idle_end() is some(end) { return end }
+  }
 
   low_cost = (low_skip, strangeness(neighbors.low, kinds))
   high_cost = (high_skip, strangeness(neighbors.high, kinds))

@@ -11,7 +11,7 @@ pub data Serials { low: [Int; 2], high: [Int; 2] }
 
 // Takes the end where separation skips fewer bytes. On a tie it takes the better neighbor, so that
 // each kind grows in a run of its own, and then the low end. But if both ends skip some, it first
-// looks for one whose neighbor is older than both blocks at the other.
+// looks for its own kind, and then for a neighbor that's older than both blocks at the other end.
 pub fn choose_offset(
   gap: Hole,
   neighbors: Neighbors,
@@ -30,6 +30,8 @@ pub fn choose_offset(
   span = gap.usable_span(kinds, page_size, alignment)
   (lowest, highest) = (span.start, span.highest_offset(size, alignment))
   if low_cost.0 > 0 and high_cost.0 > 0 {
+    if neighbors.low == kinds { return lowest }
+    if neighbors.high == kinds { return highest }
     if serials.high.all(serial => serial > serials.low[0]) { return lowest }
     if serials.low.all(serial => serial > serials.high[0]) { return highest }
   }
