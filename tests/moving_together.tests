@@ -56,3 +56,74 @@ test "two kinds of drawn sizes move to a few pages" (seed: u32) {
 test "three kinds whose sizes alternate move to a few pages" {
   expect_them_to_stay_together(3, List.filled_by(96, at => ((64 + at) % 3, 64 + at)))
 }
+
+// The drawn runs have five kinds, of which they move two or more.
+const most_kinds = 5
+
+data Request { kind: Int, size: Int, alignment: Int = 1 }
+
+// Any two kinds may conflict, and so may a kind with itself. Buffers don't, since they fill space.
+fn any_pairs(edit rng: random.Rng) -> List<(Int, Int)> {
+  var pairs = List<(Int, Int)>()
+  for a in 1..most_kinds {
+    for b in 0..=a {
+      if rng.below(6) < (if a == b { 1 } else { 5 }) { pairs.push((a, b)) }
+    }
+  }
+
+  pairs
+}
+
+// The kinds' sizes are mixed up with each other, and may be tiny, about a page, or more.
+fn any_requests(edit rng: random.Rng, kind_count: Int) -> List<Request> {
+  alignments = List.filled_by(kind_count, _ => 1 << (rng.below(2) * rng.below(17)))
+  least = [1, 33_000, 65_000][rng.below(3)]
+  spread = 1 << rng.below(18)
+  List.filled_by(20 + rng.below(100), _ => {
+    kind = rng.below(kind_count)
+    Request { kind, size: least + rng.below(spread), alignment: alignments[kind] }
+  })
+}
+
+// The pages that these blocks need, if each kind has pages of its own.
+fn pages_needed(requests: [Request], pairs: [(Int, Int)]) -> Int {
+  var total = 0
+  for kind, own in requests.group_by(request => request.kind) {
+    unit = if pairs.has((kind, kind)) { page_size } else { own[0].alignment }
+    total += own.sum(request => request.size.round_up(unit)).ceil_div(page_size)
+  }
+
+  total
+}
+
+// The new block leaves just the pages that the small blocks are allowed. Some kinds also have a
+// large block, for which the only holes are below those pages, where a small block could spoil one.
+test "moved blocks take at most two pages more than each kind needs" (seed: u32) {
+  var rng = random.new(seed)
+  pairs = any_pairs(edit rng)
+  kind_count = 2 + rng.below(most_kinds - 1)
+  small = any_requests(edit rng, kind_count)
+  spare = (pages_needed(small, pairs) + 2 * kind_count) * page_size
+  large_count = rng.below(2) * rng.below(kind_count + 1)
+  large = List.filled_by(large_count, kind => Request { kind, size: spare + page_size })
+  middle = (small + large).sum(request => request.size.round_up(page_size))
+
+  region_size = large.sum(request => request.size + page_size) + spare + middle + spare
+  var memory = Allocator.new(region_size, page_size, Conflicts.new(most_kinds, pairs))
+  var fillers = List<Block>()
+  for request in large {
+    fillers.push(memory.allocate(buffer, request.size))
+    memory.pin(memory.allocate(buffer, page_size))
+  }
+
+  zone = [spare, middle, spare].map(size => memory.allocate(buffer, size))
+  memory.free(zone[1])
+  for Request { kind, size, alignment } in large + small {
+    _ = memory.allocate(kind, size, alignment)
+  }
+
+  for filler in fillers + [zone[0], zone[2]] { memory.free(filler) }
+  (_, moves) = memory.make_room(picture, spare + middle, budget: Int.max_value())
+  expect moves.size == small.size + large.size
+  expect pages_touched(moves) * page_size <= spare + large.sum(request => request.size)
+}
