@@ -20,6 +20,7 @@ None.
 11. If one allowed move would make room, my request with a budget succeeds, and copies no more bytes than the smallest block that would do.
 12. My resized block stays where it was, with its kind, pin and alignment, and no other block changes. The old block counts as freed, even if the size is the same.
 13. When just two conflicting kinds take turns filling a hole, and nothing is freed, they lose only a few pages to each other, whatever was allocated earlier and whichever is larger.
+14. Blocks of one kind that a request moves share pages where the table allows it, however their sizes compare with those of other kinds.
 
 ## Other rules
 - A region may be empty, and needn't be a whole number of pages. Offset 0 is the start of a page.

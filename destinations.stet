@@ -15,8 +15,11 @@ const holes_per_group = 16
 // The block with the id `block` goes to `offset`, which is in the hole with the id `hole`.
 pub data Step { block: Id, hole: Id, offset: Size }
 
-// Blocks that have the same conflicts and alignment have the same room in every hole.
-type Class = (KindSet, Int)
+// Kinds that have the same conflicts are a family, which is named by that set.
+type Family = KindSet
+
+// Blocks that have the same family and alignment have the same room in every hole.
+type Class = (Family, Int)
 
 pub type Destinations {
   // For each class that has been asked about, the largest room in each group of holes.
@@ -32,8 +35,11 @@ pub fn Destinations.has_room_for(edit self, region: Survey, resident: Resident) 
   resident.site.size <= @tree_for(region, resident).largest()
 }
 
-// Puts each block, from the largest down, in the lowest hole that still has room for it clear of
-// the wanted site. A single block is always placed if there's any such position.
+// Puts each block in the lowest hole that still has room for it clear of the wanted site. A single
+// block is always placed if there's any such position.
+//
+// The blocks go family by family, so that they share pages. But one family's small blocks can take
+// the only hole for another's large one, so after a miss it tries again with the largest leading.
 pub fn Destinations.assign(
   edit self,
   region: Survey,
@@ -41,18 +47,59 @@ pub fn Destinations.assign(
   wanted: Site,
 ) -> List<Step>? {
   blocks.sort_by_int(block => -block.site.size)
-  var draft = Draft { wanted }, steps = List<Step>()
-  for block in blocks {
-    step = @place(region, block, edit draft) else break
-    steps.push(step)
+  var lead_count = 0
+  loop {
+    decreases max(blocks.size - lead_count, 0)
+
+    var draft = Draft { wanted }
+    miss = @place_all(region, blocks, lead_count, edit draft)
+    for block in draft.lowered_for { @tree_for(region, block).restore() }
+    at = miss else return take draft.steps
+
+    // If the blocks so far went in order of size, more leaders would change nothing.
+    family = family_of(region, blocks[at])
+    if at <= lead_count or blocks[lead_count..at].all(block => family_of(region, block) == family) {
+      return none
+    }
+
+    // Only those before the one that missed have to lead, but doubling keeps the tries few.
+    lead_count = max(at, 2 * lead_count + 1)
+  }
+}
+
+// Places the leading blocks in order, and then each other one with the rest of its family. It stops
+// at one that has nowhere to go, and returns its position.
+fn Destinations.place_all(
+  edit self,
+  region: Survey,
+  blocks: [Resident],
+  lead_count: Int,
+  edit draft: Draft,
+) -> Int? {
+  var finished = List<Family>()
+  for first, block in blocks {
+    family = family_of(region, block)
+    if finished.has(family) { continue }
+
+    is_leading = first < lead_count
+    for at in first..(if is_leading { first + 1 } else { blocks.size }) {
+      if family_of(region, blocks[at]) != family { continue }
+      step = @place(region, blocks[at], edit draft) else return at
+      draft.steps.push(step)
+    }
+
+    if not is_leading { finished.push(family) }
   }
 
-  for block in blocks.first_items(steps.size + 1) { @tree_for(region, block).restore() }
-  if steps.size == blocks.size { steps } else { none }
+  none
+}
+
+fn family_of(region: Survey, resident: Resident) -> Family {
+  region.table.barred_by(resident.site.kind)
 }
 
 fn class_of(region: Survey, resident: Resident) -> Class {
-  (region.table.barred_by(resident.site.kind), resident.alignment)
+  (family_of(region, resident), resident.alignment)
 }
 
 fn Destinations.tree_for(edit self, region: Survey, resident: Resident) -> edit RoomTree {
@@ -89,6 +136,7 @@ fn Destinations.place(edit self, region: Survey, block: Resident, edit draft: Dr
     }
 
     @tree_for(region, block).lower(group, largest)
+    draft.lowered_for.push(block)
     from = group + 1
 
     // The wanted site may close any number of holes, so they're passed over all at once.
@@ -104,6 +152,9 @@ fn Destinations.place(edit self, region: Survey, block: Resident, edit draft: Dr
 // What the moves that have been planned so far would take.
 type Draft {
   wanted: Site,
+  steps: List<Step> = [],
+  // The blocks whose trees have been lowered, and have to be restored.
+  lowered_for: List<Resident> = [],
   // What's left of each hole that's used, by its position in the survey.
   remains: Map<Int, Span> = Map(),
   // The kinds that are barred from each page that a destination begins or ends in.

@@ -22,7 +22,7 @@ fn block(kind: Kind, size: Size, alignment: PowerOfTwo = 1) -> Resident {
   Resident { id: 1, site: Site { kind, offset: 1 << 20, size }, alignment, is_pinned: false }
 }
 
-// The offsets, from the largest block's down.
+// The offsets, in the order that the blocks were placed.
 fn offsets(region: Survey, blocks: [Resident], wanted: Site = far_site) -> List<Int>? {
   var destinations = Destinations.new()
   destinations.assign(region, blocks, wanted).map(steps => steps.map(step => Int(step.offset)))
@@ -32,6 +32,17 @@ test "the largest block chooses first, so that a small one doesn't take its only
   region = region_with([(0, 200), (300, 400)])
   expect offsets(region, [block(buffer, 100), block(buffer, 200)]) == [0, 300]
   expect offsets(region, [block(buffer, 101), block(buffer, 200)]) is none
+}
+
+test "a small block doesn't take the only hole for a large one of another kind" {
+  region = region_with([(0, 1000), (1024, 1924), (2048, 2148)])
+  blocks = [block(buffer, 1000), block(picture, 900), block(buffer, 100)]
+  expect offsets(region, blocks) == [0, 1024, 2048]
+}
+
+test "two kinds whose sizes alternate need just a page each" {
+  blocks = List.filled_by(4, at => block(at % 2, 100 + at))
+  expect offsets(region_with([(0, 2048)]), blocks) == [0, 103, 1946, 1846]
 }
 
 test "blocks share a hole, and take the end that their alignment suits" {
