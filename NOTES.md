@@ -21,6 +21,7 @@ None.
 12. My resized block stays where it was, with its kind, pin and alignment, and no other block changes. The old block counts as freed, even if the size is the same.
 13. When just two conflicting kinds take turns filling a hole, and nothing is freed, they lose only a few pages to each other, whatever was allocated earlier and whichever is larger.
 14. Blocks of one kind that a request moves share pages where the table allows it, however their sizes compare with those of other kinds.
+15. A block that I ask to have at the low end is at the lowest legal position of its hole, unless blocks moved for it. It takes the hole that it would otherwise take, and is refused in just the same cases. This outranks rule 13.
 
 ## Other rules
 - A region may be empty, and needn't be a whole number of pages. Offset 0 is the start of a page.
