@@ -18,7 +18,7 @@ import ./layout {
   private_hole_is_unbarred, room_is_free, replacement_fits, largest_size_is_exact,
 }
 import ./mobility { Mobility }
-import ./placement { choose_end, offset_at }
+import ./placement { End, choose_end, offset_at }
 import ./rules { is_just_short, may_pass_over }
 import ./survey { Site, Survey }
 
@@ -262,8 +262,14 @@ pub fn Allocator.new(size: Int, page_size: Int, table: Conflicts) -> Allocator f
 }
 
 // Places a block at a multiple of `alignment`, in pages that hold no kind that it conflicts with.
-pub fn Allocator.allocate(edit self, kind: Int, size: Int, alignment: Int = 1) -> Block
-    fails Refusal {
+// With `at_low_end` it takes the lowest such place in its hole, which suits a block to be resized.
+pub fn Allocator.allocate(
+  edit self,
+  kind: Int,
+  size: Int,
+  alignment: Int = 1,
+  at_low_end: Bool = false,
+) -> Block fails Refusal {
   spec before = old self
   spec is_well_formed =
     0 <= kind < before.region().table.kind_count and size > 0 and alignment.is_power_of_two()
@@ -314,8 +320,13 @@ pub fn Allocator.allocate(edit self, kind: Int, size: Int, alignment: Int = 1) -
   }
 
   chosen = @layout.hole(id)
-  neighbors = @layout.neighbors(id)
-  end = choose_end(chosen, neighbors, only(kind), @layout.page_size, () => @layout.idle_end(id))
+  end: End = if at_low_end {
+    :low
+  } else {
+    neighbors = @layout.neighbors(id)
+    choose_end(chosen, neighbors, only(kind), @layout.page_size, () => @layout.idle_end(id))
+  }
+
   offset = offset_at(end, chosen, only(kind), @layout.page_size, size, step)
   proof allowed_place_is_legal(self, id, kind, offset, size, step)
   proof place_is_in_small_hole(before, id, kind, offset, size, step)
@@ -326,13 +337,15 @@ pub fn Allocator.allocate(edit self, kind: Int, size: Int, alignment: Int = 1) -
 }
 
 // As `allocate`, but if no hole has room, it moves unpinned blocks of up to `budget` bytes in all.
-// Copy each move in order, and then use the new block. A moved block counts as freed.
+// Copy each move in order, and then use the new block. A moved block counts as freed. When blocks
+// move, `at_low_end` has no effect.
 pub fn Allocator.make_room(
   edit self,
   kind: Int,
   size: Int,
   alignment: Int = 1,
   budget: Int,
+  at_low_end: Bool = false,
 ) -> (Block, List<Move>) fails Refusal {
   spec before = old self
   spec is_well_formed = 0 <= kind < before.region().table.kind_count
@@ -386,7 +399,7 @@ pub fn Allocator.make_room(
   step = @check_request(kind, size, alignment)
   if budget < 0 { fail :bad_budget(budget) }
 
-  block = @allocate(kind, size, alignment) catch :no_room {
+  block = @allocate(kind, size, alignment, at_low_end) catch :no_room {
     if budget == 0 or size > @layout.free_bytes { fail :no_room }
     request = Request { kind, size, alignment: step, budget }
     plan = plan_moves(Survey.new(@layout, @mobility), request) else fail :no_room

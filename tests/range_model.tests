@@ -74,6 +74,12 @@ pub fn RangeModel.offsets_to_try(self, kind: Int, size: Int, alignment: Int) -> 
   offsets
 }
 
+// The lowest legal offset for this block's kind, in the hole that it has been given.
+pub fn RangeModel.lowest_offset_around(self, block: Placed, alignment: Int) -> Int {
+  hole = @blocks.count(other => other.offset < block.offset)
+  @open_ranges(block.kind)[hole].start.round_up(alignment)
+}
+
 // A hole as one request sees it. Its room is the largest block that could legally go in it.
 data Offer { hole: Range, room: Int, has_barred_byte: Bool }
 

@@ -21,13 +21,13 @@ fn Trial.compare_counts(self) {
   expect @memory.padding() == @plain.padding()
 }
 
-fn Trial.allocate(edit self, kind: Int, size: Int, alignment: Int) {
-  if @plain.allocate(kind, size, alignment) is some(plain) {
-    block = @memory.allocate(kind, size, alignment)
+fn Trial.allocate(edit self, kind: Int, size: Int, alignment: Int, at_low_end: Bool = false) {
+  if @plain.allocate(kind, size, alignment, at_low_end) is some(plain) {
+    block = @memory.allocate(kind, size, alignment, at_low_end)
     expect (block.offset, block.size, block.kind) == (plain.offset, plain.size, plain.kind)
     @live.push(Twins { block, plain })
   } else {
-    expect @memory.allocate(kind, size, alignment) fails :no_room
+    expect @memory.allocate(kind, size, alignment, at_low_end) fails :no_room
   }
 
   @compare_counts()
@@ -127,6 +127,18 @@ test "small pages of mixed kinds give the plain version's answers" (seed: u32) {
     }
 
     trial.allocate(min(rng.below(5), 2), 1 + rng.below(3), 1 << rng.below(3))
+  }
+
+  trial.finish(edit rng)
+}
+
+test "requests for the low end among others give the plain version's answers" (seed: u32) {
+  set_time_limit(120s)
+  var rng = random.new(seed), trial = Trial.new(4000, 4 << rng.below(6), any_table(edit rng))
+  for _ in 0..500 {
+    if rng.below(3) == 0 { trial.free_any(edit rng) }
+    (kind, size) = (rng.below(min(trial.kind_count, 4)), spread_size(edit rng, 0, 7))
+    trial.allocate(kind, size, 1 << rng.below(4), at_low_end: rng.below(2) == 0)
   }
 
   trial.finish(edit rng)

@@ -15,13 +15,24 @@ pub fn PlainAllocator.new(size: Size, page_size: PowerOfTwo, table: Conflicts) -
   PlainAllocator { layout: Layout.new(size, page_size, table), holes: HoleIndex.new(page_size) }
 }
 
-pub fn PlainAllocator.allocate(edit self, kind: Kind, size: Int, step: PowerOfTwo) -> Block? {
+pub fn PlainAllocator.allocate(
+  edit self,
+  kind: Kind,
+  size: Int,
+  step: PowerOfTwo,
+  at_low_end: Bool = false,
+) -> Block? {
   if size > @layout.free_bytes { return none }
 
   id = try @holes.find(@layout, kind, size, step)
   chosen = @layout.hole(id)
   (neighbors, serials) = (@layout.neighbors(id), @layout.serials(id))
-  offset = choose_offset(chosen, neighbors, serials, only(kind), @layout.page_size, size, step)
+  offset = if at_low_end {
+    chosen.usable_span(only(kind), @layout.page_size, step).start
+  } else {
+    choose_offset(chosen, neighbors, serials, only(kind), @layout.page_size, size, step)
+  }
+
   @layout.insert(id, kind, offset, size, (changed, gap) => @holes.update(changed, gap))
 }
 

@@ -1,0 +1,116 @@
+// Requests for the low end of a hole, so that a block can be trimmed or can grow.
+
+import pagefence { Allocator, Block, Conflicts, Move, Refusal }
+import random
+import ./model { Placed }
+import ./range_model { RangeModel }
+
+const buffer = 0
+const picture = 1
+
+fn video_memory(size: Int, page_size: Int) -> Allocator {
+  Allocator.new(size, page_size, Conflicts.new(2, [(buffer, picture)]))
+}
+
+test "buffers that are trimmed in turn lie together, though a picture came first" {
+  var memory = video_memory(1 << 30, 65_536), count = 0
+  _ = memory.allocate(picture, 256)
+  loop {
+    block = memory.allocate(buffer, 1_048_576, at_low_end: true) catch :no_room { break }
+    expect memory.resize(block, 50_000).offset == 65_536 + 50_000 * count
+    count += 1
+  }
+
+  expect count == 21_453
+}
+
+fn after_a_buffer() -> Allocator {
+  var memory = video_memory(4096, 1024)
+  _ = memory.allocate(buffer, 100)
+  memory
+}
+
+test "a block at the low end can grow to fill its hole" {
+  var memory = after_a_buffer()
+  frame = memory.allocate(picture, 100, at_low_end: true)
+  expect frame.offset == 1024
+  expect memory.resize(frame, 3073) fails Refusal.no_room
+  expect memory.resize(frame, 3072).size == 3072
+}
+
+test "a request with a budget can ask for the low end too" {
+  (alignment, offset) = each((1, 1024), (2048, 2048))
+  var memory = after_a_buffer()
+  (frame, moves) = memory.make_room(picture, 100, alignment, budget: 4096, at_low_end: true)
+  expect frame.offset == offset and moves.is_empty()
+}
+
+test "a request for the low end is refused if it has no legal position" {
+  var memory = after_a_buffer()
+  expect memory.allocate(picture, 3073, at_low_end: true) fails :no_room
+}
+
+const kind_count = 4
+
+fn placed(block: Block) -> Placed {
+  Placed { kind: block.kind, offset: block.offset, size: block.size }
+}
+
+// Leaves holes among blocks whose sizes are near 2^scale. Half of the tables never mix kinds.
+fn any_history(seed: Int, scale: Int) -> (Allocator, RangeModel) {
+  var rng = random.new(seed), live = List<Block>()
+  pairs: List<(Int, Int)> = if rng.below(2) == 0 {
+    [(0, 2), (1, 2), (0, 3), (1, 3), (2, 3)]
+  } else {
+    List.filled_by(rng.below(8), _ => (rng.below(kind_count), rng.below(kind_count)))
+  }
+
+  (region_size, page_size) = (300 << scale, 1 << (scale + rng.below(6)))
+  var memory = Allocator.new(region_size, page_size, Conflicts.new(kind_count, pairs))
+  for _ in 0..rng.below(80) {
+    (kind, size) = (rng.below(kind_count), 1 + rng.below(12 << scale))
+    live.push(memory.allocate(kind, size, at_low_end: rng.below(4) == 0) catch :no_room {
+      continue
+    })
+  }
+
+  var model = RangeModel.new(region_size, page_size, pairs)
+  for block in live {
+    if rng.below(3) == 0 { memory.free(block) } else { model.add(placed(block)) }
+  }
+
+  (memory, model)
+}
+
+// Two allocators go through one drawn history, and then get the same request. Only one is asked
+// for the low end. It has a budget in half of the runs, and may then have to move blocks.
+test "the low end is the lowest legal position of the hole that's taken anyway" (seed: u32) {
+  set_time_limit(120s)
+  var rng = random.new(seed)
+  for _ in 0..10 {
+    scale = rng.below(2) * rng.below(48)
+    history_seed = rng.below(1 << 32)
+    var (memory, model) = any_history(history_seed, scale)
+    var (ordinary, _) = any_history(history_seed, scale)
+
+    (kind, alignment) = (rng.below(kind_count), 1 << (rng.below(2) * rng.below(scale + 5)))
+    size = 1 + rng.below(2 << (scale + rng.below(7)))
+    budget = rng.below(2) * Int.max_value()
+    (usual, usual_moves) = ordinary.make_room(kind, size, alignment, budget) catch :no_room {
+      expect memory.make_room(kind, size, alignment, budget, at_low_end: true) fails :no_room
+      expect memory.allocate(kind, size, alignment, at_low_end: true) fails :no_room
+      continue
+    }
+
+    (block, moves) = if budget == 0 {
+      (memory.allocate(kind, size, alignment, at_low_end: true), List<Move>())
+    } else {
+      memory.make_room(kind, size, alignment, budget, at_low_end: true)
+    }
+
+    expect moves == usual_moves
+    if moves.is_empty() {
+      expect block.offset == model.lowest_offset_around(placed(usual), alignment)
+    }
+  }
+}
