@@ -98,6 +98,19 @@ test "a block doesn't grow into a conflicting kind's page, though the bytes are 
   expect memory.resize(grown, 4096).size == 4096
 }
 
+test "a refused resize doesn't say that no hole could hold the block" {
+  var memory = video_memory()
+  _ = memory.allocate(buffer, 100)
+  frame = memory.allocate(picture, 100)
+  expect frame.offset == 3996
+  expect memory.resize(frame, 101) fails Refusal.no_room
+  _ = memory.allocate(picture, 101)
+
+  text = "{Refusal.no_room}"
+  expect not text.contains("no hole")
+  expect text.contains("a resized one can't grow that far where it stands")
+}
+
 // Leaves a buffer in the first of two pages, and staging data with holes around it in the second.
 fn mixed_pages() -> (Allocator, Block) {
   var memory = Allocator.new(2048, 1024, Conflicts.new(3, [(buffer, picture)]))
