@@ -50,7 +50,9 @@ pub type Refusal =
 Refusal is Shown {
   fn text(self) -> Text {
     match self {
-      :no_room => "no hole has a legal position for the block"
+      // Requests and resizes both fail with this, so it has to be true of either.
+      :no_room => "no room: either a new block fits nowhere, "
+        + "or a resized one can't grow that far where it stands"
       :unknown_kind(kind) => "kind {kind} isn't in the table of conflicts"
       :bad_size(size) => "a block has at least one byte, and not {size}"
       :bad_alignment(alignment) => "the alignment {alignment} isn't a power of two"

@@ -46,7 +46,7 @@ fn main() {
   draw("A target needs pages of its own. Staging data fills some padding.", memory, blocks)
 
   _ = memory.allocate(Int(Resource.picture), 512) catch refusal {
-    Console.print("A picture of 512 bytes is refused: {refusal}.\n")
+    Console.print("A picture of 512 bytes is refused with {refusal}.\n")
   }
 
   memory.free(blocks.remove(4))
