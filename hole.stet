@@ -134,7 +134,8 @@ pub proof fn both_ends_are_legal(
   claim hole.allows(kinds, page_size, alignment, span.highest_offset(size, alignment), size)
 }
 
-// If a block is legal anywhere in a hole, then it's no larger than the usable span.
+// If a block is legal anywhere in a hole, then it's no larger than the usable span, and not below
+// it.
 pub proof fn no_position_is_missed(
   hole: Hole,
   kinds: KindSet,
@@ -145,4 +146,5 @@ pub proof fn no_position_is_missed(
 ) {
   require size > 0, hole.allows(kinds, page_size, alignment, offset, size)
   claim size <= hole.usable_span(kinds, page_size, alignment).size()
+  claim hole.usable_span(kinds, page_size, alignment).start <= offset
 }

@@ -238,6 +238,19 @@ pub spec fn Allocator.is_in_small_hole(self, place: Place, alignment: Int) -> Bo
   }
 }
 
+// Whether each legal position that's below this place is in another hole, beyond some block.
+pub spec fn Allocator.is_lowest_in_hole(self, place: Place, alignment: Int) -> Bool {
+  opaque
+
+  require alignment > 0
+
+  every offset in 0..place.offset {
+    if offset % alignment == 0 and @is_legal(Place { ..place, offset }) {
+      any between in offset..place.offset { not @is_free(between) }
+    }
+  }
+}
+
 // Whatever calls have been made, any two blocks are inside the region and don't clash.
 pub proof fn blocks_are_kept_apart(memory: Allocator, a: Block, b: Block) {
   require memory.holds(a), memory.holds(b), a != b
@@ -293,6 +306,9 @@ pub fn Allocator.allocate(
   // It doesn't cut a large hole while a small one would do.
   claim if succeeds { before.is_in_small_hole(result.place(), alignment) }
 
+  // If it's asked for at the low end, no lower position in its hole would do.
+  claim if succeeds and at_low_end { before.is_lowest_in_hole(result.place(), alignment) }
+
   // The other blocks stay as they are, and a refusal changes no block and no count.
   claim every block: Block {
     @holds(block) == (before.holds(block) or (succeeds and block == result))
@@ -315,6 +331,7 @@ pub fn Allocator.allocate(
     offset = offset_at(:low, @layout.private_hole(id), only(kind), @layout.page_size, size, step)
     proof allowed_place_is_legal(self, id, kind, offset, size, step)
     proof place_is_in_small_hole(before, id, kind, offset, size, step)
+    proof span_starts_at_lowest_place(before, id, kind, offset, size, step)
     (block, cut) = @layout.insert_private(id, kind, offset, size)
     @holes.split_private(cut, kind)
     @mobility.add(block, step)
@@ -332,6 +349,7 @@ pub fn Allocator.allocate(
   offset = offset_at(end, chosen, only(kind), @layout.page_size, size, step)
   proof allowed_place_is_legal(self, id, kind, offset, size, step)
   proof place_is_in_small_hole(before, id, kind, offset, size, step)
+  proof span_starts_at_lowest_place(before, id, kind, offset, size, step)
   (block, cut) = @layout.insert(id, kind, offset, size, edit @holes)
   @holes.split(cut)
   @mobility.add(block, step)
@@ -359,6 +377,10 @@ pub fn Allocator.make_room(
   claim is_well_formed == (succeeds or fails :no_room)
   claim if is_well_formed and before.has_room(kind, size, alignment) {
     succeeds and result.1.is_empty() and before.is_in_small_hole(result.0.place(), alignment)
+  }
+
+  claim if succeeds and at_low_end and result.1.is_empty() {
+    before.is_lowest_in_hole(result.0.place(), alignment)
   }
 
   // The block is as it was asked for, and its place is legal once the moves have been made.

@@ -50,6 +50,7 @@ pub inline fn offset_at(
 ) -> Size {
   require 0 < size <= gap.usable_span(kinds, page_size, alignment).size()
   claim gap.allows(kinds, page_size, alignment, result, size)
+  claim if end is :low { result == gap.usable_span(kinds, page_size, alignment).start }
 
   span = gap.usable_span(kinds, page_size, alignment)
   proof both_ends_are_legal(gap, kinds, page_size, alignment, size)

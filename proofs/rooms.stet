@@ -122,3 +122,33 @@ proof fn position_needs_room(
     no_position_is_missed(gap, only(kind), region.page_size, alignment, offset, size)
   }
 }
+
+proof fn span_starts_at_lowest_place(
+  memory: Allocator,
+  id: Id,
+  kind: Kind,
+  offset: Size,
+  size: Size,
+  alignment: PowerOfTwo,
+) {
+  spec (region, gap) = (memory.layout, memory.layout.hole_at(id))
+  spec start = gap.usable_span(only(kind), region.page_size, alignment).start
+
+  require region.is_in_hole(id, offset), region.conflicts.has(kind), size > 0
+
+  claim if offset == start {
+    memory.is_lowest_in_hole(Place { kind, offset, size }, alignment)
+  }
+
+  hole_lies_between_blocks(region, id)
+  prove not memory.is_free(gap.start - 1)
+  prove every lower in gap.start..offset {
+    if lower % alignment == 0 and memory.is_legal(Place { kind, offset: lower, size }) {
+      start <= lower
+    }
+  } by {
+    legal_among_blocks(region, Place { kind, offset: lower, size })
+    holes_allow_what_is_legal(region, id, kind, lower, size, alignment)
+    no_position_is_missed(gap, only(kind), region.page_size, alignment, lower, size)
+  }
+}
