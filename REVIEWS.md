@@ -1,4 +1,5 @@
 # Reviews
+The three bugs below have since been fixed, and `at_low_end` answers gaps 5 and 7.
 
 ## 2027-01-09, of 8cbc96b
 I found one bug, in how much padding a placement leaves. I saw no illegal offset, wrong count, wrong refusal or panic.

@@ -12,8 +12,7 @@ pub data Neighbors { low: KindSet, high: KindSet }
 // each kind grows in a run of its own, and then the low end.
 //
 // But if both ends skip some, two kinds could take the cheaper one from each other forever. So a
-// kind that conflicts with itself stays at its own end, and a block that has none takes an idle
-// one.
+// kind that conflicts with itself stays at its own end, and otherwise an idle end comes first.
 pub inline fn choose_end(
   gap: Hole,
   neighbors: Neighbors,

@@ -3,8 +3,9 @@
 # allocator in tests/plain, and its digest covers every offset and every frame's counts.
 #
 # If the offsets change again, run seeds 1 to 12 by hand. Each has to end with padding under 2% of
-# the bytes in use, and at least six may have no more than 100 refusals. With a budget of 2 MiB they
-# may have 30 in all, and the calls that move blocks have to copy under a tenth of what they ask for.
+# the bytes in use, and at least six have to have at most 100 refusals. With a budget of 2 MiB they
+# may have 30 in all, and their calls that move blocks have to copy, in all, under a tenth of what
+# they ask for.
 set -e
 folder=$(mktemp -d)
 trap 'rm -rf "$folder"' EXIT
