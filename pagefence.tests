@@ -1,23 +1,14 @@
-const buffer = 0
-const picture = 1
-const target = 2
-const staging = 3
-
-// Buffers, pictures and targets all conflict, and staging data can sit beside any of them.
-fn video_memory(size: Int, page_size: Int = 256) -> Allocator {
-  pairs = [(buffer, picture), (buffer, target), (picture, target)]
-  Allocator.new(size, page_size, Conflicts.new(4, pairs))
-}
+import ./tests/video { buffer, picture, staging, target, with_staging }
 
 test "kinds that don't conflict share a page" {
-  var memory = video_memory(256)
+  var memory = Allocator.new(256, 256, with_staging())
   _ = memory.allocate(buffer, 100)
   _ = memory.allocate(staging, 156)
   expect memory.free_bytes() == 0
 }
 
 test "a block beyond the immediate neighbor still bars its page" {
-  var memory = video_memory(256)
+  var memory = Allocator.new(256, 256, with_staging())
   far = memory.allocate(buffer, 10)
   between = List.filled_by(6, _ => memory.allocate(staging, 41))
   memory.free(between.first_where(block => block.offset == 215) else panic("the page is full"))
@@ -30,7 +21,7 @@ test "a block beyond the immediate neighbor still bars its page" {
 }
 
 test "a page stays barred until the last block that bars it is freed" {
-  var memory = video_memory(256)
+  var memory = Allocator.new(256, 256, with_staging())
   first = memory.allocate(buffer, 10)
   second = memory.allocate(buffer, 10)
   memory.free(first)
@@ -40,7 +31,7 @@ test "a page stays barred until the last block that bars it is freed" {
 }
 
 test "padding is reported, and is usable as soon as the block that required it is freed" {
-  var memory = video_memory(512)
+  var memory = Allocator.new(512, 256, with_staging())
   vertices = memory.allocate(buffer, 100)
   expect memory.padding() == 0
   expect memory.padding_for(picture) == 156 and memory.padding_for(buffer) == 0
@@ -55,7 +46,7 @@ test "padding is reported, and is usable as soon as the block that required it i
 }
 
 test "padding can still be filled by the kinds that may share its page" {
-  var memory = video_memory(512)
+  var memory = Allocator.new(512, 256, with_staging())
   _ = memory.allocate(buffer, 100)
   _ = memory.allocate(picture, 256)
   _ = memory.allocate(buffer, 56)
@@ -65,7 +56,7 @@ test "padding can still be filled by the kinds that may share its page" {
 test "two conflicting kinds grow from opposite ends, and fill the region with no padding" {
   // With blocks of a whole page, neither end skips anything, and the neighbors decide.
   size = each(64, 256)
-  var memory = video_memory(8192)
+  var memory = Allocator.new(8192, 256, with_staging())
   for n in 0..4096 / size {
     expect memory.allocate(buffer, size).offset == n * size
     expect memory.allocate(picture, size).offset == 8192 - (n + 1) * size
@@ -76,14 +67,14 @@ test "two conflicting kinds grow from opposite ends, and fill the region with no
 
 test "a third kind takes the end where it skips fewer bytes" {
   (buffer_size, picture_size, offset) = each((250, 10, 256), (10, 250, 3740))
-  var memory = video_memory(4096)
+  var memory = Allocator.new(4096, 256, with_staging())
   _ = memory.allocate(buffer, buffer_size)
   _ = memory.allocate(picture, picture_size)
   expect memory.allocate(target, 100).offset == offset
 }
 
 test "a hole that needs no padding is preferred to a slightly tighter one that does" {
-  var memory = video_memory(4096)
+  var memory = Allocator.new(4096, 256, with_staging())
   blocks = [100, 500, 424, 512, 2560].map(size => memory.allocate(buffer, size))
   memory.free(blocks[1])  // Pictures may use 256 to 512, but would skip bytes at either end.
   memory.free(blocks[3])  // They may use all of 1024 to 1536.
@@ -96,7 +87,7 @@ test "a hole that needs no padding is preferred to a slightly tighter one that d
 }
 
 test "three kinds that take turns lose little, though no size is a multiple of the page" {
-  var memory = video_memory(1 << 16), turn = 0
+  var memory = Allocator.new(1 << 16, 256, with_staging()), turn = 0
   loop {
     _ = memory.allocate(turn % 3, 50) catch :no_room { break }
     turn += 1
@@ -123,7 +114,7 @@ test "the last of 64 kinds is kept apart like any other" {
 }
 
 test "a second free is refused, even when an equal block has taken the place" {
-  var memory = video_memory(256)
+  var memory = Allocator.new(256, 256, with_staging())
   stale = memory.allocate(buffer, 256)
   memory.free(stale)
   expect memory.free(stale) fails NotAllocated {}
@@ -133,7 +124,8 @@ test "a second free is refused, even when an equal block has taken the place" {
 }
 
 test "another allocator's block is refused" {
-  var memory = video_memory(256), other = video_memory(256)
+  var memory = Allocator.new(256, 256, with_staging())
+  var other = Allocator.new(256, 256, with_staging())
   _ = memory.allocate(buffer, 10)
   expect memory.free(other.allocate(buffer, 20)) fails NotAllocated {}
   expect memory.free(other.allocate(buffer, 10)) fails NotAllocated {}
@@ -141,7 +133,8 @@ test "another allocator's block is refused" {
 
 // A block doesn't say which allocator it's from, so keeping them apart is the caller's duty.
 test "another allocator's block passes for its twin, even in a different region and history" {
-  var memory = video_memory(4096), other = video_memory(1024, page_size: 64)
+  var memory = Allocator.new(4096, 256, with_staging())
+  var other = Allocator.new(1024, 64, with_staging())
   memory.free(memory.allocate(picture, 3000))
   other.free(other.allocate(target, 7))
   twin = memory.allocate(buffer, 100)
@@ -150,7 +143,7 @@ test "another allocator's block passes for its twin, even in a different region 
 }
 
 test "pins aren't counted, and each is on one block" {
-  var memory = video_memory(256)
+  var memory = Allocator.new(256, 256, with_staging())
   (block, other) = (memory.allocate(buffer, 10), memory.allocate(buffer, 10))
   memory.unpin(block)
   expect not memory.mobility.is_pinned(block)
@@ -162,7 +155,7 @@ test "pins aren't counted, and each is on one block" {
 }
 
 test "a pinned block can be freed, and its pin goes with it" {
-  var memory = video_memory(256)
+  var memory = Allocator.new(256, 256, with_staging())
   stale = memory.allocate(buffer, 256)
   memory.pin(stale)
   memory.free(stale)
@@ -177,18 +170,18 @@ test "a pinned block can be freed, and its pin goes with it" {
 
 test "a block's alignment is remembered, whatever its offset is a multiple of" {
   alignment = 1 << each(0..=62)
-  var memory = video_memory(256)
+  var memory = Allocator.new(256, 256, with_staging())
   block = memory.allocate(buffer, 10, alignment)
   memory.pin(block)
   expect block.offset == 0 and memory.mobility.alignment(block) == alignment
 }
 
 test "bad arguments are refused" {
-  expect video_memory(-1) fails RegionError.bad_region_size(-1)
-  expect video_memory((1 << 56) + 1) fails RegionError.bad_region_size(_)
-  expect video_memory(256, each(0, -256, 100)) fails RegionError.bad_page_size(_)
+  expect Allocator.new(-1, 256, with_staging()) fails RegionError.bad_region_size(-1)
+  expect Allocator.new((1 << 56) + 1, 256, with_staging()) fails RegionError.bad_region_size(_)
+  expect Allocator.new(256, each(0, -256, 100), with_staging()) fails RegionError.bad_page_size(_)
 
-  var memory = video_memory(256)
+  var memory = Allocator.new(256, 256, with_staging())
   expect memory.allocate(each(-1, 4, 64), 1) fails Refusal.unknown_kind(_)
   expect memory.padding_for(4) fails Refusal.unknown_kind(4)
   expect memory.allocate(buffer, each(0, -1)) fails Refusal.bad_size(_)
@@ -197,19 +190,19 @@ test "bad arguments are refused" {
 }
 
 test "the largest and smallest numbers don't overflow" {
-  var memory = video_memory(1 << 56, each(1, 1 << 56, 1 << 62))
+  var memory = Allocator.new(1 << 56, each(1, 1 << 56, 1 << 62), with_staging())
   expect memory.allocate(buffer, Int.max_value()) fails :no_room
   memory.free(memory.allocate(picture, 1 << 56))
   expect memory.allocate(buffer, 1, 1 << 62).offset == 0
   expect memory.allocate(buffer, 1, 1 << 62) fails :no_room
   expect memory.allocate(buffer, (1 << 56) - 1).offset == 1
 
-  var empty = video_memory(0)
+  var empty = Allocator.new(0, 256, with_staging())
   expect empty.allocate(buffer, 1) fails :no_room
 }
 
 test "a steady turnover of blocks reuses their nodes" {
-  var memory = video_memory(256)
+  var memory = Allocator.new(256, 256, with_staging())
   for _ in 0..100 { memory.free(memory.allocate(buffer, 10)) }
   _ = memory.allocate(buffer, 10)
   expect memory.layout.id_count() == 2 and memory.layout.has_hole(1)

@@ -4,16 +4,10 @@ import pagefence { Allocator, Block, Conflicts, Move, Refusal }
 import random
 import ./model { Placed }
 import ./range_model { RangeModel }
-
-const buffer = 0
-const picture = 1
-
-fn video_memory(size: Int, page_size: Int) -> Allocator {
-  Allocator.new(size, page_size, Conflicts.new(2, [(buffer, picture)]))
-}
+import ./video { buffer, picture, two_kinds }
 
 test "buffers that are trimmed in turn lie together, though a picture came first" {
-  var memory = video_memory(1 << 30, 65_536), count = 0
+  var memory = Allocator.new(1 << 30, 65_536, two_kinds()), count = 0
   _ = memory.allocate(picture, 256)
   loop {
     block = memory.allocate(buffer, 1_048_576, at_low_end: true) catch :no_room { break }
@@ -25,7 +19,7 @@ test "buffers that are trimmed in turn lie together, though a picture came first
 }
 
 fn after_a_buffer() -> Allocator {
-  var memory = video_memory(4096, 1024)
+  var memory = Allocator.new(4096, 1024, two_kinds())
   _ = memory.allocate(buffer, 100)
   memory
 }

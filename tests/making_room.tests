@@ -1,20 +1,11 @@
 // Requests that may move blocks, in layouts that are small enough to work out by hand.
 
-import pagefence { Allocator, Block, Conflicts, Move, NotAllocated, Refusal }
-
-const buffer = 0
-const picture = 1
-const target = 2
-const staging = 3
-
-fn video_memory(size: Int) -> Allocator {
-  pairs = [(buffer, picture), (buffer, target), (picture, target)]
-  Allocator.new(size, 1024, Conflicts.new(4, pairs))
-}
+import pagefence { Allocator, Block, Move, NotAllocated, Refusal }
+import ./video { buffer, picture, staging, with_staging }
 
 // Leaves buffers of 924 bytes at 0, and of 100 bytes at 2,048, in four pages.
 fn two_buffers(second_alignment: Int = 1) -> (Allocator, Block, Block) {
-  var memory = video_memory(4096)
+  var memory = Allocator.new(4096, 1024, with_staging())
   a = memory.allocate(buffer, 924)
   between = [100, 1024].map(size => memory.allocate(buffer, size))
   b = memory.allocate(buffer, 100, second_alignment)
@@ -86,7 +77,7 @@ test "a moved block keeps the alignment that it was asked for with" {
 }
 
 test "a block moves if it only shares a page, from beyond the nearest neighbor" {
-  var memory = video_memory(3072)
+  var memory = Allocator.new(3072, 1024, with_staging())
   blocks = [100, 100, 1848, 924, 100].map(size => memory.allocate(buffer, size))
   memory.free(blocks[1])
   between = memory.allocate(staging, 100)
@@ -102,7 +93,7 @@ test "a block moves if it only shares a page, from beyond the nearest neighbor" 
 
 // Leaves a buffer of two pages in the middle of four.
 fn buffer_in_the_middle() -> Allocator {
-  var memory = video_memory(4096)
+  var memory = Allocator.new(4096, 1024, with_staging())
   first = memory.allocate(buffer, 1024)
   _ = memory.allocate(buffer, 2048)
   memory.free(first)
@@ -131,7 +122,7 @@ test "a negative budget is refused, after the other arguments are checked" {
 }
 
 test "seven buffers are gathered into the page of the eighth" {
-  var memory = video_memory(8192)
+  var memory = Allocator.new(8192, 1024, with_staging())
   blocks = List.filled_by(16, at => memory.allocate(buffer, if at % 2 == 0 { 100 } else { 924 }))
   for block in blocks {
     if block.size == 924 { memory.free(block) }

@@ -2,22 +2,14 @@
 
 import pagefence { Allocator, Block, Conflicts, Move }
 import random
-
-const buffer = 0
-const picture = 1
-const target = 2
+import ./video { buffer, picture, three_kinds }
 
 const page_size = 65_536
 const mebibyte = 1 << 20
 
-fn video_memory(size: Int) -> Allocator {
-  pairs = [(buffer, picture), (buffer, target), (picture, target)]
-  Allocator.new(size, page_size, Conflicts.new(3, pairs))
-}
-
 // Leaves blocks of these kinds and sizes in a few pages in the middle of 16 MiB.
 fn small_blocks_in_the_middle(page_count: Int, requests: [(Int, Int)]) -> Allocator {
-  var memory = video_memory(16 * mebibyte)
+  var memory = Allocator.new(16 * mebibyte, page_size, three_kinds())
   low = memory.allocate(buffer, 8 * mebibyte)
   high = memory.allocate(picture, 8 * mebibyte - page_count * page_size)
   for (kind, size) in requests { _ = memory.allocate(kind, size) }

@@ -1,17 +1,10 @@
 // Resizes, in layouts that are small enough to work out by hand.
 
 import pagefence { Allocator, Block, Conflicts, NotAllocated, Refusal }
-
-const buffer = 0
-const picture = 1
-const staging = 2
-
-fn video_memory(size: Int = 4096) -> Allocator {
-  Allocator.new(size, 1024, Conflicts.new(2, [(buffer, picture)]))
-}
+import ./video { buffer, picture, staging, two_kinds, with_staging }
 
 test "a trimmed block's last bytes can be used at once" {
-  var memory = video_memory()
+  var memory = Allocator.new(4096, 1024, two_kinds())
   blocks = [1000, 100].map(size => memory.allocate(buffer, size))
   trimmed = memory.resize(blocks[0], 300)
   expect (trimmed.kind, trimmed.offset, trimmed.size) == (buffer, 0, 300)
@@ -21,7 +14,7 @@ test "a trimmed block's last bytes can be used at once" {
 
 // Leaves buffers of 100 bytes at 0 and at 500.
 fn two_buffers() -> (Allocator, Block, Block) {
-  var memory = video_memory()
+  var memory = Allocator.new(4096, 1024, two_kinds())
   blocks = [100, 400, 100].map(size => memory.allocate(buffer, size))
   memory.free(blocks[1])
   (memory, blocks[0], blocks[2])
@@ -42,7 +35,7 @@ test "a block grows as far as the region's end, and takes no bytes before it" {
 }
 
 test "a page that a trimmed block has left is open to a conflicting kind" {
-  var memory = video_memory()
+  var memory = Allocator.new(4096, 1024, two_kinds())
   block = memory.allocate(buffer, 2000)
   expect memory.allocate(picture, 3072) fails :no_room
   _ = memory.resize(block, 1000)
@@ -51,7 +44,7 @@ test "a page that a trimmed block has left is open to a conflicting kind" {
 }
 
 test "a resized block counts as freed, even if a later one has its size" {
-  var memory = video_memory()
+  var memory = Allocator.new(4096, 1024, two_kinds())
   first = memory.allocate(buffer, 100)
   second = memory.resize(first, 200)
   third = memory.resize(second, 100)
@@ -70,7 +63,7 @@ test "a resized block counts as freed, even if a later one has its size" {
 }
 
 test "a resized block keeps its pin and its first alignment" {
-  var memory = video_memory()
+  var memory = Allocator.new(4096, 1024, two_kinds())
   blocks = [924, 100, 1024].map(size => memory.allocate(buffer, size))
   b = memory.allocate(buffer, 200, 16)
   expect b.offset == 2048
@@ -86,7 +79,7 @@ test "a resized block keeps its pin and its first alignment" {
 }
 
 test "a block doesn't grow into a conflicting kind's page, though the bytes are free" {
-  var memory = video_memory()
+  var memory = Allocator.new(4096, 1024, two_kinds())
   block = memory.allocate(buffer, 100)
   frame = memory.allocate(picture, 100)
   expect frame.offset == 3996
@@ -99,7 +92,7 @@ test "a block doesn't grow into a conflicting kind's page, though the bytes are 
 }
 
 test "a refused resize doesn't say that no hole could hold the block" {
-  var memory = video_memory()
+  var memory = Allocator.new(4096, 1024, two_kinds())
   _ = memory.allocate(buffer, 100)
   frame = memory.allocate(picture, 100)
   expect frame.offset == 3996
@@ -113,7 +106,7 @@ test "a refused resize doesn't say that no hole could hold the block" {
 
 // Leaves a buffer in the first of two pages, and staging data with holes around it in the second.
 fn mixed_pages() -> (Allocator, Block) {
-  var memory = Allocator.new(2048, 1024, Conflicts.new(3, [(buffer, picture)]))
+  var memory = Allocator.new(2048, 1024, with_staging())
   block = memory.allocate(buffer, 1024)
   fillers = [100, 100, 824].map(size => memory.allocate(staging, size))
   expect fillers.map(filler => filler.offset) == [1948, 1848, 1024]

@@ -3,6 +3,7 @@
 import pagefence { Allocator, Block, Conflicts, NotAllocated }
 import random
 import ./plain/allocator { PlainAllocator, PlainBlock }
+import ./video { three_kinds }
 
 type Twins { block: Block, plain: PlainBlock }
 
@@ -147,7 +148,7 @@ test "requests for the low end among others give the plain version's answers" (s
 test "a video app's requests give the plain version's answers" {
   set_time_limit(120s)
   var rng = random.new(each(1, 2))
-  var trial = Trial.new(1 << 27, 1 << 16, Conflicts.new(3, [(0, 1), (0, 2), (1, 2)]))
+  var trial = Trial.new(1 << 27, 1 << 16, three_kinds())
   for _ in 0..20_000 {
     if trial.live.size >= 1500 { trial.free_any(edit rng) }
     match rng.below(245) {

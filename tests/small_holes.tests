@@ -1,19 +1,11 @@
 // A request takes a small hole that fits, and leaves the large one for a later picture.
 
-import pagefence { Allocator, Conflicts }
-
-const buffer = 0
-const picture = 1
-const target = 2
-
-fn video_memory(size: Int, page_size: Int) -> Allocator {
-  pairs = [(buffer, picture), (buffer, target), (picture, target)]
-  Allocator.new(size, page_size, Conflicts.new(3, pairs))
-}
+import pagefence { Allocator }
+import ./video { buffer, picture, three_kinds }
 
 // Fills the first two of eight pages with buffers, and then frees those at the given offsets.
 fn with_holes(sizes: [Int], freed_offsets: [Int], alignment: Int = 1) -> Allocator {
-  var memory = video_memory(8192, 1024)
+  var memory = Allocator.new(8192, 1024, three_kinds())
   blocks = sizes.map(size => memory.allocate(buffer, size, alignment))
   for offset in freed_offsets {
     memory.free(blocks.first_where(block => block.offset == offset) else panic("no block is there"))
@@ -54,7 +46,7 @@ test "holes of one size are told apart by their room" {
 }
 
 test "all 625 aligned holes are found among 10,000 of their size" {
-  var memory = video_memory(5_898_240, 65_536)
+  var memory = Allocator.new(5_898_240, 65_536, three_kinds())
   blocks = List.filled_by(20_000, at => memory.allocate(buffer, if at % 2 == 0 { 256 } else { 16 }))
   for block in blocks {
     if block.size == 256 { memory.free(block) }
