@@ -3,6 +3,7 @@
 import pagefence { Allocator, Block, Conflicts, NotAllocated, Refusal }
 import random
 import ./model { Model, Placed }
+import ./tables { few_pairs, never_mixing }
 
 const kind_count = 4
 
@@ -125,19 +126,23 @@ fn random_step(edit rng: random.Rng) -> Step {
 test "a long run in a crowded region agrees with the model" (seed: u32) {
   set_time_limit(120s)
   var rng = random.new(seed)
-  pairs = List.filled_by(1 + rng.below(3), _ => (rng.below(kind_count), rng.below(kind_count)))
+  pairs = few_pairs(edit rng, kind_count, least: 1, most: 3)
   var trial = Trial.new(200 + rng.below(300), 4 << rng.below(5), pairs)
   for _ in 0..500 { trial.step(random_step(edit rng)) }
   trial.finish()
 }
 
-// Random pairs seldom make such a table, and its holes are handled by code of their own.
-const never_mixing = [(0, 2), (1, 2), (0, 3), (1, 3), (2, 3), (3, 3)]
+// In half of these, the last kind conflicts with itself.
+fn never_mixing_pairs(edit rng: random.Rng) -> List<(Int, Int)> {
+  var pairs: List<(Int, Int)> = never_mixing
+  if rng.below(2) == 1 { pairs.push((3, 3)) }
+  pairs
+}
 
 test "a long run with kinds that never mix agrees with the model" (seed: u32) {
   set_time_limit(120s)
   var rng = random.new(seed)
-  pairs = never_mixing.first_items(5 + rng.below(2))
+  pairs = never_mixing_pairs(edit rng)
   var trial = Trial.new(200 + rng.below(300), 4 << rng.below(5), pairs)
   for _ in 0..500 { trial.step(random_step(edit rng)) }
   trial.finish()
@@ -147,9 +152,9 @@ test "a long run with resizes agrees with the model" (seed: u32) {
   set_time_limit(120s)
   var rng = random.new(seed)
   pairs = if rng.below(2) == 0 {
-    List.filled_by(1 + rng.below(3), _ => (rng.below(kind_count), rng.below(kind_count)))
+    few_pairs(edit rng, kind_count, least: 1, most: 3)
   } else {
-    copy never_mixing.first_items(5 + rng.below(2))
+    never_mixing_pairs(edit rng)
   }
 
   var trial = Trial.new(200 + rng.below(300), 4 << rng.below(5), pairs)

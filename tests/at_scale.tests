@@ -5,6 +5,7 @@ import pagefence { Allocator, Block, Conflicts }
 import random
 import ./model { Model, Placed }
 import ./range_model { RangeModel }
+import ./tables { family_pairs, scattered_pairs }
 
 type Trial {
   memory: Allocator,
@@ -65,20 +66,14 @@ fn spread_size(edit rng: random.Rng, low: Int, high: Int) -> Int {
   floor + rng.below(floor)
 }
 
-// A third of the tables are random, and a third sort the kinds into families that never share a
-// page. The rest differ from those by one pair, which is the least that it takes to mix.
-fn any_pairs(edit rng: random.Rng, kind_count: Int) -> List<(Int, Int)> {
-  shape = rng.below(3)
-  families = List.filled_by(kind_count, _ => rng.below(4))
-  var pairs = List<(Int, Int)>()
-  for a in 0..kind_count {
-    for b in 0..=a {
-      is_apart = families[a] != families[b] or families[a] == 3
-      if (if shape == 0 { rng.below(4) == 0 } else { is_apart }) { pairs.push((a, b)) }
-    }
-  }
+// A third of the tables are scattered pairs, and a third are families. The rest differ from those
+// by one pair, which is the least that it takes to mix.
+fn pairs_of_three_sorts(edit rng: random.Rng, kind_count: Int) -> List<(Int, Int)> {
+  sort = rng.below(3)
+  if sort == 0 { return scattered_pairs(edit rng, kind_count) }
 
-  if shape == 2 and not pairs.is_empty() { pairs.swap_remove(rng.below(pairs.size)) }
+  var pairs = family_pairs(edit rng, kind_count, family_count: 4)
+  if sort == 2 and not pairs.is_empty() { pairs.swap_remove(rng.below(pairs.size)) }
   pairs
 }
 
@@ -91,7 +86,8 @@ test "any table and any scale agree with the model of ranges" (seed: u32) {
   region_size = min(spread_size(edit rng, scale + 4, scale + 9), 1 << 56)
   page_size = 1 << if rng.below(8) == 0 { rng.below(63) } else { scale + rng.below(7) }
   kind_count = if rng.below(3) == 0 { 64 } else { 1 + rng.below(8) }
-  var trial = Trial.new(region_size, page_size, kind_count, any_pairs(edit rng, kind_count))
+  pairs = pairs_of_three_sorts(edit rng, kind_count)
+  var trial = Trial.new(region_size, page_size, kind_count, pairs)
   kinds = List.filled_by(2 << rng.below(5), _ => rng.below(kind_count))
 
   for step in 0..400 {
@@ -123,7 +119,7 @@ fn edge_size(edit rng: random.Rng, top: Int) -> Int {
 test "sizes and alignments of every scale at once agree with the model of ranges" (seed: u32) {
   var rng = random.new(seed)
   region_size = if rng.below(2) == 0 { (1 << 56) - rng.below(2) } else { edge_size(edit rng, 55) }
-  var trial = Trial.new(region_size, 1 << rng.below(63), 4, any_pairs(edit rng, 4))
+  var trial = Trial.new(region_size, 1 << rng.below(63), 4, pairs_of_three_sorts(edit rng, 4))
   for _ in 0..200 {
     (kind, alignment) = (rng.below(4), 1 << (rng.below(2) * rng.below(63)))
     match rng.below(4) {
@@ -170,7 +166,7 @@ test "every request takes a small hole while no byte is barred" (seed: u32) {
   var rng = random.new(seed)
   scale = if rng.below(3) == 0 { rng.below(44) } else { rng.below(10) }
   page_size = 1 << rng.below(scale + 1)
-  pairs = if rng.below(2) == 0 { any_pairs(edit rng, 4) } else { [] }
+  pairs = if rng.below(2) == 0 { pairs_of_three_sorts(edit rng, 4) } else { [] }
   unit = if pairs.is_empty() { 1 } else { page_size }
   var trial = Trial.new(1 << (scale + 9 + rng.below(4)), page_size, 4, pairs)
 
@@ -216,7 +212,7 @@ test "the model of ranges tells a small hole from a large one" {
 
 test "the model of ranges agrees with the model of bytes" (seed: u32) {
   var rng = random.new(seed)
-  (size, page_size, pairs) = (rng.below(200), 1 << rng.below(8), any_pairs(edit rng, 4))
+  (size, page_size, pairs) = (rng.below(200), 1 << rng.below(8), pairs_of_three_sorts(edit rng, 4))
   var ranges = RangeModel.new(size, page_size, pairs), bytes = Model { size, page_size, pairs }
   for _ in 0..80 {
     block = Placed { kind: rng.below(4), offset: rng.below(size + 1), size: 1 + rng.below(9) }

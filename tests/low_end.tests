@@ -4,6 +4,7 @@ import pagefence { Allocator, Block, Conflicts, Move, Refusal }
 import random
 import ./model { Placed }
 import ./range_model { RangeModel }
+import ./tables { few_pairs, never_mixing }
 import ./video { buffer, picture, two_kinds }
 
 test "buffers that are trimmed in turn lie together, though a picture came first" {
@@ -54,9 +55,9 @@ fn placed(block: Block) -> Placed {
 fn any_history(seed: Int, scale: Int) -> (Allocator, RangeModel) {
   var rng = random.new(seed), live = List<Block>()
   pairs: List<(Int, Int)> = if rng.below(2) == 0 {
-    [(0, 2), (1, 2), (0, 3), (1, 3), (2, 3)]
+    never_mixing
   } else {
-    List.filled_by(rng.below(8), _ => (rng.below(kind_count), rng.below(kind_count)))
+    few_pairs(edit rng, kind_count, least: 0, most: 7)
   }
 
   (region_size, page_size) = (300 << scale, 1 << (scale + rng.below(6)))

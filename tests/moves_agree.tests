@@ -6,6 +6,8 @@ import pagefence { Allocator, Block, Conflicts, Move, NotAllocated, Refusal }
 import random
 import ./model { Placed }
 import ./range_model { RangeModel }
+import ./tables { few_pairs, never_mixing }
+import ./video { video_pairs }
 
 const kind_count = 4
 
@@ -145,18 +147,18 @@ fn Trial.step(edit self, edit rng: random.Rng, scale: Int) {
 }
 
 // Half of the tables are a real device's, with or without a kind that can sit beside any other.
-fn any_pairs(edit rng: random.Rng) -> List<(Int, Int)> {
+fn device_or_few_pairs(edit rng: random.Rng) -> List<(Int, Int)> {
   match rng.below(4) {
-    0 => [(0, 1), (0, 2), (1, 2)]
-    1 => [(0, 2), (1, 2), (0, 3), (1, 3), (2, 3)]
-    else => List.filled_by(rng.below(5), _ => (rng.below(kind_count), rng.below(kind_count)))
+    0 => video_pairs
+    1 => never_mixing
+    else => few_pairs(edit rng, kind_count, least: 0, most: 4)
   }
 }
 
 fn run(seed: Int, region_units: Int, scale: Int, step_count: Int) -> Trial {
   var rng = random.new(seed)
   size = (region_units << scale) - rng.below((region_units / 2) << scale)
-  var trial = Trial.new(size, 1 << rng.below(scale + 7), any_pairs(edit rng))
+  var trial = Trial.new(size, 1 << rng.below(scale + 7), device_or_few_pairs(edit rng))
   for _ in 0..step_count { trial.step(edit rng, scale) }
   trial
 }
@@ -181,7 +183,7 @@ test "resizes among moves and pins agree with the model, at any scale" (seed: u3
   set_time_limit(120s)
   var rng = random.new(seed)
   scale = rng.below(2) * rng.below(50)
-  var trial = Trial.new(128 << scale, 1 << rng.below(scale + 7), any_pairs(edit rng))
+  var trial = Trial.new(128 << scale, 1 << rng.below(scale + 7), device_or_few_pairs(edit rng))
   for _ in 0..200 {
     trial.step(edit rng, scale)
     if not trial.live.is_empty() { trial.resize_any(edit rng, scale) }
@@ -192,7 +194,7 @@ test "resizes among moves and pins agree with the model, at any scale" (seed: u3
 // Only `memory` is given budgets, and its run ends when one is first used.
 test "until a block moves, a budget changes no answer, even after a refusal" (seed: u32) {
   var rng = random.new(seed)
-  table = Conflicts.new(kind_count, any_pairs(edit rng))
+  table = Conflicts.new(kind_count, device_or_few_pairs(edit rng))
   var memory = Allocator.new(300, 16, table), ordinary = Allocator.new(300, 16, table)
   var live = List<Block>()
   for _ in 0..300 {

@@ -2,6 +2,7 @@
 
 import pagefence { Allocator, Block, Conflicts, Move }
 import random
+import ./tables { pairs_where }
 import ./video { buffer, picture, three_kinds }
 
 const page_size = 65_536
@@ -54,16 +55,11 @@ const most_kinds = 5
 
 data Request { kind: Int, size: Int, alignment: Int = 1 }
 
-// Any two kinds may conflict, and so may a kind with itself. Buffers don't, since they fill space.
-fn any_pairs(edit rng: random.Rng) -> List<(Int, Int)> {
-  var pairs = List<(Int, Int)>()
-  for a in 1..most_kinds {
-    for b in 0..=a {
-      if rng.below(6) < (if a == b { 1 } else { 5 }) { pairs.push((a, b)) }
-    }
-  }
-
-  pairs
+// Most kinds conflict, and a few do with themselves. Buffers don't, since they fill space.
+fn dense_pairs(edit rng: random.Rng) -> List<(Int, Int)> {
+  pairs_where(most_kinds, (a, b) => {
+    if a == b { a != buffer and rng.below(6) < 1 } else { rng.below(6) < 5 }
+  })
 }
 
 // The kinds' sizes are mixed up with each other, and may be tiny, about a page, or more.
@@ -92,7 +88,7 @@ fn pages_needed(requests: [Request], pairs: [(Int, Int)]) -> Int {
 // large block, for which the only holes are below those pages, where a small block could spoil one.
 test "moved blocks take at most two pages more than each kind needs" (seed: u32) {
   var rng = random.new(seed)
-  pairs = any_pairs(edit rng)
+  pairs = dense_pairs(edit rng)
   kind_count = 2 + rng.below(most_kinds - 1)
   small = any_requests(edit rng, kind_count)
   spare = (pages_needed(small, pairs) + 2 * kind_count) * page_size

@@ -3,6 +3,7 @@
 import pagefence { Allocator, Block, Conflicts, NotAllocated }
 import random
 import ./plain/allocator { PlainAllocator, PlainBlock }
+import ./tables { family_pairs, scattered_pairs }
 import ./video { three_kinds }
 
 type Twins { block: Block, plain: PlainBlock }
@@ -54,22 +55,13 @@ fn spread_size(edit rng: random.Rng, low: Int, high: Int) -> Int {
   floor + rng.below(floor)
 }
 
-// Half of the tables sort the kinds into families that never share a page, as real devices do.
-fn any_table(edit rng: random.Rng) -> Conflicts {
+// It has up to five kinds, or else all 64.
+fn families_or_scattered(edit rng: random.Rng) -> Conflicts {
   count = if rng.below(8) == 0 { 64 } else { 1 + rng.below(5) }
-  families = List.filled_by(count, _ => rng.below(3))
-  has_families = rng.below(2) == 0
-  var pairs = List<(Int, Int)>()
-  for a in 0..count {
-    for b in 0..=a {
-      is_pair = if has_families {
-        families[a] != families[b] or families[a] == 2
-      } else {
-        rng.below(4) == 0
-      }
-
-      if is_pair { pairs.push((a, b)) }
-    }
+  pairs = if rng.below(2) == 0 {
+    family_pairs(edit rng, count, family_count: 3)
+  } else {
+    scattered_pairs(edit rng, count)
   }
 
   Conflicts.new(count, pairs)
@@ -83,7 +75,7 @@ test "any table and any scale give the plain version's answers" (seed: u32) {
   scale = if rng.below(2) == 0 { rng.below(12) } else { rng.below(52) }
   region_size = min(spread_size(edit rng, scale + 4, scale + 11), 1 << 56)
   page_size = 1 << if rng.below(8) == 0 { rng.below(63) } else { scale + rng.below(7) }
-  var trial = Trial.new(region_size, page_size, any_table(edit rng))
+  var trial = Trial.new(region_size, page_size, families_or_scattered(edit rng))
   kinds = List.filled_by(4, _ => rng.below(trial.kind_count))
   doublings = 1 + rng.below(5)
 
@@ -104,7 +96,8 @@ test "any table and any scale give the plain version's answers" (seed: u32) {
 // The largest holes are all of about one size, so a request often depends on which is the largest.
 test "a full region of similar holes gives the plain version's answers" (seed: u32) {
   set_time_limit(120s)
-  var rng = random.new(seed), trial = Trial.new(150_000, 256 << rng.below(8), any_table(edit rng))
+  var rng = random.new(seed)
+  var trial = Trial.new(150_000, 256 << rng.below(8), families_or_scattered(edit rng))
   for _ in 0..1000 {
     if rng.below(20) == 0 {
       for _ in 0..15 { trial.free_any(edit rng) }
@@ -135,7 +128,8 @@ test "small pages of mixed kinds give the plain version's answers" (seed: u32) {
 
 test "requests for the low end among others give the plain version's answers" (seed: u32) {
   set_time_limit(120s)
-  var rng = random.new(seed), trial = Trial.new(4000, 4 << rng.below(6), any_table(edit rng))
+  var rng = random.new(seed)
+  var trial = Trial.new(4000, 4 << rng.below(6), families_or_scattered(edit rng))
   for _ in 0..500 {
     if rng.below(3) == 0 { trial.free_any(edit rng) }
     (kind, size) = (rng.below(min(trial.kind_count, 4)), spread_size(edit rng, 0, 7))

@@ -2,6 +2,7 @@
 
 import pagefence { Allocator, Block, Conflicts }
 import random
+import ./tables { pairs_where }
 import ./video { buffer, picture, target, three_kinds }
 
 // Asks for each kind and size in turn until one is refused, and returns how many blocks fit.
@@ -67,18 +68,11 @@ const kind_count = 5
 const few_pages = 3
 
 // The two conflict, and any other pair may. So may a kind with itself.
-fn any_pairs(edit rng: random.Rng, first: Int, second: Int) -> List<(Int, Int)> {
-  var pairs: List<(Int, Int)> = [(first, second)]
+fn pairs_including(edit rng: random.Rng, first: Int, second: Int) -> List<(Int, Int)> {
   is_dense = rng.below(2) == 0
-  for a in 0..kind_count {
-    for b in 0..a {
-      if is_dense or rng.below(2) == 0 { pairs.push((a, b)) }
-    }
-
-    if rng.below(4) == 0 { pairs.push((a, a)) }
-  }
-
-  pairs
+  [(first, second)] + pairs_where(kind_count, (a, b) => {
+    if a == b { rng.below(4) == 0 } else { is_dense or rng.below(2) == 0 }
+  })
 }
 
 // A tiny size, one up to three pages, or one that's within a byte of whole pages.
@@ -156,7 +150,7 @@ test "two kinds that take turns lose a few pages of a hole, whatever came before
   page_size = 64 << rng.below(11)
   first = rng.below(kind_count)
   second = (first + 1 + rng.below(kind_count - 1)) % kind_count
-  pairs = any_pairs(edit rng, first, second)
+  pairs = pairs_including(edit rng, first, second)
   region_size = 200 * page_size - rng.below(2) * rng.below(page_size)
   var memory = Allocator.new(region_size, page_size, Conflicts.new(kind_count, pairs))
   earlier = any_beginning(edit rng, edit memory, page_size)
