@@ -5,6 +5,7 @@ import pagefence { Allocator, Block, Conflicts }
 import random
 import ./model { Model, Placed }
 import ./range_model { RangeModel }
+import ./sizes { spread_size }
 import ./tables { family_pairs, scattered_pairs }
 
 type Trial {
@@ -58,12 +59,6 @@ fn Trial.compare_counts(self, kind: Int) {
   expect @memory.free_bytes() == @model.free_bytes()
   expect @memory.padding() == @model.padding()
   expect @memory.padding_for(kind) == @model.padding_for(kind)
-}
-
-// A size from 2^low up to 2^high, with each doubling as likely as the next.
-fn spread_size(edit rng: random.Rng, low: Int, high: Int) -> Int {
-  floor = 1 << (low + rng.below(high - low))
-  floor + rng.below(floor)
 }
 
 // A third of the tables are scattered pairs, and a third are families. The rest differ from those

@@ -1,7 +1,8 @@
 // Blocks of one kind that a request moves share pages, whatever other kinds move with them.
 
-import pagefence { Allocator, Block, Conflicts, Move }
+import pagefence { Allocator, Block, Conflicts }
 import random
+import ./sizes { Request, pages_needed, pages_touched }
 import ./tables { pairs_where }
 import ./video { buffer, picture, three_kinds }
 
@@ -19,21 +20,12 @@ fn small_blocks_in_the_middle(page_count: Int, requests: [(Int, Int)]) -> Alloca
   memory
 }
 
-fn pages_touched(moves: [Move]) -> Int {
-  var pages = Set<Int>()
-  for Move { to, .. } in moves {
-    for page in to.offset / page_size..(to.offset + to.size).ceil_div(page_size) { pages.add(page) }
-  }
-
-  pages.size
-}
-
 // Every block has to move, to at most two pages for each kind.
 fn expect_them_to_stay_together(kind_count: Int, requests: [(Int, Int)]) {
   var memory = small_blocks_in_the_middle(kind_count, requests)
   (_, moves) = memory.make_room(picture, 10 * mebibyte, budget: 2 * mebibyte)
   expect moves.size == requests.size
-  expect pages_touched(moves) <= 2 * kind_count
+  expect pages_touched(moves.map(move => move.to), page_size) <= 2 * kind_count
   _ = memory.allocate(picture, 5 * mebibyte)
 }
 
@@ -53,8 +45,6 @@ test "three kinds whose sizes alternate move to a few pages" {
 // The drawn runs have five kinds, of which they move two or more.
 const most_kinds = 5
 
-data Request { kind: Int, size: Int, alignment: Int = 1 }
-
 // Most kinds conflict, and a few do with themselves. Buffers don't, since they fill space.
 fn dense_pairs(edit rng: random.Rng) -> List<(Int, Int)> {
   pairs_where(most_kinds, (a, b) => {
@@ -73,17 +63,6 @@ fn any_requests(edit rng: random.Rng, kind_count: Int) -> List<Request> {
   })
 }
 
-// The pages that these blocks need, if each kind has pages of its own.
-fn pages_needed(requests: [Request], pairs: [(Int, Int)]) -> Int {
-  var total = 0
-  for kind, own in requests.group_by(request => request.kind) {
-    unit = if pairs.has((kind, kind)) { page_size } else { own[0].alignment }
-    total += own.sum(request => request.size.round_up(unit)).ceil_div(page_size)
-  }
-
-  total
-}
-
 // The new block leaves just the pages that the small blocks are allowed. Some kinds also have a
 // large block, for which the only holes are below those pages, where a small block could spoil one.
 test "moved blocks take at most two pages more than each kind needs" (seed: u32) {
@@ -91,7 +70,7 @@ test "moved blocks take at most two pages more than each kind needs" (seed: u32)
   pairs = dense_pairs(edit rng)
   kind_count = 2 + rng.below(most_kinds - 1)
   small = any_requests(edit rng, kind_count)
-  spare = (pages_needed(small, pairs) + 2 * kind_count) * page_size
+  spare = (pages_needed(small, page_size, pairs) + 2 * kind_count) * page_size
   large_count = rng.below(2) * rng.below(kind_count + 1)
   large = List.filled_by(large_count, kind => Request { kind, size: spare + page_size })
   middle = (small + large).sum(request => request.size.round_up(page_size))
@@ -113,5 +92,6 @@ test "moved blocks take at most two pages more than each kind needs" (seed: u32)
   for filler in fillers + [zone[0], zone[2]] { memory.free(filler) }
   (_, moves) = memory.make_room(picture, spare + middle, budget: Int.max_value())
   expect moves.size == small.size + large.size
-  expect pages_touched(moves) * page_size <= spare + large.sum(request => request.size)
+  page_count = pages_touched(moves.map(move => move.to), page_size)
+  expect page_count * page_size <= spare + large.sum(request => request.size)
 }

@@ -3,6 +3,7 @@
 import pagefence { Allocator, Block, Conflicts, NotAllocated }
 import random
 import ./plain/allocator { PlainAllocator, PlainBlock }
+import ./sizes { spread_size }
 import ./tables { family_pairs, scattered_pairs }
 import ./video { three_kinds }
 
@@ -47,12 +48,6 @@ fn Trial.free_any(edit self, edit rng: random.Rng) {
 fn Trial.finish(edit self, edit rng: random.Rng) {
   for kind in 0..@kind_count { expect @memory.padding_for(kind) == @plain.padding_for(kind) }
   while not @live.is_empty() { @free_any(edit rng) }
-}
-
-// A size from 2^low up to 2^high, with each doubling as likely as the next.
-fn spread_size(edit rng: random.Rng, low: Int, high: Int) -> Int {
-  floor = 1 << (low + rng.below(high - low))
-  floor + rng.below(floor)
 }
 
 // It has up to five kinds, or else all 64.

@@ -2,6 +2,7 @@
 
 import pagefence { Allocator, Block, Conflicts }
 import random
+import ./sizes { Request, pages_needed, pages_touched }
 import ./tables { pairs_where }
 import ./video { buffer, picture, target, three_kinds }
 
@@ -107,11 +108,10 @@ fn Client.new(edit rng: random.Rng, kind: Int, page_size: Int) -> Client {
   Client { kind, sizes, alignment, blocks_per_turn: 1 + rng.below(2) * rng.below(3) }
 }
 
-// The pages that its blocks among these would need if they were alone.
-fn Client.pages_needed(self, blocks: [Block], page_size: Int, pairs: [(Int, Int)]) -> Int {
+// What it asked for, to get its blocks among these.
+fn Client.requests_for(self, blocks: [Block]) -> List<Request> {
   own = blocks.filter(block => block.kind == @kind)
-  unit = if pairs.has((@kind, @kind)) { page_size } else { @alignment }
-  own.sum(block => block.size.round_up(unit)).ceil_div(page_size)
+  own.map(block => Request { kind: @kind, size: block.size, alignment: @alignment })
 }
 
 // Returns the blocks that were placed before the first refusal.
@@ -133,17 +133,6 @@ fn take_turns(edit memory: Allocator, clients: [Client]) -> List<Block> {
   }
 }
 
-fn pages_touched(blocks: [Block], page_size: Int) -> Int {
-  var pages = Set<Int>()
-  for block in blocks {
-    for page in block.offset / page_size..(block.offset + block.size).ceil_div(page_size) {
-      pages.add(page)
-    }
-  }
-
-  pages.size
-}
-
 test "two kinds that take turns lose a few pages of a hole, whatever came before" (seed: u32) {
   set_time_limit(120s)
   var rng = random.new(seed)
@@ -158,7 +147,7 @@ test "two kinds that take turns lose a few pages of a hole, whatever came before
   clients = [first, second].map(kind => Client.new(edit rng, kind, page_size))
   blocks = take_turns(edit memory, clients)
   for _, in_hole in blocks.group_by(block => earlier.count(other => other.offset < block.offset)) {
-    needed = clients.sum(client => client.pages_needed(in_hole, page_size, pairs))
-    expect pages_touched(in_hole, page_size) <= needed + few_pages
+    requests = clients.flat_map(client => client.requests_for(in_hole))
+    expect pages_touched(in_hole, page_size) <= pages_needed(requests, page_size, pairs) + few_pages
   }
 }
