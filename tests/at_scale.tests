@@ -1,64 +1,36 @@
 // Runs the allocator against the model that works on ranges, at the scales that the model of bytes
 // can't reach: up to 64 kinds, regions of 2^56 bytes, any page size and thousands of blocks.
 
-import pagefence { Allocator, Block, Conflicts }
 import random
+import ./mirror { Mirror, placed }
 import ./model { Model, Placed }
 import ./range_model { RangeModel }
 import ./sizes { spread_size }
 import ./tables { family_pairs, scattered_pairs }
 
-type Trial {
-  memory: Allocator,
-  model: RangeModel,
-  live: List<Block> = [],
-  // How many requests the rule about small holes has applied to.
-  judged_count: Int = 0,
-}
-
-fn Trial.new(size: Int, page_size: Int, kind_count: Int, pairs: [(Int, Int)]) -> Trial {
-  memory = Allocator.new(size, page_size, Conflicts.new(kind_count, pairs))
-  Trial { memory, model: RangeModel.new(size, page_size, pairs) }
-}
-
-fn Trial.allocate(edit self, kind: Int, size: Int, alignment: Int) {
+fn Mirror.allocate(edit self, kind: Int, size: Int, alignment: Int) {
   block = @memory.allocate(kind, size, alignment) catch :no_room {
     expect size > @model.largest_fit(kind, alignment)
     return
   }
 
   expect block.kind == kind and block.size == size
-  placed = Placed { kind, offset: block.offset, size }
-  expect @model.is_legal(placed, alignment)
-  if @model.is_in_small_hole(placed, alignment) is some(is_small) {
+  if @model.is_in_small_hole(placed(block), alignment) is some(is_small) {
     expect is_small
-    @judged_count += 1
+    @reached.small_hole += 1
   }
 
-  @model.add(placed)
-  @live.push(block)
-}
-
-fn Trial.free(edit self, at: Int) {
-  block = @live.swap_remove(at)
-  @memory.free(block)
-  @model.remove(block.offset)
+  @gain(block, alignment)
 }
 
 // Random sizes almost never come within a byte of a large hole's, so this asks for one byte more
 // than fits anywhere, and then for exactly what does. It frees that again.
-fn Trial.probe(edit self, kind: Int, alignment: Int) {
+fn Mirror.probe(edit self, kind: Int, alignment: Int) {
   largest = @model.largest_fit(kind, alignment)
   expect @memory.allocate(kind, largest + 1, alignment) fails :no_room
   if largest == 0 { return }
   @allocate(kind, largest, alignment)
   @free(@live.size - 1)
-}
-
-fn Trial.compare_counts(self, kind: Int) {
-  expect @memory.free_bytes() == @model.free_bytes()
-  expect @memory.padding() == @model.padding()
-  expect @memory.padding_for(kind) == @model.padding_for(kind)
 }
 
 // A third of the tables are scattered pairs, and a third are families. The rest differ from those
@@ -82,7 +54,7 @@ test "any table and any scale agree with the model of ranges" (seed: u32) {
   page_size = 1 << if rng.below(8) == 0 { rng.below(63) } else { scale + rng.below(7) }
   kind_count = if rng.below(3) == 0 { 64 } else { 1 + rng.below(8) }
   pairs = pairs_of_three_sorts(edit rng, kind_count)
-  var trial = Trial.new(region_size, page_size, kind_count, pairs)
+  var mirror = Mirror.new(region_size, page_size, kind_count, pairs)
   kinds = List.filled_by(2 << rng.below(5), _ => rng.below(kind_count))
 
   for step in 0..400 {
@@ -90,18 +62,18 @@ test "any table and any scale agree with the model of ranges" (seed: u32) {
     alignment = 1 << if rng.below(30) == 0 { rng.below(63) } else { rng.below(scale + 4) }
 
     // The region fills and drains in turn.
-    if not trial.live.is_empty() and rng.below(10) < (if step / 100 == 2 { 7 } else { 3 }) {
-      trial.free(rng.below(trial.live.size))
+    if not mirror.live.is_empty() and rng.below(10) < (if step / 100 == 2 { 7 } else { 3 }) {
+      mirror.free(rng.below(mirror.live.size))
     } else if rng.below(4) == 0 {
-      trial.probe(kind, alignment)
+      mirror.probe(kind, alignment)
     } else {
       // Some blocks end on a page boundary, or a byte from one.
       pages = min(page_size, region_size) * (1 + rng.below(2)) + rng.below(3) - 1
       size = if rng.below(8) == 0 { max(pages, 1) } else { spread_size(edit rng, scale, scale + 3) }
-      trial.allocate(kind, size, alignment)
+      mirror.allocate(kind, size, alignment)
     }
 
-    trial.compare_counts(kind)
+    mirror.compare_counts(kind)
   }
 }
 
@@ -114,16 +86,16 @@ fn edge_size(edit rng: random.Rng, top: Int) -> Int {
 test "sizes and alignments of every scale at once agree with the model of ranges" (seed: u32) {
   var rng = random.new(seed)
   region_size = if rng.below(2) == 0 { (1 << 56) - rng.below(2) } else { edge_size(edit rng, 55) }
-  var trial = Trial.new(region_size, 1 << rng.below(63), 4, pairs_of_three_sorts(edit rng, 4))
+  var mirror = Mirror.new(region_size, 1 << rng.below(63), 4, pairs_of_three_sorts(edit rng, 4))
   for _ in 0..200 {
     (kind, alignment) = (rng.below(4), 1 << (rng.below(2) * rng.below(63)))
     match rng.below(4) {
-      0 => if not trial.live.is_empty() { trial.free(rng.below(trial.live.size)) }
-      1 => trial.probe(kind, alignment)
-      else => trial.allocate(kind, edge_size(edit rng, 62), alignment)
+      0 => if not mirror.live.is_empty() { mirror.free(rng.below(mirror.live.size)) }
+      1 => mirror.probe(kind, alignment)
+      else => mirror.allocate(kind, edge_size(edit rng, 62), alignment)
     }
 
-    trial.compare_counts(kind)
+    mirror.compare_counts(kind)
   }
 }
 
@@ -132,25 +104,25 @@ test "a full region of thousands of blocks agrees with the model of ranges" {
   set_time_limit(120s)
   pairs = each([(0, 1), (0, 2), (1, 2)], [(0, 1), (1, 1), (1, 2)])
   scale = each(10, 44)
-  var rng = random.new(scale), trial = Trial.new(3000 << scale, 4 << scale, 3, pairs)
+  var rng = random.new(scale), mirror = Mirror.new(3000 << scale, 4 << scale, 3, pairs)
   for turn in 0..3000 {
     kind = if turn % 16 == 0 { rng.below(3) } else { 0 }
-    trial.allocate(kind, (1 << scale) + rng.below(1 << (scale - 4)), 1)
+    mirror.allocate(kind, (1 << scale) + rng.below(1 << (scale - 4)), 1)
   }
 
-  for at, block in reverse trial.live.sorted_by(block => block.offset) {
+  for at, live in reverse mirror.live.sorted_by(live => live.block.offset) {
     if at % 2 == 0 {
-      trial.free(trial.live.find(block) else panic("the block is alive"))
+      mirror.free(mirror.live.find(live) else panic("the block is alive"))
     }
   }
 
   for turn in 0..1000 {
     kind = if turn % 4 == 0 { rng.below(3) } else { 0 }
     alignment = 1 << (rng.below(4) * scale / 3)
-    largest = trial.model.largest_fit(kind, alignment)
-    expect trial.memory.allocate(kind, largest + 1, alignment) fails :no_room
-    if largest > 0 { trial.allocate(kind, largest, alignment) }
-    if turn % 50 == 0 { trial.compare_counts(kind) }
+    largest = mirror.model.largest_fit(kind, alignment)
+    expect mirror.memory.allocate(kind, largest + 1, alignment) fails :no_room
+    if largest > 0 { mirror.allocate(kind, largest, alignment) }
+    if turn % 50 == 0 { mirror.compare_counts(kind) }
   }
 }
 
@@ -163,14 +135,14 @@ test "every request takes a small hole while no byte is barred" (seed: u32) {
   page_size = 1 << rng.below(scale + 1)
   pairs = if rng.below(2) == 0 { pairs_of_three_sorts(edit rng, 4) } else { [] }
   unit = if pairs.is_empty() { 1 } else { page_size }
-  var trial = Trial.new(1 << (scale + 9 + rng.below(4)), page_size, 4, pairs)
+  var mirror = Mirror.new(1 << (scale + 9 + rng.below(4)), page_size, 4, pairs)
 
   // With few doublings, many holes are a little too small or have a little to spare.
   doublings = 1 + rng.below(4)
   var freed_count = 0
   for step in 0..500 {
-    if not trial.live.is_empty() and rng.below(10) < (if step / 100 % 2 == 1 { 6 } else { 2 }) {
-      trial.free(rng.below(trial.live.size))
+    if not mirror.live.is_empty() and rng.below(10) < (if step / 100 % 2 == 1 { 6 } else { 2 }) {
+      mirror.free(rng.below(mirror.live.size))
       freed_count += 1
       continue
     }
@@ -178,10 +150,10 @@ test "every request takes a small hole while no byte is barred" (seed: u32) {
     // Larger alignments come into use as the holes build up.
     alignment = 1 << rng.below(1 + (scale + 3) * step / 500)
     size = spread_size(edit rng, scale, scale + doublings).round_up(unit)
-    trial.allocate(rng.below(4), size, alignment)
+    mirror.allocate(rng.below(4), size, alignment)
   }
 
-  expect trial.judged_count == trial.live.size + freed_count
+  expect mirror.reached.small_hole == mirror.live.size + freed_count
 }
 
 test "the model of ranges tells a small hole from a large one" {

@@ -2,7 +2,7 @@
 
 import pagefence { Allocator, Block, Conflicts, Move, Refusal }
 import random
-import ./model { Placed }
+import ./mirror { placed }
 import ./range_model { RangeModel }
 import ./tables { few_pairs, never_mixing }
 import ./video { buffer, picture, two_kinds }
@@ -46,10 +46,6 @@ test "a request for the low end is refused if it has no legal position" {
 }
 
 const kind_count = 4
-
-fn placed(block: Block) -> Placed {
-  Placed { kind: block.kind, offset: block.offset, size: block.size }
-}
 
 // Leaves holes among blocks whose sizes are near 2^scale. Half of the tables never mix kinds.
 fn any_history(seed: Int, scale: Int) -> (Allocator, RangeModel) {

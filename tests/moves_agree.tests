@@ -4,49 +4,18 @@
 
 import pagefence { Allocator, Block, Conflicts, Move, NotAllocated, Refusal }
 import random
+import ./mirror { Live, Mirror, placed }
 import ./model { Placed }
-import ./range_model { RangeModel }
 import ./tables { few_pairs, never_mixing }
 import ./video { video_pairs }
 
 const kind_count = 4
 
-data Live { block: Block, alignment: Int, is_pinned: Bool = false }
-
 data Request { kind: Int, size: Int, alignment: Int, budget: Int }
-
-type Trial {
-  memory: Allocator,
-  model: RangeModel,
-  live: List<Live> = [],
-  // How many requests have had one move, and how many have had several.
-  single_count: Int = 0,
-  several_count: Int = 0,
-}
-
-fn Trial.new(size: Int, page_size: Int, pairs: [(Int, Int)]) -> Trial {
-  memory = Allocator.new(size, page_size, Conflicts.new(kind_count, pairs))
-  Trial { memory, model: RangeModel.new(size, page_size, pairs) }
-}
-
-fn placed(block: Block) -> Placed {
-  Placed { kind: block.kind, offset: block.offset, size: block.size }
-}
-
-fn Trial.gain(edit self, block: Block, alignment: Int) {
-  expect @model.is_legal(placed(block), alignment)
-  @model.add(placed(block))
-  @live.push(Live { block, alignment })
-}
-
-fn Trial.lose(edit self, at: Int) -> Live {
-  @model.remove(@live[at].block.offset)
-  @live.swap_remove(at)
-}
 
 // The size of the smallest block whose move alone would make room. Any destination in a hole leaves
 // no more room than one of the hole's two ends does, but a small region has them all tried.
-fn Trial.smallest_single_move(self, request: Request) -> Int? {
+fn Mirror.smallest_single_move(self, request: Request) -> Int? {
   allowed = @live.filter(each => not each.is_pinned and each.block.size <= request.budget)
   for Live { block, alignment, .. } in allowed.sorted_by(each => each.block.size) {
     var without = copy @model
@@ -63,7 +32,7 @@ fn Trial.smallest_single_move(self, request: Request) -> Int? {
   none
 }
 
-fn Trial.make_room(edit self, request: Request) {
+fn Mirror.make_room(edit self, request: Request) {
   Request { kind, size, alignment, budget } = request
   has_hole = size <= @model.largest_fit(kind, alignment)
   most_bytes = if has_hole { 0 } else { @smallest_single_move(request) }
@@ -82,22 +51,22 @@ fn Trial.make_room(edit self, request: Request) {
   }
 
   @gain(block, alignment)
-  if moves.size == 1 { @single_count += 1 }
-  if moves.size > 1 { @several_count += 1 }
+  if moves.size == 1 { @reached.one_move += 1 }
+  if moves.size > 1 { @reached.several_moves += 1 }
 }
 
 // The destination is checked while the block is still in its old place.
-fn Trial.replay(edit self, move: Move) {
+fn Mirror.replay(edit self, move: Move) {
   at = @live.find_where(each => each.block == move.from) else panic("a dead block was moved")
   expect not @live[at].is_pinned
   expect move.to.kind == move.from.kind and move.to.size == move.from.size
   @gain(move.to, @live[at].alignment)
-  _ = @lose(at)
+  @lose(at)
   expect @memory.pin(move.from) fails NotAllocated {}
 }
 
 // Asks for a small size, for the largest that fits, or for a byte more.
-fn Trial.resize_any(edit self, edit rng: random.Rng, scale: Int) {
+fn Mirror.resize_any(edit self, edit rng: random.Rng, scale: Int) {
   at = rng.below(@live.size)
   Live { block, alignment, is_pinned } = @live[at]
   largest = @model.largest_size_at(block.kind, block.offset)
@@ -110,24 +79,19 @@ fn Trial.resize_any(edit self, edit rng: random.Rng, scale: Int) {
   resized = @memory.resize(block, size)
   expect placed(resized) == Placed { ..placed(block), size }
   expect @memory.resize(block, size) fails NotAllocated {}
-  _ = @lose(at)
+  @lose(at)
   @gain(resized, alignment)
   @live[@live.size - 1].is_pinned = is_pinned
 }
 
-fn Trial.compare_counts(self, kind: Int) {
-  expect @memory.free_bytes() == @model.free_bytes() and @memory.padding() == @model.padding()
-  expect @memory.padding_for(kind) == @model.padding_for(kind)
-}
-
 // Frees a block, pins or unpins one, or asks for one whose size is near 2^scale.
-fn Trial.step(edit self, edit rng: random.Rng, scale: Int) {
+fn Mirror.step(edit self, edit rng: random.Rng, scale: Int) {
   choice = if @live.is_empty() { 9 } else { rng.below(10) }
   at = rng.below(max(@live.size, 1))
   (kind, alignment) = (rng.below(kind_count), 1 << (rng.below(2) * rng.below(scale + 4)))
   budget = if rng.below(2) == 0 { Int.max_value() } else { rng.below(12 << scale) }
   match choice {
-    0..=2 => @memory.free(@lose(at).block)
+    0..=2 => @free(at)
     3 => {
       edit each = @live[at]
       each.is_pinned = rng.below(2) == 0
@@ -138,7 +102,7 @@ fn Trial.step(edit self, edit rng: random.Rng, scale: Int) {
       size = @model.largest_fit(kind, alignment) + 1 + rng.below(2) * rng.below(16 << scale)
       count = @live.size
       @make_room(Request { kind, size, alignment, budget })
-      if @live.size > count { @memory.free(@lose(count).block) }
+      if @live.size > count { @free(count) }
     }
     else => @make_room(Request { kind, size: 1 + rng.below(6 << scale), alignment, budget })
   }
@@ -155,12 +119,13 @@ fn device_or_few_pairs(edit rng: random.Rng) -> List<(Int, Int)> {
   }
 }
 
-fn run(seed: Int, region_units: Int, scale: Int, step_count: Int) -> Trial {
+fn run(seed: Int, region_units: Int, scale: Int, step_count: Int) -> Mirror {
   var rng = random.new(seed)
   size = (region_units << scale) - rng.below((region_units / 2) << scale)
-  var trial = Trial.new(size, 1 << rng.below(scale + 7), device_or_few_pairs(edit rng))
-  for _ in 0..step_count { trial.step(edit rng, scale) }
-  trial
+  page_size = 1 << rng.below(scale + 7)
+  var mirror = Mirror.new(size, page_size, kind_count, device_or_few_pairs(edit rng))
+  for _ in 0..step_count { mirror.step(edit rng, scale) }
+  mirror
 }
 
 test "moves in a small region agree with the model" (seed: u32) {
@@ -175,19 +140,20 @@ test "moves at any scale agree with the model" (seed: u32) {
 
 test "moves among many holes agree with the model" {
   set_time_limit(120s)
-  trial = run(each(0..6), 1000, 2, 1500)
-  expect trial.single_count >= 20 and trial.several_count >= 20
+  mirror = run(each(0..6), 1000, 2, 1500)
+  expect mirror.reached.one_move >= 20 and mirror.reached.several_moves >= 20
 }
 
 test "resizes among moves and pins agree with the model, at any scale" (seed: u32) {
   set_time_limit(120s)
   var rng = random.new(seed)
   scale = rng.below(2) * rng.below(50)
-  var trial = Trial.new(128 << scale, 1 << rng.below(scale + 7), device_or_few_pairs(edit rng))
+  page_size = 1 << rng.below(scale + 7)
+  var mirror = Mirror.new(128 << scale, page_size, kind_count, device_or_few_pairs(edit rng))
   for _ in 0..200 {
-    trial.step(edit rng, scale)
-    if not trial.live.is_empty() { trial.resize_any(edit rng, scale) }
-    trial.compare_counts(rng.below(kind_count))
+    mirror.step(edit rng, scale)
+    if not mirror.live.is_empty() { mirror.resize_any(edit rng, scale) }
+    mirror.compare_counts(rng.below(kind_count))
   }
 }
 
