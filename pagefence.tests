@@ -1,4 +1,4 @@
-import ./tests/video { buffer, picture, staging, target, with_staging }
+import ./tests/video { buffer, picture, staging, target, three_kinds, with_staging }
 
 test "kinds that don't conflict share a page" {
   var memory = Allocator.new(256, 256, with_staging())
@@ -51,6 +51,20 @@ test "padding can still be filled by the kinds that may share its page" {
   _ = memory.allocate(picture, 256)
   _ = memory.allocate(buffer, 56)
   expect memory.padding() == 100
+}
+
+test "a harmless neighbor hides padding from the total, but not from the kind that it bars" {
+  var memory = Allocator.new(4096, 1024, with_staging())
+  _ = memory.allocate(buffer, 100)
+  _ = memory.allocate(picture, 3072)
+  filler = memory.allocate(buffer, 922)
+  harmless = memory.allocate(staging, 2)
+  expect harmless.offset == 1022
+
+  memory.free(filler)
+  expect memory.padding() == 0 and memory.padding_for(picture) == 922
+  memory.free(harmless)
+  expect memory.padding() == 924
 }
 
 test "two conflicting kinds grow from opposite ends, and fill the region with no padding" {
@@ -212,4 +226,26 @@ test "a failure's message names the number that was wrong" {
   expect "{TableError.bad_kind_count(65)}" == "a table has from 1 to 64 kinds, and not 65"
   expect "{RegionError.bad_page_size(100)}" == "the page size 100 isn't a power of two"
   expect "{Refusal.bad_alignment(12)}" == "the alignment 12 isn't a power of two"
+}
+
+fn message_of<E: Shown>(call: fn() fails E) -> Text {
+  call() catch failure { return "{failure}" }
+  "it succeeded"
+}
+
+test "a refused call's message says what was wrong" {
+  expect message_of(() => { _ = Allocator.new(-1, 1024, three_kinds()) })
+    == "a region has from 0 to 2^56 bytes, and not -1"
+  expect message_of(() => { _ = Conflicts.new(3, [(buffer, 3)]) })
+    == "a conflict names kind 3, which isn't in the table"
+
+  var memory = Allocator.new(4096, 1024, three_kinds())
+  expect message_of(() => { _ = memory.allocate(3, 1) }) == "kind 3 isn't in the table of conflicts"
+  expect message_of(() => { _ = memory.allocate(buffer, 0) })
+    == "a block has at least one byte, and not 0"
+
+  replaced = memory.allocate(buffer, 100)
+  _ = memory.resize(replaced, 50)
+  expect message_of(() => { _ = memory.resize(replaced, 10) })
+    == "the block was already freed, or is from another allocator"
 }

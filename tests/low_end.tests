@@ -45,6 +45,43 @@ test "a request for the low end is refused if it has no legal position" {
   expect memory.allocate(picture, 3073, at_low_end: true) fails :no_room
 }
 
+// Buffers and pictures of 520 bytes take turns in eight pages, until one is refused.
+fn filled_in_turn(at_low_end: Bool) -> (Allocator, List<Int>) {
+  var memory = Allocator.new(8192, 1024, two_kinds()), offsets = List<Int>()
+  loop {
+    kind = [buffer, picture][offsets.size % 2]
+    block = memory.allocate(kind, 520, at_low_end: at_low_end) catch :no_room { break }
+    offsets.push(block.offset)
+  }
+
+  (memory, offsets)
+}
+
+test "two kinds that both ask for the low end in turn get a page for each block" {
+  (memory, offsets) = filled_in_turn(at_low_end: true)
+  expect offsets == List.filled_by(8, page => page * 1024)
+  expect memory.free_bytes() == 4032 and memory.padding() == 3528
+
+  (_, usual_offsets) = filled_in_turn(at_low_end: false)
+  expect usual_offsets.size == 14
+}
+
+test "a block that was trimmed and then moved can grow as far as the new one" {
+  var memory = Allocator.new(4096, 1024, two_kinds())
+  blocks = [924, 100, 1024].map(size => memory.allocate(buffer, size))
+  last = memory.allocate(buffer, 200, 16, at_low_end: true)
+  for block in blocks[1..] { memory.free(block) }
+  trimmed = memory.resize(last, 64)
+
+  (frame, moves) = memory.make_room(picture, 3072, budget: 64, at_low_end: true)
+  expect frame.offset == 1024 and trimmed.offset == 2048
+  expect moves.map(move => (move.from, move.to.offset)) == [(trimmed, 928)]
+
+  expect memory.resize(moves[0].to, 97) fails Refusal.no_room
+  expect memory.resize(moves[0].to, 96).size == 96
+  expect memory.free_bytes() == 4 and memory.padding() == 0 and memory.padding_for(picture) == 4
+}
+
 const kind_count = 4
 
 // Leaves holes among blocks whose sizes are near 2^scale. Half of the tables never mix kinds.

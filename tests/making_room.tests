@@ -135,3 +135,18 @@ test "seven buffers are gathered into the page of the eighth" {
   expect block.offset == 0 and moves.size == 7
   expect moves.all(move => move.from.offset < 7168 and move.to.offset >= 7268)
 }
+
+// The 300 could go to 401 and the two 200s to 0 and 200, but each takes the lowest hole with room.
+test "a way that needs a large block to pass over the lowest hole is missed" {
+  var memory = Allocator.new(1402, 1024, with_staging())
+  blocks = [400, 1, 300, 1, 300, 200, 200].map(size => memory.allocate(buffer, size))
+  for at in [0, 2] { memory.free(blocks[at]) }
+  for at in [1, 3] { memory.pin(blocks[at]) }
+  expect memory.make_room(buffer, 700, budget: 99_999) fails :no_room
+  expect memory.free_bytes() == 700
+
+  (block, moves) = memory.make_room(buffer, 500, budget: 99_999)
+  expect block.offset == 702
+  expect moves.map(move => (move.from.size, move.from.offset, move.to.offset))
+    == [(200, 1002, 401), (300, 702, 0)]
+}

@@ -1,6 +1,6 @@
 // A request takes a small hole that fits, and leaves the large one for a later picture.
 
-import pagefence { Allocator }
+import pagefence { Allocator, Block }
 import ./video { buffer, picture, three_kinds }
 
 // Fills the first two of eight pages with buffers, and then frees those at the given offsets.
@@ -55,4 +55,17 @@ test "all 625 aligned holes are found among 10,000 of their size" {
   offsets = List.filled_by(625, _ => memory.allocate(buffer, 256, 256).offset)
   expect offsets.sorted() == List.filled_by(625, at => at * 4352)
   expect memory.allocate(picture, 3_145_728, 4096).offset == 2_752_512
+}
+
+test "a request stops looking for a hole that needs no padding after four that need some" {
+  (hole_count, offset) = each((3, 1_047_552), (4, 1024))
+  var memory = Allocator.new(1 << 20, 1024, three_kinds()), fillers = List<Block>()
+  _ = memory.allocate(buffer, 100)
+  for size in [2048, 3072, 4096, 5120].first_items(hole_count) {
+    fillers.push(memory.allocate(buffer, size))
+    _ = memory.allocate(buffer, 1024)
+  }
+
+  for filler in fillers { memory.free(filler) }
+  expect memory.allocate(picture, 1024).offset == offset
 }

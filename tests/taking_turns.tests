@@ -41,9 +41,22 @@ test "two kinds get an end each soon enough for a region of eight pages" {
   expect fill(edit memory, [(buffer, 520), (picture, 520)]) >= 10
 }
 
+test "a block takes the idle end, once two newer blocks have gone at the other" {
+  var memory = Allocator.new(8192, 1024, three_kinds())
+  _ = memory.allocate(target, 16)
+  offsets = List.filled_by(5, turn => memory.allocate([buffer, picture][turn % 2], 520).offset)
+  expect offsets == [7672, 6648, 1024, 6128, 1544]
+}
+
 test "three kinds that take turns still fit five blocks in four pages" {
   var memory = Allocator.new(1 << 30, 65_536, three_kinds())
   expect fill(edit memory, [(buffer, 33_000), (picture, 33_000), (target, 33_000)]) >= 20_400
+}
+
+test "four kinds in turn get a page for each block, and the order A B A C does little better" {
+  (order, count) = each(([0, 1, 2, 3], 16_384), ([0, 1, 0, 2], 18_725))
+  var memory = Allocator.new(1 << 30, 65_536, Conflicts.new(4, pairs_where(4, (a, b) => a != b)))
+  expect fill(edit memory, order.map(kind => (kind, 33_000))) == count
 }
 
 // Targets conflict with buffers, and with other targets.
