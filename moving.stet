@@ -82,8 +82,7 @@ fn Allocator.vacate_all(edit self, moves: [Move]) {
     invariant @has_vacated(before, moves[..at])
 
     if not @layout.has(move.from) { panic("a plan moves a block twice") }
-    cut = @layout.remove(move.from, edit @holes)
-    @holes.merge(cut)
+    _ = remove_block(edit @layout, edit @holes, move.from)
   }
 }
 
@@ -118,8 +117,7 @@ fn Allocator.place(edit self, id: Id, site: Site, alignment: PowerOfTwo) -> Bloc
 
   proof open_bytes_are_allowed(@layout.hole_at(id), only(kind), @layout.page_size, offset, size)
   proof allowed_place_is_legal(self, id, kind, offset, size, 1)
-  (block, cut) = @layout.insert(id, kind, offset, size, edit @holes)
-  @holes.split(cut)
+  block = add_block(edit @layout, edit @holes, id, kind, offset, size)
   @mobility.add(block, alignment)
   block
 }

@@ -7,6 +7,7 @@ part moving, proofs/allocator, proofs/moving, proofs/rooms
 
 import ./clearing { Plan, Request, plan_moves }
 import ./conflicts { only }
+import ./editing { add_block, remove_block, replace_block }
 import ./hole {
   PowerOfTwo, both_ends_are_legal, no_position_is_missed, open_byte_is_allowed,
   open_bytes_are_allowed,
@@ -14,11 +15,11 @@ import ./hole {
 import ./hole_index { HoleIndex, is_small }
 import ./layout {
   Id, Layout, byte_has_one_hole, hole_lies_between_blocks, padding_is_barred_to_a_neighbor,
-  totals_count_bytes, holes_allow_what_is_legal, legal_among_blocks, no_blocks_clash,
-  private_hole_is_unbarred, room_is_free, replacement_fits, largest_size_is_exact,
+  totals_count_bytes, holes_allow_what_is_legal, legal_among_blocks, no_blocks_clash, room_is_free,
+  largest_size_is_exact,
 }
 import ./mobility { Mobility }
-import ./placement { End, choose_end, offset_at }
+import ./placement { choose_offset }
 import ./rules { is_just_short, may_pass_over }
 import ./survey { Site, Survey }
 
@@ -326,32 +327,11 @@ pub fn Allocator.allocate(
   if size > @layout.free_bytes { fail :no_room }
 
   id = @holes.find(@layout, kind, size, step) else fail :no_room
-  if @layout.is_private(id, kind) {
-    proof private_hole_is_unbarred(@layout, id, kind, step)
-    offset = offset_at(:low, @layout.private_hole(id), only(kind), @layout.page_size, size, step)
-    proof allowed_place_is_legal(self, id, kind, offset, size, step)
-    proof place_is_in_small_hole(before, id, kind, offset, size, step)
-    proof span_starts_at_lowest_place(before, id, kind, offset, size, step)
-    (block, cut) = @layout.insert_private(id, kind, offset, size)
-    @holes.split_private(cut, kind)
-    @mobility.add(block, step)
-    return block
-  }
-
-  chosen = @layout.hole(id)
-  end: End = if at_low_end {
-    :low
-  } else {
-    neighbors = @layout.neighbors(id)
-    choose_end(chosen, neighbors, only(kind), @layout.page_size, () => @layout.idle_end(id))
-  }
-
-  offset = offset_at(end, chosen, only(kind), @layout.page_size, size, step)
+  offset = choose_offset(@layout, id, kind, size, step, at_low_end)
   proof allowed_place_is_legal(self, id, kind, offset, size, step)
   proof place_is_in_small_hole(before, id, kind, offset, size, step)
   proof span_starts_at_lowest_place(before, id, kind, offset, size, step)
-  (block, cut) = @layout.insert(id, kind, offset, size, edit @holes)
-  @holes.split(cut)
+  block = add_block(edit @layout, edit @holes, id, kind, offset, size)
   @mobility.add(block, step)
   block
 }
@@ -457,12 +437,7 @@ pub fn Allocator.free(edit self, block: Block) fails NotAllocated {
   claim terminates
 
   if not @layout.has(block) { fail NotAllocated {} }
-  if @layout.is_private_around(block) {
-    return @holes.merge_private(@layout.remove_private(block), block.kind)
-  }
-
-  cut = @layout.remove(block, edit @holes)
-  @holes.merge(cut)
+  _ = remove_block(edit @layout, edit @holes, block)
 }
 
 // Trims or extends a block at its end, and returns its replacement, which has the same offset,
@@ -505,41 +480,6 @@ pub fn Allocator.resize(edit self, block: Block, size: Int) -> Block fails NotAl
   resized = replace_block(edit @layout, edit @holes, block, size)
   @mobility.add(resized, alignment)
   @mobility.set_pinned(resized, is_pinned)
-  resized
-}
-
-// Takes a block out, and puts one of this size at its offset in the hole that it leaves. A private
-// hole has its own path, as in `free` and `allocate`, so that this costs no more than those two.
-fn replace_block(edit region: Layout, edit holes: HoleIndex, block: Block, size: Size) -> Block {
-  spec before = old region
-  spec wanted = Place { ..block.place(), size }
-
-  proved require region.is_valid() and region.has_exact_counts() and holes.is_up_to_date(region)
-  proved require region.holds(block) and region.is_legal_without(block, wanted)
-  claim region.is_valid() and region.has_exact_counts() and holes.is_up_to_date(region)
-  claim region.has_same_region(before) and result.place() == wanted
-  claim not before.has_issued(result)
-  claim every other: Block { region.has_issued(other) or not before.has_issued(other) }
-  claim every other: Block {
-    region.holds(other) == (other == result or (before.holds(other) and other != block))
-  }
-
-  if region.is_private_around(block) {
-    undone = region.remove_private(block)
-    holes.merge_private(undone, block.kind)
-    proof replacement_fits(before, region, block, undone.low_id, wanted)
-    (resized, cut) = region.insert_private(undone.low_id, block.kind, block.offset, size)
-    holes.split_private(cut, block.kind)
-    return resized
-  }
-
-  undone = region.remove(block, edit holes)
-  holes.merge(undone)
-
-  // The place that was checked with the block still there is legal, and in this hole.
-  proof replacement_fits(before, region, block, undone.low_id, wanted)
-  (resized, cut) = region.insert(undone.low_id, block.kind, block.offset, size, edit holes)
-  holes.split(cut)
   resized
 }
 

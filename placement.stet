@@ -1,19 +1,53 @@
 // Chooses which end of a hole a block goes at. Either is legal, so this only affects the padding.
 
-import ./conflicts { KindSet }
+import ./conflicts { Kind, KindSet, only }
 import ./hole { Hole, PowerOfTwo, both_ends_are_legal }
+import ./layout { Id, Layout, private_hole_is_unbarred }
 
 pub type End = low | high
 
 // The kinds of the blocks on each side of a hole. A set is empty at the edge of the region.
 pub data Neighbors { low: KindSet, high: KindSet }
 
+// Returns the offset for a new block, in a hole that has room for it.
+pub inline fn choose_offset(
+  layout: Layout,
+  id: Id,
+  kind: Kind,
+  size: Size,
+  alignment: PowerOfTwo,
+  at_low_end: Bool,
+) -> Size {
+  proved require layout.is_valid() and layout.is_live(id) and layout.conflicts.has(kind)
+  proved require 0 < size <= layout.room_at(id, only(kind), alignment)
+  claim layout.hole_at(id).allows(only(kind), layout.page_size, alignment, result, size)
+  claim if at_low_end {
+    result == layout.hole_at(id).usable_span(only(kind), layout.page_size, alignment).start
+  }
+
+  // A private hole lies between two blocks of this kind, and has no whole page. Neither end skips a
+  // byte and neither neighbor is better, so `choose_end` would find a tie, and take the low end.
+  if layout.is_private(id, kind) {
+    proof private_hole_is_unbarred(layout, id, kind, alignment)
+    return offset_at(:low, layout.private_hole(id), only(kind), layout.page_size, size, alignment)
+  }
+
+  gap = layout.hole(id)
+  end: End = if at_low_end {
+    :low
+  } else {
+    choose_end(gap, layout.neighbors(id), only(kind), layout.page_size, () => layout.idle_end(id))
+  }
+
+  offset_at(end, gap, only(kind), layout.page_size, size, alignment)
+}
+
 // Takes the end where separation skips fewer bytes. On a tie it takes the better neighbor, so that
 // each kind grows in a run of its own, and then the low end.
 //
 // But if both ends skip some, two kinds could take the cheaper one from each other forever. So a
 // kind that conflicts with itself stays at its own end, and otherwise an idle end comes first.
-pub inline fn choose_end(
+inline fn choose_end(
   gap: Hole,
   neighbors: Neighbors,
   kinds: KindSet,
@@ -39,7 +73,7 @@ inline fn strangeness(neighbor: KindSet, kinds: KindSet) -> Int {
 }
 
 // The legal offset that's nearest to one end of a hole.
-pub inline fn offset_at(
+inline fn offset_at(
   end: End,
   gap: Hole,
   kinds: KindSet,
