@@ -1,77 +1,25 @@
 // A graphics memory allocator that keeps conflicting kinds of resource out of each other's pages.
 // It only hands out offsets, and never touches the memory itself.
+//
+// The calls come first, and then the types that they use. The words that their claims are written
+// in, such as `holds` and `is_legal`, are in vocabulary.stet.
 
 pub module
 
-part moving, proofs/allocator, proofs/moving, proofs/rooms
+part moving, vocabulary, proofs/allocator, proofs/moving, proofs/rooms
 
 import ./clearing { Plan, Request, plan_moves }
 import ./conflicts { only }
 import ./editing { add_block, remove_block, replace_block }
-import ./hole {
-  PowerOfTwo, both_ends_are_legal, no_position_is_missed, open_byte_is_allowed,
-  open_bytes_are_allowed,
-}
-import ./hole_index { HoleIndex, is_small }
-import ./layout {
-  Id, Layout, byte_has_one_hole, hole_lies_between_blocks, padding_is_barred_to_a_neighbor,
-  totals_count_bytes, holes_allow_what_is_legal, legal_among_blocks, no_blocks_clash, room_is_free,
-  largest_size_is_exact,
-}
+import ./hole { PowerOfTwo, open_bytes_are_allowed }
+import ./hole_index { HoleIndex }
+import ./layout { Id, Layout, largest_size_is_exact }
 import ./mobility { Mobility }
 import ./placement { choose_offset }
-import ./rules { is_just_short, may_pass_over }
+import ./rules
 import ./survey { Site, Survey }
 
-pub type Block = layout.Block
-pub type Conflicts = conflicts.Conflicts
-pub type Kind = conflicts.Kind
-pub type Place = rules.Place
-pub type Region = rules.Region
-pub type TableError = conflicts.TableError
-
-pub type RegionError = bad_region_size(Int) | bad_page_size(Int)
-
-RegionError is Shown {
-  fn text(self) -> Text {
-    match self {
-      :bad_region_size(size) => "a region has from 0 to 2^56 bytes, and not {size}"
-      :bad_page_size(size) => "the page size {size} isn't a power of two"
-    }
-  }
-}
-
-pub type Refusal =
-  | no_room
-  | unknown_kind(Int)
-  | bad_size(Int)
-  | bad_alignment(Int)
-  | bad_budget(Int)
-
-Refusal is Shown {
-  fn text(self) -> Text {
-    match self {
-      // Requests and resizes both fail with this, so it has to be true of either.
-      :no_room => "no room: either a new block fits nowhere, "
-        + "or a resized one can't grow that far where it stands"
-      :unknown_kind(kind) => "kind {kind} isn't in the table of conflicts"
-      :bad_size(size) => "a block has at least one byte, and not {size}"
-      :bad_alignment(alignment) => "the alignment {alignment} isn't a power of two"
-      :bad_budget(budget) => "a budget is 0 bytes or more, and not {budget}"
-    }
-  }
-}
-
-pub data NotAllocated {}
-
-NotAllocated is Shown {
-  fn text(self) -> Text { "the block was already freed, or is from another allocator" }
-}
-
-// A block that the caller has to copy, and the one that replaces it.
-pub data Move { from: Block, to: Block }
-
-// It's unique because a silent copy would hand out the same bytes twice.
+// Hands out the bytes of one region. It's unique because a silent copy would hand them out twice.
 pub unique type Allocator { layout: Layout, holes: HoleIndex, mobility: Mobility }
   claim @layout.is_valid() and @layout.has_exact_counts() and @holes.is_up_to_date(@layout)
   claim every block: Block {
@@ -82,183 +30,6 @@ pub unique type Allocator { layout: Layout, holes: HoleIndex, mobility: Mobility
     every block: Block { @has_issued(block) or not (old self).has_issued(block) }
   }
   claim every method { @has_kept_alignments(old self) }
-
-// The claims are written in the next few words, and in those of rules.stet. This one is true of
-// each block that `allocate` has returned and `free` hasn't taken back.
-pub spec fn Allocator.holds(self, block: Block) -> Bool { @layout.holds(block) }
-
-// Whether a block is from this allocator's past, as each that it holds or has freed is.
-pub spec fn Allocator.has_issued(self, block: Block) -> Bool { @layout.has_issued(block) }
-
-// Whether a block is alive and pinned.
-pub spec fn Allocator.is_pinned(self, block: Block) -> Bool {
-  @holds(block) and @mobility.has_pin_at(block.id)
-}
-
-// The alignment that a live block was first asked for with.
-pub spec fn Allocator.alignment_of(self, block: Block) -> Int {
-  claim result > 0
-
-  @mobility.alignment_at(block.id)
-}
-
-pub spec fn Allocator.has_kept_alignments(self, before: Allocator) -> Bool {
-  every block: Block {
-    if @holds(block) and before.holds(block) { @alignment_of(block) == before.alignment_of(block) }
-  }
-}
-
-// Whether just the same blocks are pinned, which are then all still alive.
-pub spec fn Allocator.has_kept_pins(self, before: Allocator) -> Bool {
-  every block: Block { @is_pinned(block) == before.is_pinned(block) }
-}
-
-// The size, page size and table that it was made with.
-pub spec fn Allocator.region(self) -> Region {
-  Region { size: @layout.size, page_size: @layout.page_size, table: @layout.conflicts }
-}
-
-// Whether a new block may go here.
-pub spec fn Allocator.is_legal(self, place: Place) -> Bool {
-  @region().contains(place) and every block: Block {
-    not @holds(block) or not @region().forbids(block.place(), place)
-  }
-}
-
-// Whether a block could go here if this one were gone.
-pub spec fn Allocator.is_legal_without(self, gone: Block, place: Place) -> Bool {
-  @region().contains(place) and every block: Block {
-    block == gone or not @holds(block) or not @region().forbids(block.place(), place)
-  }
-}
-
-// Whether a block would be alive once these moves were made.
-pub spec fn Allocator.holds_after(self, moves: [Move], block: Block) -> Bool {
-  (@holds(block) or any move in moves { move.to == block })
-    and every move in moves { move.from != block }
-}
-
-// Whether a block could then go here.
-pub spec fn Allocator.is_legal_after(self, moves: [Move], place: Place) -> Bool {
-  @region().contains(place) and every block: Block {
-    not @holds_after(moves, block) or not @region().forbids(block.place(), place)
-  }
-}
-
-// Whether these moves can be copied in order. At its turn, each takes an unpinned block that hasn't
-// moved yet, and its destination is legal with that block still in its old place.
-pub spec fn Allocator.allows(self, moves: [Move]) -> Bool {
-  every at, move in moves {
-    @holds(move.from)
-      and not @is_pinned(move.from)
-      and @holds_after(moves[..at], move.from)
-      and @is_legal_after(moves[..at], move.to.place())
-  }
-}
-
-// Whether a move's replacement is a new block, with the kind, size and alignment of the old one.
-pub spec fn Allocator.has_replaced(self, before: Allocator, move: Move) -> Bool {
-  @holds(move.to)
-    and not before.has_issued(move.to)
-    and move.to.kind == move.from.kind
-    and move.to.size == move.from.size
-    and @alignment_of(move.to) == before.alignment_of(move.from)
-}
-
-// Whether any multiple of the alignment is a legal offset for such a block.
-pub spec fn Allocator.has_room(self, kind: Int, size: Int, alignment: Int) -> Bool {
-  require alignment > 0
-
-  any offset: Size {
-    offset % alignment == 0 and @is_legal(Place { kind, offset, size })
-  }
-}
-
-// Whether a byte of the region is in no block.
-pub spec fn Allocator.is_free(self, byte: Int) -> Bool {
-  0 <= byte < @region().size and every block: Block {
-    not @holds(block) or not block.offset <= byte < block.place().end()
-  }
-}
-
-// Whether a byte is free, and yet no block of this kind may have it.
-pub spec fn Allocator.is_barred(self, byte: Int, kind: Int) -> Bool {
-  @is_free(byte) and not @is_legal(Place { kind, offset: byte, size: 1 })
-}
-
-// Whether a byte is barred to the kind of a block that has only free bytes between it and this one.
-pub spec fn Allocator.is_padding(self, byte: Int) -> Bool {
-  any block: Block {
-    @holds(block) and @is_barred(byte, block.kind) and @is_beside(byte, block)
-  }
-}
-
-pub spec fn Allocator.is_beside(self, byte: Int, block: Block) -> Bool {
-  every between in min(block.place().end(), byte)..max(block.offset, byte) { @is_free(between) }
-}
-
-// Whether such a block has a legal position in the hole that this byte is in.
-pub spec fn Allocator.fits_around(self, byte: Int, kind: Int, size: Int, alignment: Int) -> Bool {
-  opaque
-
-  require alignment > 0
-
-  any offset: Size {
-    offset % alignment == 0
-      and @is_legal(Place { kind, offset, size })
-      and every between in min(offset, byte)..=max(offset, byte) { @is_free(between) }
-  }
-}
-
-// That hole's room, which is the size of the largest such block. It's 0 if the byte isn't free.
-pub spec fn Allocator.room_around(self, byte: Int, kind: Int, alignment: Int) -> Int {
-  opaque
-
-  require alignment > 0
-
-  sizes = range_list(0, @region().size + 1)
-  sizes.find_last_where(size => @fits_around(byte, kind, size, alignment)) else 0
-}
-
-// Whether a request may pass over every other hole for the one that this place is in. It may take
-// any, if a hole that fits has a byte that's barred to its kind.
-pub spec fn Allocator.is_in_small_hole(self, place: Place, alignment: Int) -> Bool {
-  opaque
-
-  require alignment > 0
-
-  Place { kind, offset, size } = place
-  is_a_fit_barred = any byte: Size {
-    @is_barred(byte, kind) and size <= @room_around(byte, kind, alignment)
-  }
-
-  is_one_just_short = any byte: Size { is_just_short(@room_around(byte, kind, alignment), size) }
-  taken = @room_around(offset, kind, alignment)
-  is_a_fit_barred or every byte: Size {
-    may_pass_over(@room_around(byte, kind, alignment), taken, size, is_one_just_short)
-  }
-}
-
-// Whether each legal position that's below this place is in another hole, beyond some block.
-pub spec fn Allocator.is_lowest_in_hole(self, place: Place, alignment: Int) -> Bool {
-  opaque
-
-  require alignment > 0
-
-  every offset in 0..place.offset {
-    if offset % alignment == 0 and @is_legal(Place { ..place, offset }) {
-      any between in offset..place.offset { not @is_free(between) }
-    }
-  }
-}
-
-// Whatever calls have been made, any two blocks are inside the region and don't clash.
-pub proof fn blocks_are_kept_apart(memory: Allocator, a: Block, b: Block) {
-  require memory.holds(a), memory.holds(b), a != b
-  claim memory.region().contains(a.place()) and not memory.region().forbids(a.place(), b.place())
-
-  no_blocks_clash(memory.layout, a, b)
-}
 
 // Manages the offsets from 0 up to `size`. Offset 0 is the start of a page.
 pub fn Allocator.new(size: Int, page_size: Int, table: Conflicts) -> Allocator fails RegionError {
@@ -413,14 +184,6 @@ pub fn Allocator.make_room(
   (block, [])
 }
 
-// Refuses a request that's malformed, and otherwise returns its alignment.
-inline fn Allocator.check_request(self, kind: Int, size: Int, alignment: Int) -> PowerOfTwo
-    fails Refusal {
-  if not @layout.conflicts.has(kind) { fail :unknown_kind(kind) }
-  if size < 1 { fail :bad_size(size) }
-  PowerOfTwo.of(alignment) else fail :bad_alignment(alignment)
-}
-
 // Frees a block, along with any padding that only it required. Only give it this allocator's
 // blocks, since another's can pass for one of the same offset, size and kind.
 pub fn Allocator.free(edit self, block: Block) fails NotAllocated {
@@ -560,3 +323,61 @@ pub fn Allocator.padding_for(self, kind: Int) -> Size fails Refusal {
   proof barred_bytes_are_counted(self, kind)
   total
 }
+
+// Refuses a request that's malformed, and otherwise returns its alignment.
+inline fn Allocator.check_request(self, kind: Int, size: Int, alignment: Int) -> PowerOfTwo
+    fails Refusal {
+  if not @layout.conflicts.has(kind) { fail :unknown_kind(kind) }
+  if size < 1 { fail :bad_size(size) }
+  PowerOfTwo.of(alignment) else fail :bad_alignment(alignment)
+}
+
+// A block that the caller has to copy, and the one that replaces it.
+pub data Move { from: Block, to: Block }
+
+// Why `Allocator.new` refused its arguments.
+pub type RegionError = bad_region_size(Int) | bad_page_size(Int)
+
+RegionError is Shown {
+  fn text(self) -> Text {
+    match self {
+      :bad_region_size(size) => "a region has from 0 to 2^56 bytes, and not {size}"
+      :bad_page_size(size) => "the page size {size} isn't a power of two"
+    }
+  }
+}
+
+// Why a request or a resize was refused.
+pub type Refusal =
+  | no_room
+  | unknown_kind(Int)
+  | bad_size(Int)
+  | bad_alignment(Int)
+  | bad_budget(Int)
+
+Refusal is Shown {
+  fn text(self) -> Text {
+    match self {
+      // Requests and resizes both fail with this, so it has to be true of either.
+      :no_room => "no room: either a new block fits nowhere, "
+        + "or a resized one can't grow that far where it stands"
+      :unknown_kind(kind) => "kind {kind} isn't in the table of conflicts"
+      :bad_size(size) => "a block has at least one byte, and not {size}"
+      :bad_alignment(alignment) => "the alignment {alignment} isn't a power of two"
+      :bad_budget(budget) => "a budget is 0 bytes or more, and not {budget}"
+    }
+  }
+}
+
+pub data NotAllocated {}
+
+NotAllocated is Shown {
+  fn text(self) -> Text { "the block was already freed, or is from another allocator" }
+}
+
+pub type Block = layout.Block
+pub type Conflicts = conflicts.Conflicts
+pub type Kind = conflicts.Kind
+pub type Place = rules.Place
+pub type Region = rules.Region
+pub type TableError = conflicts.TableError

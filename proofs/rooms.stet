@@ -2,6 +2,9 @@
 
 part of pagefence
 
+import /hole { both_ends_are_legal }
+import /hole_index { is_small }
+
 proof fn place_is_in_small_hole(
   memory: Allocator,
   id: Id,
