@@ -17,24 +17,24 @@ pub data Request { kind: Kind, size: Size, alignment: PowerOfTwo, budget: Int }
 pub data Plan { offset: Size, steps: List<Step> }
 
 // Returns the plan that copies the fewest bytes, of those that it finds.
-pub fn plan_moves(region: Survey, request: Request) -> Plan? {
-  plan_with_effort(region, request, 1_000_000 + 32 * region.residents.size)
+pub fn plan_moves(survey: Survey, request: Request) -> Plan? {
+  plan_with_effort(survey, request, 1_000_000 + 32 * survey.residents.size)
 }
 
 // The limit is on how many blocks and holes are looked at in vain, for places that have several
 // blocks in the way. Trying them all could take time in proportion to the square of the blocks.
-fn plan_with_effort(region: Survey, request: Request, effort_limit: Int) -> Plan? {
+fn plan_with_effort(survey: Survey, request: Request, effort_limit: Int) -> Plan? {
   var destinations = Destinations.new()
-  obstacles = Obstacles.new(region, request, edit destinations)
+  obstacles = Obstacles.new(survey, request, edit destinations)
 
   var effort_left = effort_limit
-  for candidate in obstacles.candidates(region, request) {
+  for candidate in obstacles.candidates(survey, request) {
     count = candidate.conflicting.count() + candidate.others.count()
     if count > 1 and effort_left <= 0 { continue }
 
     effort_before = destinations.effort
     wanted = Site { kind: request.kind, offset: candidate.offset, size: request.size }
-    if destinations.assign(region, obstacles.in_the_way(candidate), wanted) is some(steps) {
+    if destinations.assign(survey, obstacles.in_the_way(candidate), wanted) is some(steps) {
       return Plan { offset: candidate.offset, steps: steps.sorted_by(step => -step.offset) }
     }
 
@@ -51,19 +51,19 @@ type Obstacle { resident: Resident, closed: Range, is_stuck: Bool }
 // rise along each list, and so the blocks that are in the way of a place are a run in each.
 type Obstacles { conflicting: List<Obstacle> = [], others: List<Obstacle> = [] }
 
-fn Obstacles.new(region: Survey, request: Request, edit destinations: Destinations) -> Obstacles {
+fn Obstacles.new(survey: Survey, request: Request, edit destinations: Destinations) -> Obstacles {
   var obstacles = Obstacles {}
-  for resident in region.residents {
+  for resident in survey.residents {
     is_stuck = resident.is_pinned
       or resident.site.size > request.budget
-      or not destinations.has_room_for(region, resident)
+      or not destinations.has_room_for(survey, resident)
     obstacle = Obstacle {
       resident,
-      closed: region.closed_by(resident.site, request.kind),
+      closed: survey.closed_by(resident.site, request.kind),
       is_stuck,
     }
 
-    if region.are_in_conflict(resident.site.kind, request.kind) {
+    if survey.are_in_conflict(resident.site.kind, request.kind) {
       obstacles.conflicting.push(obstacle)
     } else {
       obstacles.others.push(obstacle)
@@ -79,9 +79,9 @@ type Candidate { offset: Size, conflicting: Run, others: Run }
 fn Candidate.bytes(self) -> Int { @conflicting.bytes + @others.bytes }
 
 // The places that the budget and the stuck blocks allow, from the least copying up.
-fn Obstacles.candidates(self, region: Survey, request: Request) -> List<Candidate> {
+fn Obstacles.candidates(self, survey: Survey, request: Request) -> List<Candidate> {
   var candidates = List<Candidate>(), conflicting = Run {}, others = Run {}
-  for offset in @offsets_to_try(region, request) {
+  for offset in @offsets_to_try(survey, request) {
     wanted = Range { start: offset, end: offset + request.size }
     conflicting.slide_to(@conflicting, wanted)
     others.slide_to(@others, wanted)
@@ -97,8 +97,8 @@ fn Obstacles.candidates(self, region: Survey, request: Request) -> List<Candidat
 }
 
 // The aligned offsets that are pushed against an obstacle or an end of the region, in rising order.
-fn Obstacles.offsets_to_try(self, region: Survey, request: Request) -> List<Int> {
-  last = region.size - request.size
+fn Obstacles.offsets_to_try(self, survey: Survey, request: Request) -> List<Int> {
+  last = survey.size - request.size
   var offsets: List<Int> = [0, last.round_down(request.alignment)]
   for obstacle in @conflicting { offsets.extend(obstacle.offsets_beside(request)) }
   for obstacle in @others { offsets.extend(obstacle.offsets_beside(request)) }

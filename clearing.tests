@@ -5,7 +5,7 @@ import ./survey { NamedHole }
 
 // Draws a region of one kind. A dot is a free byte, a run of one letter is a block, and a capital
 // is pinned. A block's id is its offset, and so is a hole's.
-fn region_of(drawing: Str) -> Survey {
+fn survey_of(drawing: Str) -> Survey {
   var residents = List<Resident>(), holes = List<NamedHole>(), start = 0
   for run in drawing.bytes.chunks_by(letter => letter) {
     (id, end) = (Id(start), start + run.size)
@@ -24,7 +24,7 @@ fn region_of(drawing: Str) -> Survey {
 
 // The new block's offset, and the old and new offsets of each block that moves.
 fn outcome(drawing: Str, size: Size, budget: Int = 100) -> (Int, List<(Int, Int)>)? {
-  plan = try plan_moves(region_of(drawing), Request { kind: 0, size, alignment: 1, budget })
+  plan = try plan_moves(survey_of(drawing), Request { kind: 0, size, alignment: 1, budget })
   (Int(plan.offset), plan.steps.map(step => (Int(step.block), Int(step.offset))))
 }
 
@@ -50,10 +50,10 @@ test "the new block is pushed to whichever end leaves room for the move" {
 
 test "once its effort is spent on places that fail, it only tries those with one block" {
   request = Request { kind: 0, size: 7, alignment: 1, budget: 100 }
-  several = region_of(".aa.bb.X.cdefg.X..Y.")
+  several = survey_of(".aa.bb.X.cdefg.X..Y.")
   expect plan_with_effort(several, request, 1) is none
   expect plan_with_effort(several, request, 100)?.offset == 8
 
-  single = region_of("aa.....bbX...ccccc.")
+  single = survey_of("aa.....bbX...ccccc.")
   expect plan_with_effort(single, Request { ..request, size: 9 }, 1)?.offset == 10
 }

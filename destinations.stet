@@ -31,8 +31,8 @@ pub type Destinations {
 pub fn Destinations.new() -> Destinations { Destinations {} }
 
 // Whether any hole has room for a block, leaving aside the new block and the other moves.
-pub fn Destinations.has_room_for(edit self, region: Survey, resident: Resident) -> Bool {
-  resident.site.size <= @tree_for(region, resident).largest()
+pub fn Destinations.has_room_for(edit self, survey: Survey, resident: Resident) -> Bool {
+  resident.site.size <= @tree_for(survey, resident).largest()
 }
 
 // Puts each block in the lowest hole that still has room for it clear of the wanted site. A single
@@ -42,7 +42,7 @@ pub fn Destinations.has_room_for(edit self, region: Survey, resident: Resident) 
 // the only hole for another's large one, so after a miss it tries again with the largest leading.
 pub fn Destinations.assign(
   edit self,
-  region: Survey,
+  survey: Survey,
   take blocks: List<Resident>,
   wanted: Site,
 ) -> List<Step>? {
@@ -52,13 +52,13 @@ pub fn Destinations.assign(
     decreases max(blocks.size - lead_count, 0)
 
     var draft = Draft { wanted }
-    miss = @place_all(region, blocks, lead_count, edit draft)
-    for block in draft.lowered_for { @tree_for(region, block).restore() }
+    miss = @place_all(survey, blocks, lead_count, edit draft)
+    for block in draft.lowered_for { @tree_for(survey, block).restore() }
     at = miss else return take draft.steps
 
     // If the blocks so far went in order of size, more leaders would change nothing.
-    family = family_of(region, blocks[at])
-    if at <= lead_count or blocks[lead_count..at].all(block => family_of(region, block) == family) {
+    family = family_of(survey, blocks[at])
+    if at <= lead_count or blocks[lead_count..at].all(block => family_of(survey, block) == family) {
       return none
     }
 
@@ -71,20 +71,20 @@ pub fn Destinations.assign(
 // at one that has nowhere to go, and returns its position.
 fn Destinations.place_all(
   edit self,
-  region: Survey,
+  survey: Survey,
   blocks: [Resident],
   lead_count: Int,
   edit draft: Draft,
 ) -> Int? {
   var finished = List<Family>()
   for first, block in blocks {
-    family = family_of(region, block)
+    family = family_of(survey, block)
     if finished.has(family) { continue }
 
     is_leading = first < lead_count
     for at in first..(if is_leading { first + 1 } else { blocks.size }) {
-      if family_of(region, blocks[at]) != family { continue }
-      step = @place(region, blocks[at], edit draft) else return at
+      if family_of(survey, blocks[at]) != family { continue }
+      step = @place(survey, blocks[at], edit draft) else return at
       draft.steps.push(step)
     }
 
@@ -94,22 +94,22 @@ fn Destinations.place_all(
   none
 }
 
-fn family_of(region: Survey, resident: Resident) -> Family {
-  region.table.barred_by(resident.site.kind)
+fn family_of(survey: Survey, resident: Resident) -> Family {
+  survey.table.barred_by(resident.site.kind)
 }
 
-fn class_of(region: Survey, resident: Resident) -> Class {
-  (family_of(region, resident), resident.alignment)
+fn class_of(survey: Survey, resident: Resident) -> Class {
+  (family_of(survey, resident), resident.alignment)
 }
 
-fn Destinations.tree_for(edit self, region: Survey, resident: Resident) -> edit RoomTree {
-  @trees.get_or_insert_by(class_of(region, resident), () => new_tree(region, resident))
+fn Destinations.tree_for(edit self, survey: Survey, resident: Resident) -> edit RoomTree {
+  @trees.get_or_insert_by(class_of(survey, resident), () => new_tree(survey, resident))
 }
 
-fn new_tree(region: Survey, resident: Resident) -> RoomTree {
-  var rooms = List.filled(region.holes.size.ceil_div(holes_per_group), Size(0))
-  for at, hole in region.holes {
-    span = hole.gap.usable_span(only(resident.site.kind), region.page_size, resident.alignment)
+fn new_tree(survey: Survey, resident: Resident) -> RoomTree {
+  var rooms = List.filled(survey.holes.size.ceil_div(holes_per_group), Size(0))
+  for at, hole in survey.holes {
+    span = hole.gap.usable_span(only(resident.site.kind), survey.page_size, resident.alignment)
     rooms[at / holes_per_group] = max(rooms[at / holes_per_group], span.size())
   }
 
@@ -118,30 +118,30 @@ fn new_tree(region: Survey, resident: Resident) -> RoomTree {
 
 // A tree doesn't know of the draft, so a group may have less room than it says. It's then lowered,
 // so that the draft's other blocks don't look there in vain.
-fn Destinations.place(edit self, region: Survey, block: Resident, edit draft: Draft) -> Step? {
-  closed = region.closed_by(draft.wanted, block.site.kind)
+fn Destinations.place(edit self, survey: Survey, block: Resident, edit draft: Draft) -> Step? {
+  closed = survey.closed_by(draft.wanted, block.site.kind)
   var from = 0
-  while from * holes_per_group < region.holes.size {
-    decreases max(region.holes.size - from, 0)
+  while from * holes_per_group < survey.holes.size {
+    decreases max(survey.holes.size - from, 0)
 
-    group = try @tree_for(region, block).first_fit(from, block.site.size)
-    end = min((group + 1) * holes_per_group, region.holes.size)
+    group = try @tree_for(survey, block).first_fit(from, block.site.size)
+    end = min((group + 1) * holes_per_group, survey.holes.size)
     @effort += holes_per_group
 
     var largest = 0
     for at in group * holes_per_group..end {
-      span = draft.usable_span(region, at, block, closed)
-      if block.site.size <= span.size() { return draft.add(region, at, block, span) }
+      span = draft.usable_span(survey, at, block, closed)
+      if block.site.size <= span.size() { return draft.add(survey, at, block, span) }
       largest = max(largest, span.size())
     }
 
-    @tree_for(region, block).lower(group, largest)
+    @tree_for(survey, block).lower(group, largest)
     draft.lowered_for.push(block)
     from = group + 1
 
     // The wanted site may close any number of holes, so they're passed over all at once.
-    if region.holes[end - 1].gap.start >= closed.start {
-      beyond = region.holes.partition_point(hole => hole.gap.end <= closed.end)
+    if survey.holes[end - 1].gap.start >= closed.start {
+      beyond = survey.holes.partition_point(hole => hole.gap.end <= closed.end)
       from = max(from, beyond / holes_per_group)
     }
   }
@@ -161,30 +161,30 @@ type Draft {
   bars: Map<Int, KindSet> = Map(),
 }
 
-fn Draft.remains_of(self, region: Survey, at: Int) -> Span {
-  @remains.get(at) else Span { start: region.holes[at].gap.start, end: region.holes[at].gap.end }
+fn Draft.remains_of(self, survey: Survey, at: Int) -> Span {
+  @remains.get(at) else Span { start: survey.holes[at].gap.start, end: survey.holes[at].gap.end }
 }
 
 // The part of a hole that a block could still use, given the bytes that the wanted site closes.
-fn Draft.usable_span(self, region: Survey, at: Int, block: Resident, closed: Range) -> Span {
+fn Draft.usable_span(self, survey: Survey, at: Int, block: Resident, closed: Range) -> Span {
   kinds = only(block.site.kind)
-  open = region.holes[at].gap.open_span(kinds, region.page_size)
-  remains = @remains_of(region, at)
+  open = survey.holes[at].gap.open_span(kinds, survey.page_size)
+  remains = @remains_of(survey, at)
   var start = max(open.start, remains.start), end = min(open.end, remains.end)
 
   // No hole reaches past the closed bytes on both sides, since the block itself is among them.
   if start < closed.start { end = min(end, closed.start) } else { start = max(start, closed.end) }
   if end <= start { return Span { start: 0, end: 0 } }
 
-  barred_low = @bars.get(start / region.page_size) else 0
-  barred_high = @bars.get((end - 1) / region.page_size) else 0
-  Hole { start, end, barred_low, barred_high }.usable_span(kinds, region.page_size, block.alignment)
+  barred_low = @bars.get(start / survey.page_size) else 0
+  barred_high = @bars.get((end - 1) / survey.page_size) else 0
+  Hole { start, end, barred_low, barred_high }.usable_span(kinds, survey.page_size, block.alignment)
 }
 
 // Puts a block at the end of its span that skips fewer bytes, since no later block will use those.
-fn Draft.add(edit self, region: Survey, at: Int, block: Resident, span: Span) -> Step {
+fn Draft.add(edit self, survey: Survey, at: Int, block: Resident, span: Span) -> Step {
   size = block.site.size
-  remains = @remains_of(region, at)
+  remains = @remains_of(survey, at)
   highest = span.highest_offset(size, block.alignment)
   is_low = span.start - remains.start <= remains.end - (highest + size)
   offset = if is_low { span.start } else { highest }
@@ -195,8 +195,8 @@ fn Draft.add(edit self, region: Survey, at: Int, block: Resident, span: Span) ->
   }
 
   for byte in [offset, offset + size - 1] {
-    @bars.get_or_insert(byte / region.page_size, 0) |= region.table.barred_by(block.site.kind)
+    @bars.get_or_insert(byte / survey.page_size, 0) |= survey.table.barred_by(block.site.kind)
   }
 
-  Step { block: block.id, hole: region.holes[at].id, offset }
+  Step { block: block.id, hole: survey.holes[at].id, offset }
 }

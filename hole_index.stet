@@ -53,37 +53,37 @@ pub spec fn HoleIndex.knows(self, id: Int, gap: Hole) -> Bool {
 }
 
 // Whether it has been told of every hole of a layout, and of no others.
-pub spec fn HoleIndex.is_up_to_date(self, region: Layout) -> Bool {
-  @page_size == region.page_size
-    and @table == region.conflicts
-    and @holes.size == region.id_count()
-    and every id in 0..@holes.size { @knows(id, region.hole_at(id)) }
+pub spec fn HoleIndex.is_up_to_date(self, layout: Layout) -> Bool {
+  @page_size == layout.page_size
+    and @table == layout.conflicts
+    and @holes.size == layout.id_count()
+    and every id in 0..@holes.size { @knows(id, layout.hole_at(id)) }
 }
 
 // Whether it's up to date, except that it hasn't been told of a cut.
-pub spec fn HoleIndex.awaits_split(self, region: Layout, cut: Cut) -> Bool {
-  @lags_only_at(region, cut)
+pub spec fn HoleIndex.awaits_split(self, layout: Layout, cut: Cut) -> Bool {
+  @lags_only_at(layout, cut)
     and @knows_whole(cut)
-    and region.hole_at(cut.low_id) == cut.low
-    and region.hole_at(cut.high_id) == cut.high
+    and layout.hole_at(cut.low_id) == cut.low
+    and layout.hole_at(cut.high_id) == cut.high
 }
 
 // The same, for a cut that has been undone.
-pub spec fn HoleIndex.awaits_merge(self, region: Layout, cut: Cut) -> Bool {
-  @lags_only_at(region, cut)
+pub spec fn HoleIndex.awaits_merge(self, layout: Layout, cut: Cut) -> Bool {
+  @lags_only_at(layout, cut)
     and cut.high_id < @holes.size
     and @knows_parts(cut)
-    and region.hole_at(cut.low_id) == cut.whole
-    and region.hole_at(cut.high_id) == no_hole
+    and layout.hole_at(cut.low_id) == cut.whole
+    and layout.hole_at(cut.high_id) == no_hole
 }
 
-spec fn HoleIndex.lags_only_at(self, region: Layout, cut: Cut) -> Bool {
-  @page_size == region.page_size
-    and @table == region.conflicts
+spec fn HoleIndex.lags_only_at(self, layout: Layout, cut: Cut) -> Bool {
+  @page_size == layout.page_size
+    and @table == layout.conflicts
     and cut.low_id < @holes.size
-    and max(@holes.size, cut.high_id + 1) == region.id_count()
-    and every id in 0..region.id_count() {
-      id == cut.low_id or id == cut.high_id or @knows(id, region.hole_at(id))
+    and max(@holes.size, cut.high_id + 1) == layout.id_count()
+    and every id in 0..layout.id_count() {
+      id == cut.low_id or id == cut.high_id or @knows(id, layout.hole_at(id))
     }
 }
 
@@ -318,47 +318,47 @@ inline fn Family.grow_to(
 // room, from the least up, and prefers one with an end where the block needs no padding.
 pub inline fn HoleIndex.find(
   edit self,
-  region: Layout,
+  layout: Layout,
   kind: Kind,
   size: Filed,
   alignment: PowerOfTwo,
 ) -> Id? {
-  proved require region.is_valid() and @is_up_to_date(region) and region.conflicts.has(kind)
-  claim @is_up_to_date(region) and is_answer(result, region, only(kind), size, alignment)
+  proved require layout.is_valid() and @is_up_to_date(layout) and layout.conflicts.has(kind)
+  claim @is_up_to_date(layout) and is_answer(result, layout, only(kind), size, alignment)
 
   edit family = @families[@family_of[kind]]
   prove every id: Id {
-    region.room_at(id, only(kind), alignment) == region.room_at(id, family.kinds, alignment)
-      and region.is_partly_barred(id, only(kind)) == region.is_partly_barred(id, family.kinds)
+    layout.room_at(id, only(kind), alignment) == layout.room_at(id, family.kinds, alignment)
+      and layout.is_partly_barred(id, only(kind)) == layout.is_partly_barred(id, family.kinds)
   } by {
-    like_kinds_have_like_room(region, id, kind, family.kind, 1)
-    like_kinds_have_like_room(region, id, kind, family.kind, alignment)
+    like_kinds_have_like_room(layout, id, kind, family.kind, 1)
+    like_kinds_have_like_room(layout, id, kind, family.kind, alignment)
   }
 
-  family.find(region, size, alignment, @holes)
+  family.find(layout, size, alignment, @holes)
 }
 
 // Whether this is a small hole with room for a block, or else no hole has any.
 pub spec fn is_answer(
   found: Id?,
-  region: Layout,
+  layout: Layout,
   kinds: KindSet,
   size: Int,
   alignment: PowerOfTwo,
 ) -> Bool {
   if found is some(id) {
-    region.is_live(id)
-      and size <= region.room_at(id, kinds, alignment)
-      and is_small(id, region, kinds, size, alignment)
+    layout.is_live(id)
+      and size <= layout.room_at(id, kinds, alignment)
+      and is_small(id, layout, kinds, size, alignment)
   } else {
-    every id: Id { region.room_at(id, kinds, alignment) < size }
+    every id: Id { layout.room_at(id, kinds, alignment) < size }
   }
 }
 
 // Whether a request may pass over every other hole for this one, or a hole that fits is barred.
 pub spec fn is_small(
   id: Id,
-  region: Layout,
+  layout: Layout,
   kinds: KindSet,
   size: Int,
   alignment: PowerOfTwo,
@@ -366,55 +366,55 @@ pub spec fn is_small(
   opaque
 
   is_a_fit_barred = any other: Id {
-    size <= region.room_at(other, kinds, alignment) and region.is_partly_barred(other, kinds)
+    size <= layout.room_at(other, kinds, alignment) and layout.is_partly_barred(other, kinds)
   }
 
-  is_one_just_short = any other: Id { is_just_short(region.room_at(other, kinds, alignment), size) }
-  taken = region.room_at(id, kinds, alignment)
+  is_one_just_short = any other: Id { is_just_short(layout.room_at(other, kinds, alignment), size) }
+  taken = layout.room_at(id, kinds, alignment)
   is_a_fit_barred or every other: Id {
-    may_pass_over(region.room_at(other, kinds, alignment), taken, size, is_one_just_short)
+    may_pass_over(layout.room_at(other, kinds, alignment), taken, size, is_one_just_short)
   }
 }
 
 inline fn Family.find(
   edit self,
-  region: Layout,
+  layout: Layout,
   size: Filed,
   alignment: PowerOfTwo,
   holes: ProofOnly<List<Hole>>,
 ) -> Id? {
-  proved require region.is_valid()
-    and are_holes_of(holes, region)
-    and @agrees(holes, region.page_size)
-  claim @agrees(holes, region.page_size) and @kind == old @kind
-  claim is_answer(result, region, @kinds, size, alignment)
+  proved require layout.is_valid()
+    and are_holes_of(holes, layout)
+    and @agrees(holes, layout.page_size)
+  claim @agrees(holes, layout.page_size) and @kind == old @kind
+  claim is_answer(result, layout, @kinds, size, alignment)
 
   // A view for a smaller alignment won't do, since its misaligned holes would hide those that fit.
   if (@alignments & u64(alignment)) == 0 {
-    return @find_in_new_view(region, size, alignment, holes)
+    return @find_in_new_view(layout, size, alignment, holes)
   }
 
-  @views[@count_views_up_to(alignment) - 1].search(region, @kinds, size, holes)
+  @views[@count_views_up_to(alignment) - 1].search(layout, @kinds, size, holes)
 }
 
 // Each family and alignment gets here only once.
 fn Family.find_in_new_view(
   edit self,
-  region: Layout,
+  layout: Layout,
   size: Filed,
   alignment: PowerOfTwo,
   holes: ProofOnly<List<Hole>>,
 ) -> Id? {
-  proved require region.is_valid()
-    and are_holes_of(holes, region)
-    and @agrees(holes, region.page_size)
+  proved require layout.is_valid()
+    and are_holes_of(holes, layout)
+    and @agrees(holes, layout.page_size)
   proved require every view in @views { view.alignment != alignment }
-  claim @agrees(holes, region.page_size) and @kind == old @kind
-  claim is_answer(result, region, @kinds, size, alignment)
+  claim @agrees(holes, layout.page_size) and @kind == old @kind
+  claim is_answer(result, layout, @kinds, size, alignment)
 
   at = @count_views_up_to(alignment)
-  @add_view(at, View.new(region, @kinds, alignment, holes))
-  @views[at].search(region, @kinds, size, holes)
+  @add_view(at, View.new(layout, @kinds, alignment, holes))
+  @views[at].search(layout, @kinds, size, holes)
 }
 
 inline fn Family.add_view(edit self, at: Int, take view: View) {
@@ -445,75 +445,75 @@ inline fn Family.count_views_up_to(self, alignment: PowerOfTwo) -> Int {
 
 inline fn View.search(
   edit self,
-  region: Layout,
+  layout: Layout,
   kinds: KindSet,
   size: Filed,
   holes: ProofOnly<List<Hole>>,
 ) -> Id? {
-  proved require region.is_valid()
-    and are_holes_of(holes, region)
-    and @agrees(holes, kinds, region.page_size)
-  claim @agrees(holes, kinds, region.page_size) and @alignment == old @alignment
-  claim is_answer(result, region, kinds, size, @alignment)
+  proved require layout.is_valid()
+    and are_holes_of(holes, layout)
+    and @agrees(holes, kinds, layout.page_size)
+  claim @agrees(holes, kinds, layout.page_size) and @alignment == old @alignment
+  claim is_answer(result, layout, kinds, size, @alignment)
 
   alignment = @alignment
 
   // The search's claims suppose that rating a hole doesn't panic.
   prove every id: Id {
-    not region.is_live(id) or fit_in(region, id, kinds, size, alignment) returns _
+    not layout.is_live(id) or fit_in(layout, id, kinds, size, alignment) returns _
   }
 
   @spans.search(
     size,
     max_candidates,
-    id => span_size(region, id, kinds, alignment),
-    id => fit_in(region, id, kinds, size, alignment),
+    id => span_size(layout, id, kinds, alignment),
+    id => fit_in(layout, id, kinds, size, alignment),
   )
 }
 
 // A hole is good if the block needs no padding at one of its ends.
-inline fn fit_in(region: Layout, id: Id, kinds: KindSet, size: Size, alignment: PowerOfTwo) -> Fit {
-  claim if region.is_live(id) and size > 0 {
-    (result != :unfit) == (size <= region.room_at(id, kinds, alignment))
+inline fn fit_in(layout: Layout, id: Id, kinds: KindSet, size: Size, alignment: PowerOfTwo) -> Fit {
+  claim if layout.is_live(id) and size > 0 {
+    (result != :unfit) == (size <= layout.room_at(id, kinds, alignment))
   }
 
-  claim if region.is_live(id) and size > 0 and result == :fair {
-    region.is_partly_barred(id, kinds)
+  claim if layout.is_live(id) and size > 0 and result == :fair {
+    layout.is_partly_barred(id, kinds)
   }
 
   // Most holes that fail are too small even without their bars, which take longer to look up.
-  if region.bounds(id).extent(alignment) < size { return :unfit }
-  gap = region.hole(id)
+  if layout.bounds(id).extent(alignment) < size { return :unfit }
+  gap = layout.hole(id)
   if ((gap.barred_low | gap.barred_high) & kinds) == 0 { return :good }
 
-  if gap.open_span(kinds, region.page_size).extent(alignment) < size { return :unfit }
-  if gap.has_open_end(kinds, region.page_size) { :good } else { :fair }
+  if gap.open_span(kinds, layout.page_size).extent(alignment) < size { return :unfit }
+  if gap.has_open_end(kinds, layout.page_size) { :good } else { :fair }
 }
 
-inline fn span_size(region: Layout, id: Id, kinds: KindSet, alignment: PowerOfTwo) -> Size {
-  claim if region.is_live(id) { result == region.room_at(id, kinds, alignment) }
+inline fn span_size(layout: Layout, id: Id, kinds: KindSet, alignment: PowerOfTwo) -> Size {
+  claim if layout.is_live(id) { result == layout.room_at(id, kinds, alignment) }
 
-  region.hole(id).usable_span(kinds, region.page_size, alignment).size()
+  layout.hole(id).usable_span(kinds, layout.page_size, alignment).size()
 }
 
 fn View.new(
-  region: Layout,
+  layout: Layout,
   kinds: KindSet,
   alignment: PowerOfTwo,
   holes: ProofOnly<List<Hole>>,
 ) -> View {
-  proved require region.is_valid() and are_holes_of(holes, region)
-  claim result.alignment == alignment and result.agrees(holes, kinds, region.page_size)
+  proved require layout.is_valid() and are_holes_of(holes, layout)
+  claim result.alignment == alignment and result.agrees(holes, kinds, layout.page_size)
 
-  var spans = SizeIndex.new(region.id_count())
-  for at in 0..region.id_count() {
+  var spans = SizeIndex.new(layout.id_count())
+  for at in 0..layout.id_count() {
     invariant every other: Id {
       spans.filed_size(other)
-        == if other < at { region.room_at(other, kinds, alignment) } else { 0 }
+        == if other < at { layout.room_at(other, kinds, alignment) } else { 0 }
     }
 
     id = Id(at)
-    if region.has_hole(id) { spans.move(id, 0, span_size(region, id, kinds, alignment)) }
+    if layout.has_hole(id) { spans.move(id, 0, span_size(layout, id, kinds, alignment)) }
   }
 
   View { alignment, spans }

@@ -5,37 +5,37 @@ fn HoleIndex.alignments(self) -> List<Int> {
 // Kinds 0 and 1 both conflict with kind 2. There are holes of 40 bytes at the given offsets, which
 // must be in order, and blocks of kind 0 everywhere else.
 fn layout_with_holes(starts: [Int]) -> Layout {
-  var region = Layout.new(4096, 16, Conflicts.new(3, [(0, 2), (1, 2)])), offset = 0
-  var unused = HoleIndex.new(16, region.conflicts, proof_only(no_hole))
+  var layout = Layout.new(4096, 16, Conflicts.new(3, [(0, 2), (1, 2)])), offset = 0
+  var unused = HoleIndex.new(16, layout.conflicts, proof_only(no_hole))
   for at, end in starts + [4096] {
-    _ = region.insert(Id(at), 0, offset, end - offset, edit unused)
+    _ = layout.insert(Id(at), 0, offset, end - offset, edit unused)
     offset = end + 40
   }
 
-  region
+  layout
 }
 
 test "kinds with the same conflicts share a view for each alignment" {
-  region = layout_with_holes([64])
-  var index = HoleIndex.new(16, region.conflicts, proof_only(no_hole))
-  expect index.find(region, 0, 40, 1) == 1
-  expect index.find(region, 1, 40, 1) == 1
-  expect index.find(region, 0, 40, 64) == 1
-  expect index.find(region, 1, 40, 64) == 1
-  expect index.find(region, 1, 41, 64) is none
+  layout = layout_with_holes([64])
+  var index = HoleIndex.new(16, layout.conflicts, proof_only(no_hole))
+  expect index.find(layout, 0, 40, 1) == 1
+  expect index.find(layout, 1, 40, 1) == 1
+  expect index.find(layout, 0, 40, 64) == 1
+  expect index.find(layout, 1, 40, 64) == 1
+  expect index.find(layout, 1, 41, 64) is none
   expect index.alignments() == [1, 64]
 
-  expect index.find(region, 2, 32, 1) == 1 and index.find(region, 2, 33, 1) is none
+  expect index.find(layout, 2, 32, 1) == 1 and index.find(layout, 2, 33, 1) is none
   expect index.alignments() == [1, 64, 1]
 }
 
 test "the one aligned hole is found among others of its size, by a view that's made once" {
-  region = layout_with_holes([65, 129, 256, 321, 385])
-  var index = HoleIndex.new(16, region.conflicts, proof_only(no_hole))
-  expect index.find(region, 0, 40, 1) is not none
+  layout = layout_with_holes([65, 129, 256, 321, 385])
+  var index = HoleIndex.new(16, layout.conflicts, proof_only(no_hole))
+  expect index.find(layout, 0, 40, 1) is not none
   for _ in 0..3 {
-    expect index.find(region, 0, 40, 64) == 3
-    expect index.find(region, 0, 40, 512) is none
+    expect index.find(layout, 0, 40, 64) == 3
+    expect index.find(layout, 0, 40, 512) is none
   }
 
   expect index.alignments() == [1, 64, 512]

@@ -43,9 +43,9 @@ pub fn Allocator.new(size: Int, page_size: Int, table: Conflicts) -> Allocator f
 
   region_size = Size.of(size) else fail :bad_region_size(size)
   page = PowerOfTwo.of(page_size) else fail :bad_page_size(page_size)
-  region = Layout.new(region_size, page, table)
-  holes = HoleIndex.new(page, table, proof_only(region.hole_at(0)))
-  Allocator { layout: region, holes, mobility: Mobility.new() }
+  layout = Layout.new(region_size, page, table)
+  holes = HoleIndex.new(page, table, proof_only(layout.hole_at(0)))
+  Allocator { layout, holes, mobility: Mobility.new() }
 }
 
 // Places a block at a multiple of `alignment`, in pages that hold no kind that it conflicts with.

@@ -28,23 +28,23 @@ pub data Survey {
   holes: List<NamedHole>,
 }
 
-pub fn Survey.new(region: Layout, mobility: Mobility) -> Survey {
-  proved require region.is_valid()
+pub fn Survey.new(layout: Layout, mobility: Mobility) -> Survey {
+  proved require layout.is_valid()
 
   var residents = List<Resident>(), holes = List<NamedHole>(), size = 0
-  for id in region.ids_in_order() {
-    if region.block_below(id) is some(block) {
+  for id in layout.ids_in_order() {
+    if layout.block_below(id) is some(block) {
       site = Site { kind: block.kind, offset: block.offset, size: block.size }
       (alignment, is_pinned) = (mobility.alignment(block), mobility.is_pinned(block))
       residents.push(Resident { id, site, alignment, is_pinned })
     }
 
-    gap = region.hole(id)
+    gap = layout.hole(id)
     if gap.size() > 0 { holes.push(NamedHole { id, gap }) }
     size = gap.end
   }
 
-  Survey { size, page_size: region.page_size, table: region.conflicts, residents, holes }
+  Survey { size, page_size: layout.page_size, table: layout.conflicts, residents, holes }
 }
 
 pub fn Survey.are_in_conflict(self, a: Kind, b: Kind) -> Bool {

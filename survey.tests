@@ -2,16 +2,16 @@ import ./hole_index { HoleIndex }
 
 test "a survey lists the blocks and holes in address order, whatever order they came in" {
   table = Conflicts.new(2, [(0, 1)])
-  var region = Layout.new(1000, 256, table), mobility = Mobility.new()
-  var index = HoleIndex.new(256, table, proof_only(region.hole_at(0)))
+  var layout = Layout.new(1000, 256, table), mobility = Mobility.new()
+  var index = HoleIndex.new(256, table, proof_only(layout.hole_at(0)))
   for (kind, offset, size) in [(1, 900, 100), (0, 40, 60), (0, 0, 40)] {
-    (block, cut) = region.insert(0, kind, offset, size, edit index)
+    (block, cut) = layout.insert(0, kind, offset, size, edit index)
     index.split(cut)
     mobility.add(block, 4)
     mobility.set_pinned(block, offset == 40)
   }
 
-  survey = Survey.new(region, mobility)
+  survey = Survey.new(layout, mobility)
   expect survey.size == 1000
   expect survey.residents.map(each => (each.site.offset, each.site.size, each.is_pinned))
     == [(0, 40, false), (40, 60, true), (900, 100, false)]

@@ -16,22 +16,22 @@ proof fn allowed_place_is_legal(
   size: Size,
   alignment: PowerOfTwo,
 ) {
-  spec (region, place) = (memory.layout, Place { kind, offset, size })
+  spec (layout, place) = (memory.layout, Place { kind, offset, size })
 
-  require region.is_live(id), region.conflicts.has(kind), size > 0
-  require region.hole_at(id).allows(only(kind), region.page_size, alignment, offset, size)
+  require layout.is_live(id), layout.conflicts.has(kind), size > 0
+  require layout.hole_at(id).allows(only(kind), layout.page_size, alignment, offset, size)
 
-  claim region.is_inside(id, place) and region.is_legal(place) and memory.is_legal(place)
+  claim layout.is_inside(id, place) and layout.is_legal(place) and memory.is_legal(place)
 
-  holes_allow_what_is_legal(region, id, kind, offset, size, alignment)
+  holes_allow_what_is_legal(layout, id, kind, offset, size, alignment)
 }
 
 proof fn room_is_in_a_hole(memory: Allocator, kind: Kind, size: Int, alignment: PowerOfTwo) {
-  spec region = memory.layout
-  spec is_in_a_hole = size <= region.free_bytes
-    and any id: Id { size <= region.room_at(id, only(kind), alignment) }
+  spec layout = memory.layout
+  spec is_in_a_hole = size <= layout.free_bytes
+    and any id: Id { size <= layout.room_at(id, only(kind), alignment) }
 
-  require region.conflicts.has(kind)
+  require layout.conflicts.has(kind)
 
   claim is_in_a_hole or not memory.has_room(kind, size, alignment)
 
@@ -39,54 +39,54 @@ proof fn room_is_in_a_hole(memory: Allocator, kind: Kind, size: Int, alignment: 
     if offset % alignment == 0 and memory.is_legal(Place { kind, offset, size }) { is_in_a_hole }
   } by {
     place = Place { kind, offset, size }
-    legal_among_blocks(region, place)
-    id = region.hole_around(place)
-    holes_allow_what_is_legal(region, id, kind, offset, size, alignment)
-    no_position_is_missed(region.hole_at(id), only(kind), region.page_size, alignment, offset, size)
-    room_is_free(region, id)
+    legal_among_blocks(layout, place)
+    id = layout.hole_around(place)
+    holes_allow_what_is_legal(layout, id, kind, offset, size, alignment)
+    no_position_is_missed(layout.hole_at(id), only(kind), layout.page_size, alignment, offset, size)
+    room_is_free(layout, id)
   }
 }
 
 proof fn free_bytes_are_counted(memory: Allocator) {
-  spec (region, bytes) = (memory.layout, range_list(0, memory.layout.size))
+  spec (layout, bytes) = (memory.layout, range_list(0, memory.layout.size))
 
-  claim region.free_bytes == bytes.count(byte => memory.is_free(byte))
+  claim layout.free_bytes == bytes.count(byte => memory.is_free(byte))
 
-  totals_count_bytes(region, :free)
-  prove every byte in 0..region.size { region.counts(:free, byte) == memory.is_free(byte) } by {
+  totals_count_bytes(layout, :free)
+  prove every byte in 0..layout.size { layout.counts(:free, byte) == memory.is_free(byte) } by {
     free_byte_is_in_a_hole(memory, byte)
-    if region.counts(:free, byte) { hole_has_free_bytes(memory, memory.hole_of(byte)) }
+    if layout.counts(:free, byte) { hole_has_free_bytes(memory, memory.hole_of(byte)) }
   }
 }
 
 proof fn barred_bytes_are_counted(memory: Allocator, kind: Kind) {
-  spec (region, bytes) = (memory.layout, range_list(0, memory.layout.size))
+  spec (layout, bytes) = (memory.layout, range_list(0, memory.layout.size))
 
-  require region.conflicts.has(kind)
+  require layout.conflicts.has(kind)
 
-  claim region.barred_below(region.id_count(), kind)
+  claim layout.barred_below(layout.id_count(), kind)
     == bytes.count(byte => memory.is_barred(byte, kind))
 
-  totals_count_bytes(region, :barred(kind))
-  prove every byte in 0..region.size {
-    region.counts(:barred(kind), byte) == memory.is_barred(byte, kind)
+  totals_count_bytes(layout, :barred(kind))
+  prove every byte in 0..layout.size {
+    layout.counts(:barred(kind), byte) == memory.is_barred(byte, kind)
   } by {
     free_byte_is_in_a_hole(memory, byte)
-    if region.counts(:free, byte) { barred_in_its_hole(memory, memory.hole_of(byte), kind, byte) }
+    if layout.counts(:free, byte) { barred_in_its_hole(memory, memory.hole_of(byte), kind, byte) }
   }
 }
 
 proof fn padding_is_counted(memory: Allocator) {
-  spec (region, bytes) = (memory.layout, range_list(0, memory.layout.size))
+  spec (layout, bytes) = (memory.layout, range_list(0, memory.layout.size))
 
-  claim region.padding == bytes.count(byte => memory.is_padding(byte))
+  claim layout.padding == bytes.count(byte => memory.is_padding(byte))
 
-  totals_count_bytes(region, :padding)
-  prove every byte in 0..region.size {
-    region.counts(:padding, byte) == memory.is_padding(byte)
+  totals_count_bytes(layout, :padding)
+  prove every byte in 0..layout.size {
+    layout.counts(:padding, byte) == memory.is_padding(byte)
   } by {
     free_byte_is_in_a_hole(memory, byte)
-    if region.counts(:free, byte) { padding_in_its_hole(memory, memory.hole_of(byte), byte) }
+    if layout.counts(:free, byte) { padding_in_its_hole(memory, memory.hole_of(byte), byte) }
   }
 }
 
@@ -121,30 +121,30 @@ proof fn hole_has_free_bytes(memory: Allocator, id: Id) {
 }
 
 proof fn barred_in_its_hole(memory: Allocator, id: Id, kind: Kind, byte: Size) {
-  spec region = memory.layout
+  spec layout = memory.layout
 
-  require region.is_in_hole(id, byte), region.conflicts.has(kind)
+  require layout.is_in_hole(id, byte), layout.conflicts.has(kind)
 
-  claim region.counts_in(id, :barred(kind), byte) == memory.is_barred(byte, kind)
+  claim layout.counts_in(id, :barred(kind), byte) == memory.is_barred(byte, kind)
 
   hole_has_free_bytes(memory, id)
-  open_byte_is_allowed(region.hole_at(id), only(kind), region.page_size, byte)
-  holes_allow_what_is_legal(region, id, kind, byte, 1, 1)
-  legal_among_blocks(region, Place { kind, offset: byte, size: 1 })
+  open_byte_is_allowed(layout.hole_at(id), only(kind), layout.page_size, byte)
+  holes_allow_what_is_legal(layout, id, kind, byte, 1, 1)
+  legal_among_blocks(layout, Place { kind, offset: byte, size: 1 })
 }
 
 proof fn padding_in_its_hole(memory: Allocator, id: Id, byte: Size) {
-  spec region = memory.layout
+  spec layout = memory.layout
 
-  require region.is_in_hole(id, byte)
+  require layout.is_in_hole(id, byte)
 
-  claim region.counts_in(id, :padding, byte) == memory.is_padding(byte)
+  claim layout.counts_in(id, :padding, byte) == memory.is_padding(byte)
 
-  padding_is_barred_to_a_neighbor(region, id, byte)
+  padding_is_barred_to_a_neighbor(layout, id, byte)
   prove every block: Block {
     if memory.holds(block) {
-      region.touches(id, block) == memory.is_beside(byte, block)
-        and region.counts_in(id, :barred(block.kind), byte) == memory.is_barred(byte, block.kind)
+      layout.touches(id, block) == memory.is_beside(byte, block)
+        and layout.counts_in(id, :barred(block.kind), byte) == memory.is_barred(byte, block.kind)
     }
   } by {
     barred_in_its_hole(memory, id, block.kind, byte)
@@ -153,12 +153,12 @@ proof fn padding_in_its_hole(memory: Allocator, id: Id, byte: Size) {
 }
 
 proof fn beside_its_hole(memory: Allocator, id: Id, byte: Size, block: Block) {
-  spec (region, gap) = (memory.layout, memory.layout.hole_at(id))
+  spec (layout, gap) = (memory.layout, memory.layout.hole_at(id))
 
-  require region.is_in_hole(id, byte), memory.holds(block)
+  require layout.is_in_hole(id, byte), memory.holds(block)
 
-  claim region.touches(id, block) == memory.is_beside(byte, block)
+  claim layout.touches(id, block) == memory.is_beside(byte, block)
 
-  hole_lies_between_blocks(region, id)
+  hole_lies_between_blocks(layout, id)
   prove not memory.is_free(gap.start - 1) and not memory.is_free(gap.end)
 }

@@ -47,76 +47,76 @@ internal spec fn Layout.total_below(self, count: Int, tally: Tally) -> Int {
   }
 }
 
-internal proof fn totals_count_bytes(region: Layout, tally: Tally) {
-  require region.is_valid()
-  claim region.total_below(region.id_count(), tally)
-    == range_list(0, region.size).count(byte => region.counts(tally, byte))
+internal proof fn totals_count_bytes(layout: Layout, tally: Tally) {
+  require layout.is_valid()
+  claim layout.total_below(layout.id_count(), tally)
+    == range_list(0, layout.size).count(byte => layout.counts(tally, byte))
 
-  whole_holes_are_counted(region, tally, region.nodes.size)
-  bytes_are_counted(region, tally, region.size)
+  whole_holes_are_counted(layout, tally, layout.nodes.size)
+  bytes_are_counted(layout, tally, layout.size)
 }
 
-proof fn whole_holes_are_counted(region: Layout, tally: Tally, count: Int) {
-  require region.is_valid(), count >= 0
-  claim region.total_below(count, tally) == region.counted_below(count, tally, region.size)
-  claim region.counted_below(count, tally, 0) == 0
+proof fn whole_holes_are_counted(layout: Layout, tally: Tally, count: Int) {
+  require layout.is_valid(), count >= 0
+  claim layout.total_below(count, tally) == layout.counted_below(count, tally, layout.size)
+  claim layout.counted_below(count, tally, 0) == 0
 
-  if count > 0 { whole_holes_are_counted(region, tally, count - 1) }
+  if count > 0 { whole_holes_are_counted(layout, tally, count - 1) }
 }
 
-proof fn bytes_are_counted(region: Layout, tally: Tally, limit: Int) {
-  require region.is_valid(), limit >= 0
-  claim region.counted_below(region.nodes.size, tally, limit)
-    == range_list(0, limit).count(byte => region.counts(tally, byte))
+proof fn bytes_are_counted(layout: Layout, tally: Tally, limit: Int) {
+  require layout.is_valid(), limit >= 0
+  claim layout.counted_below(layout.nodes.size, tally, limit)
+    == range_list(0, limit).count(byte => layout.counts(tally, byte))
 
   if limit > 0 {
-    bytes_are_counted(region, tally, limit - 1)
-    byte_is_counted_once(region, tally, limit - 1, region.nodes.size)
+    bytes_are_counted(layout, tally, limit - 1)
+    byte_is_counted_once(layout, tally, limit - 1, layout.nodes.size)
   }
 }
 
-proof fn byte_is_counted_once(region: Layout, tally: Tally, byte: Int, count: Int) {
-  require region.is_valid(), count >= 0
-  claim region.counted_below(count, tally, byte + 1) - region.counted_below(count, tally, byte)
-    == Int(any id in 0..count { region.counts_in(id, tally, byte) })
+proof fn byte_is_counted_once(layout: Layout, tally: Tally, byte: Int, count: Int) {
+  require layout.is_valid(), count >= 0
+  claim layout.counted_below(count, tally, byte + 1) - layout.counted_below(count, tally, byte)
+    == Int(any id in 0..count { layout.counts_in(id, tally, byte) })
 
   if count > 0 {
-    byte_is_counted_once(region, tally, byte, count - 1)
-    if region.is_in_hole(count - 1, byte) { byte_has_one_hole(region, count - 1, byte) }
+    byte_is_counted_once(layout, tally, byte, count - 1)
+    if layout.is_in_hole(count - 1, byte) { byte_has_one_hole(layout, count - 1, byte) }
   }
 }
 
-internal proof fn byte_has_one_hole(region: Layout, id: Int, byte: Int) {
-  require region.is_valid(), region.is_in_hole(id, byte)
-  claim every other in 0..region.id_count() { other == id or not region.is_in_hole(other, byte) }
+internal proof fn byte_has_one_hole(layout: Layout, id: Int, byte: Int) {
+  require layout.is_valid(), layout.is_in_hole(id, byte)
+  claim every other in 0..layout.id_count() { other == id or not layout.is_in_hole(other, byte) }
 }
 
 // A hole is in the region and clear of every block, and reaches a block or the wall on each side.
-internal proof fn hole_lies_between_blocks(region: Layout, id: Id) {
-  spec gap = region.hole_at(id)
+internal proof fn hole_lies_between_blocks(layout: Layout, id: Id) {
+  spec gap = layout.hole_at(id)
 
-  require region.is_valid(), region.is_live(id)
+  require layout.is_valid(), layout.is_live(id)
 
-  claim gap.end <= region.size
+  claim gap.end <= layout.size
   claim every block: Block {
-    if region.holds(block) {
+    if layout.holds(block) {
       block.size > 0
-        and region.conflicts.has(block.kind)
-        and block.place().end() <= region.size
+        and layout.conflicts.has(block.kind)
+        and block.place().end() <= layout.size
         and (block.place().end() <= gap.start or gap.end <= block.offset)
     }
   } by {
-    block_is_beside(region, id, block.id)
+    block_is_beside(layout, id, block.id)
   }
 
   claim gap.start == 0
-    or any block: Block { region.holds(block) and block.place().end() == gap.start }
-  claim gap.end == region.size
-    or any block: Block { region.holds(block) and block.offset == gap.end }
+    or any block: Block { layout.holds(block) and block.place().end() == gap.start }
+  claim gap.end == layout.size
+    or any block: Block { layout.holds(block) and block.offset == gap.end }
 
-  above = region.nodes[id].above
-  prove id == wall or region.block_at(id).place().end() == gap.start
-  prove above == wall or region.block_at(above).offset == gap.end
+  above = layout.nodes[id].above
+  prove id == wall or layout.block_at(id).place().end() == gap.start
+  prove above == wall or layout.block_at(above).offset == gap.end
 }
 
 internal spec fn Layout.touches(self, id: Int, block: Block) -> Bool {
@@ -124,24 +124,24 @@ internal spec fn Layout.touches(self, id: Int, block: Block) -> Bool {
 }
 
 // A hole's padding is what's barred to the kind of either block that touches it.
-internal proof fn padding_is_barred_to_a_neighbor(region: Layout, id: Id, byte: Int) {
-  require region.is_valid(), region.is_in_hole(id, byte)
-  claim region.counts_in(id, :padding, byte) == any block: Block {
-    region.touches(id, block) and region.counts_in(id, :barred(block.kind), byte)
+internal proof fn padding_is_barred_to_a_neighbor(layout: Layout, id: Id, byte: Int) {
+  require layout.is_valid(), layout.is_in_hole(id, byte)
+  claim layout.counts_in(id, :padding, byte) == any block: Block {
+    layout.touches(id, block) and layout.counts_in(id, :barred(block.kind), byte)
   }
 
-  node = region.nodes[id]
+  node = layout.nodes[id]
   prove every block: Block {
-    if region.touches(id, block) {
+    if layout.touches(id, block) {
       block.id != wall and (block.id == id or block.id == node.above)
     }
   }
 
   prove id == wall
-    or (region.touches(id, region.block_at(id))
-      and node.low.kinds() == only(region.block_at(id).kind))
+    or (layout.touches(id, layout.block_at(id))
+      and node.low.kinds() == only(layout.block_at(id).kind))
   prove node.above == wall
-    or (region.touches(id, region.block_at(node.above))
-      and node.high.kinds() == only(region.block_at(node.above).kind))
-  open_to_both(region.hole_at(id), node.low.kinds(), node.high.kinds(), region.page_size, byte)
+    or (layout.touches(id, layout.block_at(node.above))
+      and node.high.kinds() == only(layout.block_at(node.above).kind))
+  open_to_both(layout.hole_at(id), node.low.kinds(), node.high.kinds(), layout.page_size, byte)
 }

@@ -81,22 +81,22 @@ proof fn partial_totals_follow(before: Layout, after: Layout, a: Int, b: Int, co
   if count > 0 { partial_totals_follow(before, after, a, b, count - 1) }
 }
 
-proof fn no_padding_among_own_kind(region: Layout, id: Id, kind: Kind) {
-  require region.has_valid_table(), region.is_live(id), region.conflicts.has(kind)
-  require region.nodes[id].low.side() == kind, region.nodes[id].high.side() == kind
-  require not region.conflicts.mixes(), not region.conflicts.separates(kind, kind)
-  claim region.padding_at(id) == 0
+proof fn no_padding_among_own_kind(layout: Layout, id: Id, kind: Kind) {
+  require layout.has_valid_table(), layout.is_live(id), layout.conflicts.has(kind)
+  require layout.nodes[id].low.side() == kind, layout.nodes[id].high.side() == kind
+  require not layout.conflicts.mixes(), not layout.conflicts.separates(kind, kind)
+  claim layout.padding_at(id) == 0
 
-  prove region.kinds_beside(id) == only(kind)
-  prove (region.conflicts.barred_by(kind) & only(kind)) == 0
+  prove layout.kinds_beside(id) == only(kind)
+  prove (layout.conflicts.barred_by(kind) & only(kind)) == 0
 }
 
 // No hole is larger than the count of free bytes.
-internal proof fn room_is_free(region: Layout, id: Id) {
-  require region.is_valid(), region.has_exact_counts(), region.is_live(id)
-  claim region.hole_at(id).end - region.hole_at(id).start <= region.free_bytes
+internal proof fn room_is_free(layout: Layout, id: Id) {
+  require layout.is_valid(), layout.has_exact_counts(), layout.is_live(id)
+  claim layout.hole_at(id).end - layout.hole_at(id).start <= layout.free_bytes
 
-  prove every count in 0..=region.nodes.size {
-    region.free_below(count) >= if id < count { region.free_at(id) } else { 0 }
+  prove every count in 0..=layout.nodes.size {
+    layout.free_below(count) >= if id < count { layout.free_at(id) } else { 0 }
   }
 }

@@ -6,9 +6,9 @@ spec fn told_of(holes: [Hole], id: Int) -> Hole {
   if 0 <= id < holes.size { holes[id] } else { no_hole }
 }
 
-spec fn are_holes_of(holes: [Hole], region: Layout) -> Bool {
-  holes.size == region.id_count() and every id, told in holes {
-    gap = region.hole_at(id)
+spec fn are_holes_of(holes: [Hole], layout: Layout) -> Bool {
+  holes.size == layout.id_count() and every id, told in holes {
+    gap = layout.hole_at(id)
     told == gap or (told.end <= told.start and gap.end <= gap.start)
   }
 }

@@ -2,19 +2,19 @@
 
 part of layout
 
-internal proof fn largest_size_is_exact(region: Layout, block: Block, size: Int) {
+internal proof fn largest_size_is_exact(layout: Layout, block: Block, size: Int) {
   spec wanted = Place { ..block.place(), size }
-  spec gap = region.hole_at(block.id)
+  spec gap = layout.hole_at(block.id)
 
-  require region.is_valid(), region.holds(block), size > 0
+  require layout.is_valid(), layout.holds(block), size > 0
 
-  claim (size <= region.largest_size(block)) == region.is_legal_without(block, wanted)
+  claim (size <= layout.largest_size(block)) == layout.is_legal_without(block, wanted)
 
-  open_end_by_pages(gap, block.kind, region.page_size, wanted.end())
-  if keeps_clear_above(gap, wanted, region.page_size) {
-    clear_size_is_legal(region, block, size)
+  open_end_by_pages(gap, block.kind, layout.page_size, wanted.end())
+  if keeps_clear_above(gap, wanted, layout.page_size) {
+    clear_size_is_legal(layout, block, size)
   } else {
-    other_size_is_illegal(region, block, size)
+    other_size_is_illegal(layout, block, size)
   }
 }
 
@@ -36,45 +36,45 @@ proof fn open_end_by_pages(gap: Hole, kind: Kind, page_size: PowerOfTwo, end: In
   if end <= gap.end { page_by_mask(end - 1, page_size) }
 }
 
-proof fn clear_size_is_legal(region: Layout, block: Block, size: Int) {
+proof fn clear_size_is_legal(layout: Layout, block: Block, size: Int) {
   spec wanted = Place { ..block.place(), size }
 
-  require region.is_valid(), region.holds(block), size > 0
-  require keeps_clear_above(region.hole_at(block.id), wanted, region.page_size)
+  require layout.is_valid(), layout.holds(block), size > 0
+  require keeps_clear_above(layout.hole_at(block.id), wanted, layout.page_size)
 
-  claim region.is_legal_without(block, wanted)
+  claim layout.is_legal_without(block, wanted)
 
   prove every other: Block {
-    if other != block and region.holds(other) {
-      not other.place().clashes(wanted, region.conflicts, region.page_size)
+    if other != block and layout.holds(other) {
+      not other.place().clashes(wanted, layout.conflicts, layout.page_size)
     }
   } by {
     // One that's below was clear of the block's first page already. One that's above bars the hole.
-    no_blocks_clash(region, other, block)
-    block_is_beside(region, block.id, other.id)
-    block_above_bars(region, block.id, other.id, block.kind)
+    no_blocks_clash(layout, other, block)
+    block_is_beside(layout, block.id, other.id)
+    block_above_bars(layout, block.id, other.id, block.kind)
   }
 }
 
-proof fn other_size_is_illegal(region: Layout, block: Block, size: Int) {
+proof fn other_size_is_illegal(layout: Layout, block: Block, size: Int) {
   spec wanted = Place { ..block.place(), size }
 
-  require region.is_valid(), region.holds(block), size > 0
-  require not keeps_clear_above(region.hole_at(block.id), wanted, region.page_size)
+  require layout.is_valid(), layout.holds(block), size > 0
+  require not keeps_clear_above(layout.hole_at(block.id), wanted, layout.page_size)
 
-  claim not region.is_legal_without(block, wanted)
+  claim not layout.is_legal_without(block, wanted)
 
-  if wanted.end() > region.hole_at(block.id).end {
-    above = region.nodes[block.id].above
-    if above != wall { prove region.block_at(above).place().overlaps(wanted) }
+  if wanted.end() > layout.hole_at(block.id).end {
+    above = layout.nodes[block.id].above
+    if above != wall { prove layout.block_at(above).place().overlaps(wanted) }
   } else {
-    high_bar_has_a_cause(region, block.id, block.kind)
-    prove every id in 1..region.nodes.size {
-      if region.bars_from_above(block.id, id, block.kind) {
-        not region.is_legal_without(block, wanted)
+    high_bar_has_a_cause(layout, block.id, block.kind)
+    prove every id in 1..layout.nodes.size {
+      if layout.bars_from_above(block.id, id, block.kind) {
+        not layout.is_legal_without(block, wanted)
       }
     } by {
-      prove region.block_at(id).place().clashes(wanted, region.conflicts, region.page_size)
+      prove layout.block_at(id).place().clashes(wanted, layout.conflicts, layout.page_size)
     }
   }
 }
