@@ -135,7 +135,7 @@ So **when just two conflicting kinds take turns filling a hole, and nothing is f
 
 ## How it works
 - Each hole knows its neighbors, and the kinds that they and the blocks behind them in the same page bar from it (layout.stet). That gives it a usable span for each kind (hole.stet).
-- Holes are indexed by their room, for each kind and alignment that has been asked for. Rooms within a sixteenth of each other form a class. A request tries two holes from each class, from its own class up, and prefers one that needs no padding (hole_index.stet, size_index.stet, size_heap.stet).
+- Holes are indexed by their room, for each kind and alignment that has been asked for. Rooms within a sixteenth of each other share a bin. A request tries two holes from each bin, from its own bin up, and prefers one that needs no padding (hole_index.stet, size_index.stet, size_heap.stet).
 - The block goes at one end of the hole, so that each kind grows in a run of its own (placement.stet). That usually keeps padding to a few percent.
 - If only kinds with the same conflicts may share a page, most holes are of use to those kinds alone. A call that changes such a hole skips the other kinds' indexes and the padding.
 - A request with a budget that finds no hole lists the blocks and holes (survey.stet), and slides the new block along them to see what each place would cost (clearing.stet). It looks for destinations without changing anything (destinations.stet, room_tree.stet), and then checks the plan as it makes the moves (moving.stet). Pins and alignments are in mobility.stet.

@@ -8,6 +8,10 @@ pub type Kind = Int where 0 <= it < max_kinds
 // Bit k stands for kind k.
 pub type KindSet = u64
 
+// Kinds that have the same conflicts are a family, and can use the same bytes of every hole. A
+// family is named by the set of kinds that it conflicts with.
+pub type Family = KindSet
+
 pub type TableError = bad_kind_count(Int) | unknown_kind(Int)
 
 TableError is Shown {
@@ -93,6 +97,8 @@ internal fn Conflicts.mixes(self) -> Bool { @is_mixing }
 
 // The kinds that a block of this kind keeps out of its pages.
 pub fn Conflicts.barred_by(self, kind: Kind) -> KindSet { @rows[kind] }
+
+internal fn Conflicts.family_of(self, kind: Kind) -> Family { @barred_by(kind) }
 
 // The set that has just this kind.
 pub fn only(kind: Kind) -> KindSet { u64(1) << kind }

@@ -3,7 +3,7 @@
 // It only uses bytes that are open to a block before any has moved. So the moves that it plans
 // don't depend on each other, and can be made in any order.
 
-import ./conflicts { KindSet, only }
+import ./conflicts { Family, KindSet, only }
 import ./hole { Hole, PowerOfTwo, Span }
 import ./layout { Id }
 import ./room_tree { RoomTree }
@@ -15,15 +15,10 @@ const holes_per_group = 16
 // The block with the id `block` goes to `offset`, which is in the hole with the id `hole`.
 pub data Step { block: Id, hole: Id, offset: Size }
 
-// Kinds that have the same conflicts are a family, which is named by that set.
-type Family = KindSet
-
-// Blocks that have the same family and alignment have the same room in every hole.
-type Class = (Family, Int)
-
 pub type Destinations {
-  // For each class that has been asked about, the largest room in each group of holes.
-  trees: Map<Class, RoomTree> = Map(),
+  // Blocks that have the same family and alignment have the same room in every hole. For each such
+  // pair that has been asked about, this has the largest room in each group of holes.
+  trees: Map<(Family, PowerOfTwo), RoomTree> = Map(),
   // How many holes all the searches have looked at.
   pub readonly effort: Int = 0,
 }
@@ -95,15 +90,12 @@ fn Destinations.place_all(
 }
 
 fn family_of(survey: Survey, resident: Resident) -> Family {
-  survey.table.barred_by(resident.site.kind)
-}
-
-fn class_of(survey: Survey, resident: Resident) -> Class {
-  (family_of(survey, resident), resident.alignment)
+  survey.table.family_of(resident.site.kind)
 }
 
 fn Destinations.tree_for(edit self, survey: Survey, resident: Resident) -> edit RoomTree {
-  @trees.get_or_insert_by(class_of(survey, resident), () => new_tree(survey, resident))
+  key = (family_of(survey, resident), resident.alignment)
+  @trees.get_or_insert_by(key, () => new_tree(survey, resident))
 }
 
 fn new_tree(survey: Survey, resident: Resident) -> RoomTree {

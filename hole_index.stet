@@ -21,8 +21,8 @@ const max_candidates = 4
 type View { alignment: PowerOfTwo, spans: SizeIndex }
   claim @spans.is_valid()
 
-// Kinds that have the same conflicts have the same spans, so they share their views.
-type Family {
+// A family's kinds have the same spans, so they share their views.
+type FamilyViews {
   // Has just one of the kinds, which is `kind`.
   kinds: KindSet,
   kind: ProofOnly<Kind>,
@@ -35,8 +35,9 @@ type Family {
 
 pub type HoleIndex {
   pub readonly page_size: PowerOfTwo,
-  families: List<Family>,
-  family_of: [u8; max_kinds],
+  families: List<FamilyViews>,
+  // For each kind, where its family is in that list.
+  family_at: [u8; max_kinds],
   // Every view has room for the ids below this. A new region has one hole.
   id_count: Size = 1,
   pub readonly table: ProofOnly<Conflicts>,
@@ -87,7 +88,7 @@ spec fn HoleIndex.lags_only_at(self, layout: Layout, cut: Cut) -> Bool {
     }
 }
 
-// Whether it knows of the same holes, apart from two. It may have made room for the second.
+// Whether it knows of the same holes, apart from two. It may have grown to hold the second.
 pub spec fn HoleIndex.differs_only_at(self, before: HoleIndex, a: Int, b: Int) -> Bool {
   @page_size == before.page_size
     and @table == before.table
@@ -103,22 +104,22 @@ pub fn HoleIndex.new(
 ) -> HoleIndex {
   claim result.page_size == page_size and result.table == table and result.holes == [only_hole]
 
-  var families = List<Family>(), family_of = [u8(0); max_kinds]
+  var families = List<FamilyViews>(), family_at = [u8(0); max_kinds]
   for kind in 0..table.kind_count {
-    invariant families.size <= kind and are_families(families, family_of, table, kind)
+    invariant families.size <= kind and are_families(families, family_at, table, kind)
 
-    barred = table.barred_by(kind)
-    at = families.find_where(family => table.barred_by(family.kinds.trailing_zeros()) == barred)
-    family_of[kind] = u8(at else families.size)
+    own = table.family_of(kind)
+    at = families.find_where(family => table.family_of(family.kinds.trailing_zeros()) == own)
+    family_at[kind] = u8(at else families.size)
     if at is none {
-      families.push(Family { kinds: only(kind), kind: proof_only(kind) })
+      families.push(FamilyViews { kinds: only(kind), kind: proof_only(kind) })
     }
   }
 
   HoleIndex {
     page_size,
     families,
-    family_of,
+    family_at,
     table: proof_only(table),
     holes: proof_only([only_hole]),
   }
@@ -139,7 +140,7 @@ pub inline fn HoleIndex.update(edit self, id: Id, before: Hole, after: Hole) {
   @holes = proof_only(holes)
 }
 
-inline fn Family.update(
+inline fn FamilyViews.update(
   edit self,
   id: Id,
   before: Hole,
@@ -168,7 +169,7 @@ pub inline fn HoleIndex.split(edit self, cut: Cut) {
   proved require cut.is_sound(@page_size) and cut.low_id < @holes.size and @knows_whole(cut)
   claim @differs_only_at(old self, cut.low_id, cut.high_id) and @knows_parts(cut)
 
-  @make_room(Int(cut.high_id) + 1)
+  @grow_to(Int(cut.high_id) + 1)
   @refile(cut, :split)
 }
 
@@ -191,7 +192,7 @@ pub inline fn HoleIndex.split_private(edit self, cut: Cut, kind: Kind) {
     and @knows_whole(barred)
   claim @differs_only_at(old self, cut.low_id, cut.high_id) and @knows_parts(barred)
 
-  @make_room(Int(cut.high_id) + 1)
+  @grow_to(Int(cut.high_id) + 1)
   @refile_private(cut, :split, kind)
 }
 
@@ -230,17 +231,17 @@ inline fn HoleIndex.refile_private(edit self, cut: Cut, change: Change, kind: Ki
   spec holes = changed(@holes, barred, change)
   proof own_family_sees_no_bars(self, cut, change, kind)
   prove every at, family in @families {
-    at == @family_of[kind] or family.agrees(holes, @page_size)
+    at == @family_at[kind] or family.agrees(holes, @page_size)
   } by {
     other_families_see_nothing(self, cut, change, kind, at)
   }
 
-  @families[@family_of[kind]].refile(cut, change, @page_size, @holes, proof_only(holes))
+  @families[@family_at[kind]].refile(cut, change, @page_size, @holes, proof_only(holes))
   @holes = proof_only(holes)
 }
 
 // Refiles a cut's holes in each view in which the whole hole has a span.
-inline fn Family.refile(
+inline fn FamilyViews.refile(
   edit self,
   cut: Cut,
   change: Change,
@@ -282,7 +283,8 @@ inline fn Family.refile(
 
 inline fn View.extent(self, open: Span) -> Extent { open.extent(@alignment) }
 
-inline fn HoleIndex.make_room(edit self, id_count: Size) {
+// Lengthens every view, so that it can file the ids below this.
+inline fn HoleIndex.grow_to(edit self, id_count: Size) {
   claim @page_size == old @page_size and @table == old @table
   claim @holes.size == max(old @holes.size, id_count)
   claim every id, gap in @holes { gap == told_of(old @holes, id) }
@@ -300,7 +302,7 @@ inline fn HoleIndex.make_room(edit self, id_count: Size) {
   @holes = proof_only(holes)
 }
 
-inline fn Family.grow_to(
+inline fn FamilyViews.grow_to(
   edit self,
   id_count: Size,
   page_size: PowerOfTwo,
@@ -326,7 +328,7 @@ pub inline fn HoleIndex.find(
   proved require layout.is_valid() and @is_up_to_date(layout) and layout.conflicts.has(kind)
   claim @is_up_to_date(layout) and is_answer(result, layout, only(kind), size, alignment)
 
-  edit family = @families[@family_of[kind]]
+  edit family = @families[@family_at[kind]]
   prove every id: Id {
     layout.room_at(id, only(kind), alignment) == layout.room_at(id, family.kinds, alignment)
       and layout.is_partly_barred(id, only(kind)) == layout.is_partly_barred(id, family.kinds)
@@ -376,7 +378,7 @@ pub spec fn is_small(
   }
 }
 
-inline fn Family.find(
+inline fn FamilyViews.find(
   edit self,
   layout: Layout,
   size: Filed,
@@ -398,7 +400,7 @@ inline fn Family.find(
 }
 
 // Each family and alignment gets here only once.
-fn Family.find_in_new_view(
+fn FamilyViews.find_in_new_view(
   edit self,
   layout: Layout,
   size: Filed,
@@ -417,7 +419,7 @@ fn Family.find_in_new_view(
   @views[at].search(layout, @kinds, size, holes)
 }
 
-inline fn Family.add_view(edit self, at: Int, take view: View) {
+inline fn FamilyViews.add_view(edit self, at: Int, take view: View) {
   proved require at == count_up_to(@alignments, view.alignment)
   proved require every other in @views { other.alignment != view.alignment }
   claim @kind == old @kind and 0 <= at <= old @views.size
@@ -437,7 +439,7 @@ inline fn Family.add_view(edit self, at: Int, take view: View) {
   }
 }
 
-inline fn Family.count_views_up_to(self, alignment: PowerOfTwo) -> Int {
+inline fn FamilyViews.count_views_up_to(self, alignment: PowerOfTwo) -> Int {
   claim result == count_up_to(@alignments, alignment)
 
   (@alignments & u64(alignment | (alignment - 1))).count_ones()
