@@ -7,8 +7,8 @@
 
 import ./conflicts { Kind }
 import ./destinations { Destinations, Step }
-import ./hole { PowerOfTwo }
-import ./survey { Range, Resident, Site, Survey }
+import ./hole { PowerOfTwo, Span }
+import ./survey { Resident, Site, Survey }
 
 pub data Request { kind: Kind, size: Size, alignment: PowerOfTwo, budget: Int }
 
@@ -45,7 +45,7 @@ fn plan_with_effort(survey: Survey, request: Request, effort_limit: Int) -> Plan
 }
 
 // A block, and the bytes that it closes to the request. It's stuck if it may not or can't move.
-type Obstacle { resident: Resident, closed: Range, is_stuck: Bool }
+type Obstacle { resident: Resident, closed: Span, is_stuck: Bool }
 
 // The blocks that conflict with the request are kept apart from the others. Their closed bytes then
 // rise along each list, and so the blocks that are in the way of a place are a run in each.
@@ -82,7 +82,7 @@ fn Candidate.bytes(self) -> Int { @conflicting.bytes + @others.bytes }
 fn Obstacles.candidates(self, survey: Survey, request: Request) -> List<Candidate> {
   var candidates = List<Candidate>(), conflicting = Run {}, others = Run {}
   for offset in @offsets_to_try(survey, request) {
-    wanted = Range { start: offset, end: offset + request.size }
+    wanted = Span { start: offset, end: offset + request.size }
     conflicting.slide_to(@conflicting, wanted)
     others.slide_to(@others, wanted)
 
@@ -128,7 +128,7 @@ fn Run.residents(self, obstacles: [Obstacle]) -> List<Resident> {
 }
 
 // Moves up to the obstacles that close any of these bytes.
-fn Run.slide_to(edit self, obstacles: [Obstacle], wanted: Range) {
+fn Run.slide_to(edit self, obstacles: [Obstacle], wanted: Span) {
   while @end < obstacles.size and obstacles[@end].closed.start < wanted.end {
     @bytes += obstacles[@end].resident.site.size
     @stuck_count += Int(obstacles[@end].is_stuck)

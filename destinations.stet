@@ -7,7 +7,7 @@ import ./conflicts { Family, KindSet, only }
 import ./hole { Hole, PowerOfTwo, Span }
 import ./layout { Id }
 import ./room_tree { RoomTree }
-import ./survey { Range, Resident, Site, Survey }
+import ./survey { Resident, Site, Survey }
 
 // A tree has one room for this many holes, so that it's small beside the allocator's own index.
 const holes_per_group = 16
@@ -158,7 +158,7 @@ fn Draft.remains_of(self, survey: Survey, at: Int) -> Span {
 }
 
 // The part of a hole that a block could still use, given the bytes that the wanted site closes.
-fn Draft.usable_span(self, survey: Survey, at: Int, block: Resident, closed: Range) -> Span {
+fn Draft.usable_span(self, survey: Survey, at: Int, block: Resident, closed: Span) -> Span {
   kinds = only(block.site.kind)
   open = survey.holes[at].gap.open_span(kinds, survey.page_size)
   remains = @remains_of(survey, at)

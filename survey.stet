@@ -1,7 +1,7 @@
 // A region's blocks and holes in address order, for planning moves without changing anything.
 
 import ./conflicts { Conflicts, Kind, only }
-import ./hole { Hole, PowerOfTwo }
+import ./hole { Hole, PowerOfTwo, Span }
 import ./layout { Id, Layout }
 import ./mobility { Mobility }
 import ./rules { Place }
@@ -15,9 +15,6 @@ pub spec fn Site.place(self) -> Place { Place { kind: @kind, offset: @offset, si
 pub data Resident { id: Id, site: Site, alignment: PowerOfTwo, is_pinned: Bool }
 
 pub data NamedHole { id: Id, gap: Hole }
-
-// The offsets from `start` up to `end`, which may go beyond the region.
-pub data Range { start: Int, end: Int }
 
 pub data Survey {
   size: Size,
@@ -51,8 +48,10 @@ pub fn Survey.are_in_conflict(self, a: Kind, b: Kind) -> Bool {
   (@table.barred_by(a) & only(b)) != 0
 }
 
-// The bytes that a block closes to a kind: its own, or all of its pages if the two conflict.
-pub fn Survey.closed_by(self, site: Site, kind: Kind) -> Range {
+// The bytes that a block closes to a kind: its own, or all of its pages if the two conflict. The
+// last page ends with the region, even if that makes it a short one.
+pub fn Survey.closed_by(self, site: Site, kind: Kind) -> Span {
   step = if @are_in_conflict(site.kind, kind) { @page_size } else { 1 }
-  Range { start: site.offset.round_down(step), end: (site.offset + site.size).round_up(step) }
+  end = min((site.offset + site.size).round_up(step), @size)
+  Span { start: site.offset.round_down(step), end }
 }

@@ -19,6 +19,7 @@ test "a survey lists the blocks and holes in address order, whatever order they 
   expect survey.holes.map(each => (each.gap.start, each.gap.end)) == [(100, 900)]
 
   site = survey.residents[1].site
-  expect survey.closed_by(site, 0) == Range { start: 40, end: 100 }
-  expect survey.closed_by(site, 1) == Range { start: 0, end: 256 }
+  expect survey.closed_by(site, 0) == Span { start: 40, end: 100 }
+  expect survey.closed_by(site, 1) == Span { start: 0, end: 256 }
+  expect survey.closed_by(survey.residents[2].site, 0) == Span { start: 768, end: 1000 }
 }
