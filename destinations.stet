@@ -6,6 +6,7 @@
 import ./conflicts { Family, KindSet, only }
 import ./hole { Hole, PowerOfTwo, Span }
 import ./layout { Id }
+import ./move_order { MoveOrder }
 import ./room_tree { RoomTree }
 import ./survey { Resident, Site, Survey }
 
@@ -30,71 +31,29 @@ pub fn Destinations.has_room_for(edit self, survey: Survey, resident: Resident) 
   resident.site.size <= @tree_for(survey, resident).largest()
 }
 
-// Puts each block in the lowest hole that still has room for it clear of the wanted site. A single
-// block is always placed if there's any such position.
-//
-// The blocks go family by family, so that they share pages. But one family's small blocks can take
-// the only hole for another's large one, so after a miss it tries again with the largest leading.
+// Puts each block in the lowest hole that still has room for it clear of the wanted site, and
+// starts again in the next order if one has none. A single block is always placed if it has any
+// position.
 pub fn Destinations.assign(
   edit self,
   survey: Survey,
   take blocks: List<Resident>,
   wanted: Site,
 ) -> List<Step>? {
-  blocks.sort_by_int(block => -block.site.size)
-  var lead_count = 0
+  var order = MoveOrder.new(blocks)
   loop {
-    decreases max(blocks.size - lead_count, 0)
+    decreases order.follower_count()
 
     var draft = Draft { wanted }
-    miss = @place_all(survey, blocks, lead_count, edit draft)
+    miss = order.first_miss(survey.table, block => @place(survey, block, edit draft))
     for block in draft.lowered_for { @tree_for(survey, block).restore() }
-    at = miss else return take draft.steps
-
-    // If the blocks so far went in order of size, more leaders would change nothing.
-    family = family_of(survey, blocks[at])
-    if at <= lead_count or blocks[lead_count..at].all(block => family_of(survey, block) == family) {
-      return none
-    }
-
-    // Only those before the one that missed have to lead, but doubling keeps the tries few.
-    lead_count = max(at, 2 * lead_count + 1)
+    rank = miss else return take draft.steps
+    if not order.advance(survey.table, rank) { return none }
   }
-}
-
-// Places the leading blocks in order, and then each other one with the rest of its family. It stops
-// at one that has nowhere to go, and returns its position.
-fn Destinations.place_all(
-  edit self,
-  survey: Survey,
-  blocks: [Resident],
-  lead_count: Int,
-  edit draft: Draft,
-) -> Int? {
-  var finished = List<Family>()
-  for first, block in blocks {
-    family = family_of(survey, block)
-    if finished.has(family) { continue }
-
-    is_leading = first < lead_count
-    for at in first..(if is_leading { first + 1 } else { blocks.size }) {
-      if family_of(survey, blocks[at]) != family { continue }
-      step = @place(survey, blocks[at], edit draft) else return at
-      draft.steps.push(step)
-    }
-
-    if not is_leading { finished.push(family) }
-  }
-
-  none
-}
-
-fn family_of(survey: Survey, resident: Resident) -> Family {
-  survey.table.family_of(resident.site.kind)
 }
 
 fn Destinations.tree_for(edit self, survey: Survey, resident: Resident) -> edit RoomTree {
-  key = (family_of(survey, resident), resident.alignment)
+  key = (survey.table.family_of(resident.site.kind), resident.alignment)
   @trees.get_or_insert_by(key, () => new_tree(survey, resident))
 }
 
@@ -108,22 +67,28 @@ fn new_tree(survey: Survey, resident: Resident) -> RoomTree {
   RoomTree.new(rooms)
 }
 
+// Adds a block's move to the draft, or returns false if no hole has room for it.
+//
 // A tree doesn't know of the draft, so a group may have less room than it says. It's then lowered,
 // so that the draft's other blocks don't look there in vain.
-fn Destinations.place(edit self, survey: Survey, block: Resident, edit draft: Draft) -> Step? {
+fn Destinations.place(edit self, survey: Survey, block: Resident, edit draft: Draft) -> Bool {
   closed = survey.closed_by(draft.wanted, block.site.kind)
   var from = 0
   while from * holes_per_group < survey.holes.size {
     decreases max(survey.holes.size - from, 0)
 
-    group = try @tree_for(survey, block).first_fit(from, block.site.size)
+    group = @tree_for(survey, block).first_fit(from, block.site.size) else return false
     end = min((group + 1) * holes_per_group, survey.holes.size)
     @effort += holes_per_group
 
     var largest = 0
     for at in group * holes_per_group..end {
       span = draft.usable_span(survey, at, block, closed)
-      if block.site.size <= span.size() { return draft.add(survey, at, block, span) }
+      if block.site.size <= span.size() {
+        draft.add(survey, at, block, span)
+        return true
+      }
+
       largest = max(largest, span.size())
     }
 
@@ -138,7 +103,7 @@ fn Destinations.place(edit self, survey: Survey, block: Resident, edit draft: Dr
     }
   }
 
-  none
+  false
 }
 
 // What the moves that have been planned so far would take.
@@ -174,7 +139,7 @@ fn Draft.usable_span(self, survey: Survey, at: Int, block: Resident, closed: Spa
 }
 
 // Puts a block at the end of its span that skips fewer bytes, since no later block will use those.
-fn Draft.add(edit self, survey: Survey, at: Int, block: Resident, span: Span) -> Step {
+fn Draft.add(edit self, survey: Survey, at: Int, block: Resident, span: Span) {
   size = block.site.size
   remains = @remains_of(survey, at)
   highest = span.highest_offset(size, block.alignment)
@@ -190,5 +155,5 @@ fn Draft.add(edit self, survey: Survey, at: Int, block: Resident, span: Span) ->
     @bars.get_or_insert(byte / survey.page_size, 0) |= survey.table.barred_by(block.site.kind)
   }
 
-  Step { block: block.id, hole: survey.holes[at].id, offset }
+  @steps.push(Step { block: block.id, hole: survey.holes[at].id, offset })
 }
