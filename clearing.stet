@@ -12,17 +12,26 @@ import ./survey { Resident, Site, Survey }
 
 pub data Request { kind: Kind, size: Size, alignment: PowerOfTwo, budget: Int }
 
-// The new block's offset, and the moves that clear it. The highest destination is first, since a
-// hole's id goes to its lower part when it's cut.
+// The new block's offset, and the moves that clear it.
 pub data Plan { offset: Size, steps: List<Step> }
+
+// The copies would be safe in any order, but the steps name their holes by id, and a hole's id goes
+// to its lower part when it's cut. So the highest destination has to be first.
+fn Plan.new(offset: Size, steps: [Step]) -> Plan {
+  Plan { offset, steps: steps.sorted_by(step => -step.offset) }
+}
+
+// Effort is how many blocks and holes are looked at in vain, for places that have several blocks in
+// the way. Trying them all could take time in proportion to the square of the blocks, so the limit
+// grows only in step with them. The base lets a small region be searched thoroughly.
+const base_effort = 1_000_000
+const effort_per_block = 32
 
 // Returns the plan that copies the fewest bytes, of those that it finds.
 pub fn plan_moves(survey: Survey, request: Request) -> Plan? {
-  plan_with_effort(survey, request, 1_000_000 + 32 * survey.residents.size)
+  plan_with_effort(survey, request, base_effort + effort_per_block * survey.residents.size)
 }
 
-// The limit is on how many blocks and holes are looked at in vain, for places that have several
-// blocks in the way. Trying them all could take time in proportion to the square of the blocks.
 fn plan_with_effort(survey: Survey, request: Request, effort_limit: Int) -> Plan? {
   var destinations = Destinations.new()
   obstacles = Obstacles.new(survey, request, edit destinations)
@@ -35,7 +44,7 @@ fn plan_with_effort(survey: Survey, request: Request, effort_limit: Int) -> Plan
     effort_before = destinations.effort
     wanted = Site { kind: request.kind, offset: candidate.offset, size: request.size }
     if destinations.assign(survey, obstacles.in_the_way(candidate), wanted) is some(steps) {
-      return Plan { offset: candidate.offset, steps: steps.sorted_by(step => -step.offset) }
+      return Plan.new(candidate.offset, steps)
     }
 
     if count > 1 { effort_left -= count + destinations.effort - effort_before }

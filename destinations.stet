@@ -1,12 +1,13 @@
 // Finds holes for the blocks that are in a new block's way.
 //
-// It only uses bytes that are open to a block before any has moved. So the moves that it plans
-// don't depend on each other, and can be made in any order.
+// It only uses bytes that are open to a block before any has moved. So no move waits for another to
+// leave, and `Plan` is free to put them in the order that keeps their holes' ids valid.
 
 import ./conflicts { Family, KindSet, only }
 import ./hole { Hole, PowerOfTwo, Span }
 import ./layout { Id }
 import ./move_order { MoveOrder }
+import ./placement { End }
 import ./room_tree { RoomTree }
 import ./survey { Resident, Site, Survey }
 
@@ -138,17 +139,24 @@ fn Draft.usable_span(self, survey: Survey, at: Int, block: Resident, closed: Spa
   Hole { start, end, barred_low, barred_high }.usable_span(kinds, survey.page_size, block.alignment)
 }
 
-// Puts a block at the end of its span that skips fewer bytes, since no later block will use those.
+// The end of its span where a block skips fewer of a hole's remaining bytes, and the low one on a
+// tie. This isn't `choose_end`'s rule, since a draft keeps just one span of each hole. Whatever a
+// block skips, even for alignment, is lost to the later ones. And the neighbors needn't count,
+// since the order of the blocks is what keeps a family together.
+fn end_that_skips_less(remains: Span, span: Span, block: Resident) -> End {
+  highest_end = span.highest_offset(block.site.size, block.alignment) + block.site.size
+  if span.start - remains.start <= remains.end - highest_end { :low } else { :high }
+}
+
+// Puts a block in the span that it can use, of the hole at this position.
 fn Draft.add(edit self, survey: Survey, at: Int, block: Resident, span: Span) {
   size = block.site.size
   remains = @remains_of(survey, at)
-  highest = span.highest_offset(size, block.alignment)
-  is_low = span.start - remains.start <= remains.end - (highest + size)
-  offset = if is_low { span.start } else { highest }
-  @remains[at] = if is_low {
-    Span { ..remains, start: offset + size }
-  } else {
-    Span { ..remains, end: offset }
+  end = end_that_skips_less(remains, span, block)
+  offset = end.offset_in(span, size, block.alignment)
+  @remains[at] = match end {
+    :low => Span { ..remains, start: offset + size }
+    :high => Span { ..remains, end: offset }
   }
 
   for byte in [offset, offset + size - 1] {

@@ -1,7 +1,7 @@
 // Chooses which end of a hole a block goes at. Either is legal, so this only affects the padding.
 
 import ./conflicts { Kind, KindSet, only }
-import ./hole { Hole, PowerOfTwo, both_ends_are_legal }
+import ./hole { Hole, PowerOfTwo, Span, both_ends_are_legal }
 import ./layout { Id, Layout, private_hole_is_unbarred }
 
 pub type End = low | high
@@ -85,9 +85,13 @@ inline fn offset_at(
   claim gap.allows(kinds, page_size, alignment, result, size)
   claim if end is :low { result == gap.usable_span(kinds, page_size, alignment).start }
 
-  span = gap.usable_span(kinds, page_size, alignment)
   proof both_ends_are_legal(gap, kinds, page_size, alignment, size)
-  match end {
+  end.offset_in(gap.usable_span(kinds, page_size, alignment), size, alignment)
+}
+
+// The offset of a block that's pushed against this end of an aligned span.
+pub inline fn End.offset_in(self, span: Span, size: Size, alignment: PowerOfTwo) -> Size {
+  match self {
     :low => span.start
     :high => span.highest_offset(size, alignment)
   }
