@@ -9,7 +9,7 @@ part proofs/layout, proofs/holes, proofs/counts, proofs/bytes, proofs/resizing
 import ./conflicts { Conflicts, Kind, KindSet, max_kinds, only }
 import ./hole { Hole, PowerOfTwo, Span, barred_sliver_has_no_room, open_to_both }
 import ./hole_index { HoleIndex }
-import ./placement { End, Neighbors }
+import ./placement { Neighbors, Serials }
 import ./rules { Place, page_of, page_by_mask, same_page_by_xor }
 import ./size_index
 
@@ -305,14 +305,14 @@ pub inline fn Layout.neighbors(self, id: Id) -> Neighbors {
   Neighbors { low: @nodes[id].low.kinds(), high: @nodes[id].high.kinds() }
 }
 
-// An end of a hole is idle if the two blocks nearest the other end are both newer than its own
-// neighbor. The wall counts as older than any block.
-pub inline fn Layout.idle_end(self, id: Id) -> End? {
+// When the two blocks on each side of that hole were placed.
+pub inline fn Layout.serials(self, id: Id) -> Serials {
   low = @nodes[id]
   high = @nodes[low.above]
-  if low.serial < min(high.serial, @nodes[high.above].serial) { return End.low }
-  if high.serial < min(low.serial, @nodes[low.below].serial) { return End.high }
-  none
+  Serials {
+    low: [low.serial, @nodes[low.below].serial],
+    high: [high.serial, @nodes[high.above].serial],
+  }
 }
 
 // Whether this id is in use. Its hole may be empty.

@@ -9,6 +9,10 @@ pub type End = low | high
 // The kinds of the blocks on each side of a hole. A set is empty at the edge of the region.
 pub data Neighbors { low: KindSet, high: KindSet }
 
+// The serial numbers of the two blocks on each side of a hole, the nearest first. A newer block has
+// a higher one, and the edge of the region counts as older than any block.
+pub data Serials { low: [Int; 2], high: [Int; 2] }
+
 // Returns the offset for a new block, in a hole that has room for it.
 pub inline fn choose_offset(
   layout: Layout,
@@ -36,7 +40,7 @@ pub inline fn choose_offset(
   end: End = if at_low_end {
     :low
   } else {
-    choose_end(gap, layout.neighbors(id), only(kind), layout.page_size, () => layout.idle_end(id))
+    choose_end(gap, layout.neighbors(id), only(kind), layout.page_size, () => layout.serials(id))
   }
 
   offset_at(end, gap, only(kind), layout.page_size, size, alignment)
@@ -45,31 +49,46 @@ pub inline fn choose_offset(
 // Takes the end where separation skips fewer bytes. On a tie it takes the better neighbor, so that
 // each kind grows in a run of its own, and then the low end.
 //
-// But if both ends skip some, two kinds could take the cheaper one from each other forever. So a
-// kind that conflicts with itself stays at its own end, and otherwise an idle end comes first.
+// The serials come as a closure because they're in three more nodes, which may not be in the cache,
+// and only a block that needs padding at both ends has any use for them.
 inline fn choose_end(
   gap: Hole,
   neighbors: Neighbors,
   kinds: KindSet,
   page_size: PowerOfTwo,
-  idle_end: fn() -> End?,
+  serials: fn() -> Serials,
 ) -> End {
   open = gap.open_span(kinds, page_size)
   (low_skip, high_skip) = (open.start - gap.start, gap.end - open.end)
+  (low, high) = (Neighbor.of(neighbors.low, kinds), Neighbor.of(neighbors.high, kinds))
+
+  // If both ends skip some, two kinds could take the cheaper one from each other forever.
   if low_skip > 0 and high_skip > 0 {
-    if neighbors.low == kinds { return :low }
-    if neighbors.high == kinds { return :high }
-    if idle_end() is some(end) { return end }
+    // Only a kind that conflicts with itself is barred beside its own kind, since no other block
+    // that bars it could be in that neighbor's page. It needs a new page wherever it goes, so it
+    // stays at its own end, and leaves the other to a kind that can pack.
+    if low is :own_kind { return :low }
+    if high is :own_kind { return :high }
+    if idle_end(serials()) is some(end) { return end }
   }
 
-  low_cost = (low_skip, strangeness(neighbors.low, kinds))
-  high_cost = (high_skip, strangeness(neighbors.high, kinds))
-  if low_cost <= high_cost { :low } else { :high }
+  if (low_skip, Int(low)) <= (high_skip, Int(high)) { :low } else { :high }
 }
 
-// A block of the same kind is the best neighbor, and the edge of the region is the next best.
-inline fn strangeness(neighbor: KindSet, kinds: KindSet) -> Int {
-  if neighbor == kinds { 0 } else if neighbor == 0 { 1 } else { 2 }
+// What a new block would have beside it, from the best to the worst.
+type Neighbor = own_kind | edge_of_region | other_kind
+
+inline fn Neighbor.of(beside: KindSet, kinds: KindSet) -> Neighbor {
+  if beside == kinds { :own_kind } else if beside == 0 { :edge_of_region } else { :other_kind }
+}
+
+// An end is idle if its neighbor is older than both of the blocks nearest the other end. Nothing
+// has been growing there, so a kind that moves to it can have it to itself.
+inline fn idle_end(serials: Serials) -> End? {
+  Serials { low, high } = serials
+  if low[0] < min(high[0], high[1]) { return End.low }
+  if high[0] < min(low[0], low[1]) { return End.high }
+  none
 }
 
 // The legal offset that's nearest to one end of a hole.
