@@ -2,8 +2,8 @@
 
 part of pagefence
 
-import /hole { no_position_is_missed, open_byte_is_allowed }
-import /layout {
+import ../hole { no_position_is_missed, open_byte_is_allowed }
+import ../layout {
   byte_has_one_hole, hole_lies_between_blocks, holes_allow_what_is_legal, legal_among_blocks,
   padding_is_barred_to_a_neighbor, room_is_free, totals_count_bytes,
 }

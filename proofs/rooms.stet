@@ -2,8 +2,8 @@
 
 part of pagefence
 
-import /hole { both_ends_are_legal }
-import /hole_index { is_small }
+import ../hole { both_ends_are_legal }
+import ../hole_index { is_small }
 
 proof fn place_is_in_small_hole(
   memory: Allocator,
