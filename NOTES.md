@@ -22,4 +22,3 @@ None.
 - A negative budget is refused after the checks of kind, size and alignment, even if nothing would have to move.
 - A kind that conflicts with itself can still grow within its own pages.
 - A block from another allocator is refused, unless this one has a twin of it, and then the call acts on the twin. A twin has the same offset, size, kind and internal id, and was allocated after as many other blocks, counting replacements. The two regions and their histories needn't be alike.
-- At most 2^32 - 929 blocks can be alive at once, which takes over 150 GiB of bookkeeping. One more panics. A block that's being moved counts twice.
