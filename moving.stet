@@ -79,6 +79,7 @@ fn Allocator.vacate_all(edit self, moves: [Move]) {
   claim @has_vacated(before, moves)
 
   for at, move in moves {
+    // Just the earlier moves' blocks are gone, so one that's missing here was listed twice.
     invariant @has_vacated(before, moves[..at])
 
     if not @layout.has(move.from) { panic("a plan moves a block twice") }
