@@ -31,11 +31,11 @@ pub inline fn MoveOrder.first_miss(self, table: Conflicts, place: fn(Resident) -
 
   var finished = List<Family>()
   for first in @leader_count..@blocks.size {
-    family = @family_at(table, first)
+    family = @family_of_rank(table, first)
     if finished.has(family) { continue }
 
     for rank in first..@blocks.size {
-      if @family_at(table, rank) == family and not place(@blocks[rank]) { return rank }
+      if @family_of_rank(table, rank) == family and not place(@blocks[rank]) { return rank }
     }
 
     finished.push(family)
@@ -61,11 +61,11 @@ pub fn MoveOrder.advance(edit self, table: Conflicts, miss: Size) -> Bool {
 fn MoveOrder.is_by_size_up_to(self, table: Conflicts, rank: Size) -> Bool {
   claim result or @leader_count < rank < @blocks.size
 
-  family = @family_at(table, rank)
+  family = @family_of_rank(table, rank)
   rank <= @leader_count
     or @blocks[@leader_count..rank].all(block => table.family_of(block.site.kind) == family)
 }
 
-inline fn MoveOrder.family_at(self, table: Conflicts, rank: Size) -> Family {
+inline fn MoveOrder.family_of_rank(self, table: Conflicts, rank: Size) -> Family {
   table.family_of(@blocks[rank].site.kind)
 }
